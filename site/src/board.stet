@@ -1,0 +1,67 @@
+// The club scoreboard. Its painted numbers are running totals, and its cards are the ends.
+import ./score { Score, Team }
+
+pub const ends_per_game = 8
+pub const last_number = 16
+
+// Each team has a hook at every painted number. Cards for blank ends share a rail at the side.
+pub type Hook = blank | at(team: Team, number: Int)
+
+pub type Board { pub readonly ends: List<Score> }
+  claim @ends.size <= ends_per_game
+  // No total runs off the end of the board.
+  claim every team: Team { total_of(@ends, team) <= last_number }
+
+pub fn total_of(ends: [Score], team: Team) -> Int { ends.sum(score => score.points_for(team)) }
+
+// Where the card goes for an end that follows the `earlier` ones.
+fn hook_after(earlier: [Score], score: Score) -> Hook {
+  match score {
+    :blank => :blank
+    :scored(team, points) => :at(team, total_of(earlier, team) + points)
+  }
+}
+
+pub fn Board.new() -> Board { Board { ends: [] } }
+
+pub fn Board.total(self, team: Team) -> Int { total_of(@ends, team) }
+
+// The number on the next card.
+pub fn Board.next_end(self) -> Int { @ends.size + 1 }
+
+pub fn Board.is_full(self) -> Bool { @ends.size == ends_per_game }
+
+pub fn Board.hook_for(self, score: Score) -> Hook { hook_after(@ends, score) }
+
+pub fn Board.has_room_for(self, score: Score) -> Bool {
+  not @is_full() and Team.all.all(team => @total(team) + score.points_for(team) <= last_number)
+}
+
+pub fn Board.post(edit self, score: Score) {
+  require @has_room_for(score)
+  claim @ends == old @ends + [score]
+  claim every team: Team { @total(team) == old @total(team) + score.points_for(team) }
+
+  // The new card hangs at the scorer's new total, and the earlier cards stay where they were.
+  claim match score {
+    :blank => @hook_of(@ends.size) == :blank
+    :scored(team, _) =>
+      @hook_of(@ends.size) is :at(row, number) and row == team and number == @total(team)
+  }
+
+  claim every end in 1..@ends.size { @hook_of(end) == (old self).hook_of(end) }
+
+  @ends.push(score)
+}
+
+// Where the card of an end that's been posted hangs.
+pub fn Board.hook_of(self, end: Int) -> Hook {
+  require 1 <= end <= @ends.size
+
+  hook_after(@ends[..end - 1], @ends[end - 1])
+}
+
+// The numbers on the cards that hang on a hook.
+pub fn Board.cards_on(self, hook: Hook) -> List<Int> {
+  List.filled_by(@ends.size, index => index + 1).filter(end => @hook_of(end) == hook)
+}
