@@ -1,0 +1,62 @@
+// The ways that new curlers go wrong, and how a wrong answer is read for its cause.
+import ./board { Board, Hook }
+import ./house { House }
+import ./score { Score }
+
+// Every end asks two questions.
+pub type Step = count | hang
+
+pub table Confusion | step: Step | skill: Str {
+  wrong_scorer      | :count     | "Nearest stone wins"
+  past_opponent     | :count     | "Stop at the opponent"
+  missed_biter      | :count     | "Touching is in"
+  counted_outside   | :count     | "Close is still out"
+  miscounted_stones | :count     | "One stone, one point"
+  hung_at_points    | :hang      | "Hang at the total"
+  hung_at_end       | :hang      | "The card is the end"
+  wrong_row         | :hang      | "Use the scorer's row"
+  wrong_total       | :hang      | "Add to their own total"
+  miscounted_hooks  | :hang      | "One point, one hook"
+  misplaced_blank   | :hang      | "Blanks go to the side"
+}
+
+// Why someone would make this call, or none if it's right.
+pub fn diagnose_call(house: House, call: Score) -> Confusion? {
+  claim (result is none) == (call == house.score())
+  claim if result is some(cause) { cause.step == :count }
+
+  // She's never told that she missed a biter when there isn't one.
+  claim if result == :missed_biter { house.stones.any(stone => stone.is_biter()) }
+
+  truth = house.score()
+  if call == truth { return none }
+  :scored(team, points) = truth else return :counted_outside
+
+  called = call.points_for(team)
+  if call != :blank and called == 0 { return :wrong_scorer }
+  if called < points {
+    biters = house.stones.count(stone => stone.is_biter() and house.counts(stone))
+    if points - called <= biters { return :missed_biter }
+    return if call == :blank { :wrong_scorer } else { :miscounted_stones }
+  }
+
+  if called <= house.stones_in(team) { return :past_opponent }
+  if called <= house.stones.count(stone => stone.team == team) { return :counted_outside }
+  :miscounted_stones
+}
+
+// Why someone would hang the card for `score` on this hook, or none if it's the right one.
+pub fn diagnose_hook(board: Board, score: Score, hook: Hook) -> Confusion? {
+  claim (result is none) == (hook == board.hook_for(score))
+  claim if result is some(cause) { cause.step == :hang }
+
+  if hook == board.hook_for(score) { return none }
+  :scored(team, points) = score else return :misplaced_blank
+  :at(row, number) = hook else return :misplaced_blank
+
+  if row != team { return :wrong_row }
+  if number == points { return :hung_at_points }
+  if number == board.next_end() { return :hung_at_end }
+  if number == board.total(team.other()) + points { return :wrong_total }
+  :miscounted_hooks
+}
