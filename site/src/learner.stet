@@ -1,0 +1,70 @@
+// What the player has shown so far, and how much help that calls for.
+import random { Rng }
+import ./confusion { Confusion }
+
+// A guide is drawn on the picture, and a reminder is only a sentence.
+pub type Help = guide | reminder | unaided
+
+pub const passes_to_clear = 3
+
+pub type Streak = Int where 0 <= it <= passes_to_clear
+
+pub type Learner {
+  // The confusions that she has shown and not yet cleared, with the latest mistake last.
+  pub readonly open: List<Confusion> = [],
+  // How many tests of each confusion she has passed since she last showed it.
+  streaks: Map<Confusion, Streak> = Map(),
+}
+
+pub fn Learner.new() -> Learner { Learner {} }
+
+pub fn Learner.streak(self, confusion: Confusion) -> Streak { @streaks.get(confusion) else 0 }
+
+pub fn Learner.has_cleared(self, confusion: Confusion) -> Bool {
+  @streak(confusion) == passes_to_clear
+}
+
+pub fn Learner.help_for(self, confusion: Confusion) -> Help {
+  if not @open.has(confusion) { return :unaided }
+  match @streak(confusion) {
+    0 => :guide
+    1 => :reminder
+    else => :unaided
+  }
+}
+
+pub fn Learner.miss(edit self, confusion: Confusion) {
+  claim @open.last() == confusion
+  claim @help_for(confusion) == :guide and not @has_cleared(confusion)
+
+  // A new mistake never makes the drill forget an older one.
+  claim every earlier in old @open { @open.has(earlier) }
+
+  @open.retain(other => other != confusion)
+  @open.push(confusion)
+  @streaks[confusion] = 0
+}
+
+// Records that she answered a test of this confusion right the first time.
+pub fn Learner.pass(edit self, confusion: Confusion) {
+  spec help_before = (old self).help_for(confusion)
+  claim @help_for(confusion) == if help_before == :guide { Help.reminder } else { Help.unaided }
+
+  // An answer that she had help with never clears anything.
+  claim if help_before != :unaided { @open.has(confusion) and not @has_cleared(confusion) }
+  claim every other in old @open { other == confusion or @open.has(other) }
+
+  @streaks[confusion] = min(@streak(confusion) + 1, passes_to_clear)
+  if @has_cleared(confusion) { @open.retain(other => other != confusion) }
+}
+
+// Every confusion, with the most urgent to test first. Her mistakes lead, from the latest back.
+// Then come those that she hasn't met, in teaching order, and then the least practiced.
+pub fn Learner.priorities(self, edit rng: Rng) -> List<Confusion> {
+  others = Confusion.all.filter(confusion => not @open.has(confusion))
+  unmet = others.filter(confusion => @streak(confusion) == 0)
+  var practiced = others.filter(confusion => @streak(confusion) > 0)
+  rng.shuffle(edit practiced)
+  practiced.sort_by(confusion => @streak(confusion))
+  @open.reversed() + unmet + practiced
+}
