@@ -1,0 +1,80 @@
+// Chooses what the next end will test, and a score that lets it.
+import random { Rng }
+import ./board { Board, ends_per_game, last_number }
+import ./confusion { Confusion, Step, diagnose_hook }
+import ./score { Points, Score, Team }
+
+pub data Plan { score: Score, count_lesson: Confusion, hang_lesson: Confusion }
+
+// A size that's listed more often is dealt more often.
+const usual_points: List<Points> = [1, 1, 2, 2, 2, 3, 3, 4]
+
+// Gives each of the two questions the most urgent confusion that it can test. The more urgent of
+// the two chooses first, so the other has to make do with the scores that are left.
+pub fn plan_end(board: Board, priorities: [Confusion], edit rng: Rng) -> Plan {
+  var scores = possible_scores(board), lessons = Map<Step, Confusion>()
+  for confusion in priorities {
+    if lessons.has(confusion.step) { continue }
+    suitable = scores.filter(score => can_test(confusion, board, score))
+    if suitable.is_empty() { continue }
+    scores = suitable
+    lessons[confusion.step] = confusion
+  }
+
+  Plan {
+    score: rng.choice(scores) else panic("a blank end is always possible"),
+    count_lesson: lessons.get(:count) else panic("every score tests some way of counting"),
+    hang_lesson: lessons.get(:hang) else panic("every score tests some way of hanging"),
+  }
+}
+
+// Whether the board is ready for an end that tests this confusion. One with no points on it
+// can't show the difference between an end's points and a total.
+pub fn is_ready_to_test(confusion: Confusion, board: Board) -> Bool {
+  possible_scores(board).any(score => can_test(confusion, board, score))
+}
+
+fn possible_scores(board: Board) -> List<Score> {
+  var scores: List<Score> = [:blank]
+  for team in Team.all {
+    for points in usual_points {
+      if keeps_game_useful(board, team, points) { scores.push(:scored(team, points)) }
+    }
+  }
+
+  scores
+}
+
+// Each team keeps a free hook for every end that's still to come. Ties are avoided too, since
+// adding to the wrong team's total would then give the right answer.
+fn keeps_game_useful(board: Board, team: Team, points: Points) -> Bool {
+  total = board.total(team) + points
+  ends_to_come = ends_per_game - board.next_end()
+  total + ends_to_come <= last_number and total != board.total(team.other())
+}
+
+// Whether someone with this confusion could give themselves away on an end with this score.
+fn can_test(confusion: Confusion, board: Board, score: Score) -> Bool {
+  :scored(team, points) = score else return confusion is :counted_outside | :misplaced_blank
+
+  match confusion {
+    // These two have to leave room in the house for the stones that mislead.
+    :wrong_scorer => points <= 2
+    :past_opponent => points <= 3
+    :missed_biter | :counted_outside | :wrong_row => true
+    :miscounted_stones => points >= 2
+    :hung_at_points | :hung_at_end | :wrong_total =>
+      has_telling_hook(confusion, board, team, points)
+    :miscounted_hooks => points >= 2
+    :misplaced_blank => false
+  }
+}
+
+// Whether there's a wrong hook that would be put down to this confusion, and not to another.
+fn has_telling_hook(confusion: Confusion, board: Board, team: Team, points: Points) -> Bool {
+  for number in 1..=last_number {
+    if diagnose_hook(board, :scored(team, points), :at(team, number)) == confusion { return true }
+  }
+
+  false
+}
