@@ -1,0 +1,57 @@
+import ./confusion { diagnose_call }
+
+type UsualPoints = Int where 1 <= it <= 4
+
+test "a layout has the score that was asked for, on stones that could really lie there" (
+  seed: u32,
+  team: Team,
+  points: UsualPoints,
+  is_blank: Bool,
+) {
+  var rng = random.new(seed)
+  for lesson in Confusion.all.filter(confusion => confusion.step == :count) {
+    // These are the most points that a plan gives to each lesson.
+    most = match lesson {
+      :wrong_scorer => 2
+      :past_opponent => 3
+      else => 4
+    }
+
+    score = if is_blank { Score.blank } else { Score.scored(team, min(points, most)) }
+    house = lay_out(score, lesson, edit rng)
+    expect house.score() == score
+
+    for index, stone in house.stones {
+      point = sheet.position(stone)
+      expect -222.0 < point.x < 222.0 and -183.0 < point.y < 260.0
+      expect house.stones[..index].all(other => sheet.ice_between(stone, other) > 0.0)
+    }
+  }
+}
+
+// What a player would say if she counted this house with the confusion.
+fn confused_call(confusion: Confusion, house: House, team: Team) -> Score {
+  own = house.stones.filter(stone => stone.team == team)
+  rival = team.other()
+  if confusion == :wrong_scorer and house.stones_in(rival) > house.stones_in(team) {
+    return :scored(rival, house.stones_in(rival))
+  }
+
+  points = match confusion {
+    :past_opponent => own.count(stone => stone.distance <= 198)
+    :missed_biter => own.count(stone => stone.distance <= 183)
+    :counted_outside => own.count(stone => stone.distance <= 215)
+    else => 1
+  }
+
+  if points == 0 { :blank } else { :scored(team, points) }
+}
+
+test "a player with the confusion gets its layout wrong, and is told so" (seed: u32, team: Team) {
+  var rng = random.new(seed)
+  for lesson in Confusion.all.filter(confusion => confusion.step == :count) {
+    points = rng.between(1, 2) + (if lesson == :miscounted_stones { 1 } else { 0 })
+    house = lay_out(:scored(team, points), lesson, edit rng)
+    expect diagnose_call(house, confused_call(lesson, house, team)) == lesson
+  }
+}
