@@ -38,7 +38,7 @@ pub fn Board.has_room_for(self, score: Score) -> Bool {
 }
 
 pub fn Board.post(edit self, score: Score) {
-  require @has_room_for(score)
+  proved require @has_room_for(score)
   claim @ends == old @ends + [score]
   claim every team: Team { @total(team) == old @total(team) + score.points_for(team) }
 

@@ -1,0 +1,107 @@
+// The course of play: count an end, hang its card, and go on to the next.
+import random
+import ./board { Board, Hook }
+import ./confusion { diagnose_call, diagnose_hook }
+import ./end { End, WrongCall, WrongHook }
+import ./learner { Learner }
+import ./plan { is_ready_to_test }
+import ./score { Score }
+
+pub type Stage = counting | hanging | posted
+
+pub type Drill {
+  pub readonly learner: Learner,
+  pub readonly board: Board,
+  // The ends whose cards are on the board. Once the current end is posted, it's the last of them.
+  pub readonly posted: List<End>,
+  pub readonly current: End,
+  pub readonly stage: Stage,
+}
+  // Whatever the player answers, the board carries just what the stones really scored.
+  claim @board.ends == @posted.map(end => end.house.score())
+  // She's never asked to hang a card that has no hook.
+  claim @stage == :posted or @board.has_room_for(@current.house.score())
+
+pub fn Drill.new() -> Drill {
+  Drill { learner: Learner(), board: Board(), posted: [], current: End.opening(), stage: :counting }
+}
+
+pub fn Drill.score(self) -> Score { @current.house.score() }
+
+pub fn Drill.end_number(self) -> Int {
+  if @stage == :posted { @posted.size } else { @board.next_end() }
+}
+
+pub fn Drill.is_game_over(self) -> Bool { @board.is_full() }
+
+// Says who scored and how many. Giving the same wrong answer again isn't a second mistake.
+pub fn Drill.call(edit self, call: Score) {
+  claim identical(@board, old @board) and identical(@current.house, old @current.house)
+  claim if old @stage != :counting { identical(self, old self) }
+
+  // Play goes on after the right call, and after no other.
+  claim if old @stage == :counting {
+    @stage == if call == @score() { Stage.hanging } else { Stage.counting }
+  }
+
+  if @stage != :counting { return }
+  if diagnose_call(@current.house, call) is some(cause) {
+    if @current.wrong_calls.any(wrong => wrong.call == call) { return }
+    @current.wrong_calls.push(WrongCall { call, cause })
+    @learner.miss(cause)
+    return
+  }
+
+  if @current.wrong_calls.is_empty() { @learner.pass(@current.count_lesson) }
+  @stage = :hanging
+}
+
+// Hangs the end's card, which stays only on the right hook.
+pub fn Drill.hang(edit self, hook: Hook) {
+  spec is_right = old @stage == :hanging and hook == (old @board).hook_for(old @score())
+  claim identical(@current.house, old @current.house)
+  claim if is_right {
+    @stage == :posted and @board.ends == old @board.ends + [@score()]
+  }
+
+  claim if not is_right { @stage == old @stage and identical(@board, old @board) }
+
+  if @stage != :hanging { return }
+  score = @score()
+  if diagnose_hook(@board, score, hook) is some(cause) {
+    if @current.wrong_hooks.any(wrong => wrong.hook == hook) { return }
+    @current.wrong_hooks.push(WrongHook { hook, cause })
+    @learner.miss(cause)
+    return
+  }
+
+  if @current.wrong_hooks.is_empty() { @learner.pass(@current.hang_lesson) }
+  @board.post(score)
+  @posted.push(@current)
+  @stage = :posted
+}
+
+// Deals the next end, which begins a new game if this one is over.
+pub fn Drill.advance(edit self, seed: Int) {
+  // An end can't be skipped.
+  claim if old @stage == :posted { @stage == :counting } else { identical(self, old self) }
+  claim if not old @is_game_over() { identical(@board, old @board) }
+  claim identical(@learner, old @learner)
+
+  if @stage != :posted { return }
+  var rng = random.new(seed)
+  if @is_game_over() {
+    @board = Board()
+    @posted = []
+
+    // Some mistakes can't be tested on an empty board, so a teammate hangs the first end for her.
+    if @learner.open.any(cause => not is_ready_to_test(cause, @board)) {
+      head_start = End { ..End.deal(@board, Learner(), edit rng), is_players: false }
+      @board.post(head_start.house.score())
+      @posted.push(head_start)
+    }
+  }
+
+  @current = End.deal(@board, @learner, edit rng)
+  @stage = :counting
+}

@@ -1,0 +1,85 @@
+import ./confusion { Confusion }
+import ./score { Team }
+
+fn finish_end(edit drill: Drill) {
+  score = drill.score()
+  drill.call(score)
+  drill.hang(drill.board.hook_for(score))
+}
+
+test "a wrong answer holds up play until it's corrected, and earns no pass" {
+  var drill = Drill()
+  drill.call(:scored(:red, 3))
+  drill.hang(:at(:red, 3))
+  drill.advance(1)
+  expect drill.stage == :counting and drill.current.mistakes() == [:past_opponent]
+
+  drill.call(:scored(:red, 2))
+  drill.hang(:at(:red, 1))
+  expect drill.stage == :hanging and drill.board.ends.is_empty()
+
+  drill.hang(:at(:red, 2))
+  expect drill.board.ends == [:scored(:red, 2)]
+  expect drill.learner.open == [:past_opponent, :hung_at_end]
+  expect Confusion.all.all(confusion => drill.learner.streak(confusion) == 0)
+}
+
+test "an answer that's given twice counts once" {
+  var drill = Drill()
+  for _ in 0..2 { drill.call(:blank) }
+  for _ in 0..2 { drill.call(:scored(:red, 2)) }
+  for _ in 0..2 { drill.hang(:blank) }
+  for _ in 0..2 { drill.hang(:at(:red, 2)) }
+  expect drill.current.mistakes() == [:wrong_scorer, :misplaced_blank]
+  expect drill.board.total(:red) == 2
+}
+
+test "a teammate starts the next game if the last mistake needs points on the board" {
+  var drill = Drill()
+  for seed in 0..7 {
+    finish_end(edit drill)
+    drill.advance(seed)
+  }
+
+  finish_end(edit drill)
+  cause = each(Confusion.hung_at_points, Confusion.wrong_total, Confusion.wrong_row)
+  drill.learner.miss(cause)
+  drill.advance(each(0..10))
+  expect drill.current.hang_lesson == cause
+  expect drill.end_number() == if cause == :wrong_row { 1 } else { 2 }
+  expect drill.posted.all(end => not end.is_players)
+}
+
+test "a player who makes no mistakes has cleared everything in three games" {
+  first_seed = each(0..10) * 100
+  var drill = Drill()
+  for end in 0..24 {
+    finish_end(edit drill)
+    drill.advance(first_seed + end)
+  }
+
+  expect Confusion.all.all(confusion => drill.learner.has_cleared(confusion))
+}
+
+type Number = Int where 1 <= it <= 16
+
+// The guesses that a player makes on one end before she gets it right.
+data Turn { call: Score?, hook: (Team, Number)?, tries_blank_rail: Bool, seed: u32 }
+
+test "every end tests the latest mistake that hasn't been cleared" (turns: [Turn; 20]) {
+  set_time_limit(120s)
+  var drill = Drill(), uncleared = List<Confusion>()
+  for turn in turns {
+    if turn.call is some(call) { drill.call(call) }
+    drill.call(drill.score())
+    if turn.tries_blank_rail { drill.hang(:blank) }
+    if turn.hook is some((team, number)) { drill.hang(:at(team, number)) }
+    finish_end(edit drill)
+    uncleared.append(drill.current.mistakes())
+    uncleared.retain(cause => not drill.learner.has_cleared(cause))
+
+    drill.advance(turn.seed)
+    latest = uncleared.last() else continue
+    expect latest == drill.current.count_lesson or latest == drill.current.hang_lesson
+  }
+}

@@ -1,0 +1,51 @@
+// One end of the drill: its stones, what it tests, and the wrong answers that it got.
+import random { Rng }
+import ./board { Board, Hook }
+import ./confusion { Confusion }
+import ./house { House, Stone }
+import ./layout
+import ./learner { Learner }
+import ./plan { plan_end }
+import ./score { Score }
+
+pub data WrongCall { call: Score, cause: Confusion }
+pub data WrongHook { hook: Hook, cause: Confusion }
+
+pub data End {
+  house: House,
+  count_lesson: Confusion,
+  hang_lesson: Confusion,
+  wrong_calls: List<WrongCall> = [],
+  wrong_hooks: List<WrongHook> = [],
+  // This is false for an end that a teammate hung before the player took over the board.
+  is_players: Bool = true,
+}
+
+pub fn End.deal(board: Board, learner: Learner, edit rng: Rng) -> End {
+  claim board.has_room_for(result.house.score())
+
+  planned = plan_end(board, learner.priorities(edit rng), edit rng)
+  house = layout.lay_out(planned.score, planned.count_lesson, edit rng)
+  if not board.has_room_for(house.score()) { panic("a plan always fits the board") }
+  End { house, count_lesson: planned.count_lesson, hang_lesson: planned.hang_lesson }
+}
+
+// Everyone's first end. There's no mistake to build on yet, so it tests the commonest one.
+pub fn End.opening() -> End {
+  stones = [
+    Stone { team: :yellow, distance: 238, bearing: 190 },
+    Stone { team: :red, distance: 78, bearing: 235 },
+    Stone { team: :yellow, distance: 112, bearing: 120 },
+    Stone { team: :red, distance: 240, bearing: 150 },
+    Stone { team: :red, distance: 156, bearing: 315 },
+    Stone { team: :yellow, distance: 128, bearing: 40 },
+    Stone { team: :red, distance: 28, bearing: 50 },
+  ]
+  house = House.of(stones) else panic("the opening house is clear")
+  End { house, count_lesson: :past_opponent, hang_lesson: :hung_at_end }
+}
+
+// The causes of its wrong answers, in the order that they were given.
+pub fn End.mistakes(self) -> List<Confusion> {
+  @wrong_calls.map(wrong => wrong.cause) + @wrong_hooks.map(wrong => wrong.cause)
+}
