@@ -1,0 +1,40 @@
+.pad { display: grid; gap: 0.6rem; container-type: inline-size }
+
+.calls {
+  display: grid;
+  grid-template-columns: 3.4rem repeat(8, minmax(0, 1fr));
+  gap: 0.3rem;
+  align-items: center;
+}
+
+.name { font-weight: 700 }
+
+/* Each button is a little stone. */
+.points {
+  display: grid;
+  place-content: center;
+  width: 100%;
+  min-height: 0;
+  aspect-ratio: 1;
+  padding: 0;
+  border: 3px solid #c3cad3;
+  border-radius: 50%;
+  background: var(--team);
+  color: var(--on-team);
+  font-size: 1.2rem;
+  font-weight: 800;
+  transition: scale 120ms;
+}
+
+.blank { min-height: 2.75rem; border: 1px solid #6584ab; border-radius: 2rem; background: #1f3b5e }
+.tried { opacity: 0.35; text-decoration: line-through }
+
+@media (hover: hover) {
+  .points:not(.tried):hover { scale: 1.12 }
+  .blank:hover { background: var(--panel-edge) }
+}
+
+@container (width < 24rem) {
+  .calls { grid-template-columns: repeat(8, minmax(0, 1fr)); gap: 0.1rem 0.2rem }
+  .name { grid-column: 1 / -1; font-size: 0.8rem }
+}
