@@ -15,3 +15,4 @@ main {
 
 .house-area { grid-area: house }
 .coach-area { grid-area: coach; display: grid }
+.board-area { grid-area: board }

@@ -1,5 +1,6 @@
-import ./call_pad { CallPad }
+import ./coach { Coach }
 import ./house_picture { HousePicture }
+import ./scoreboard { Scoreboard }
 import ./session
 
 view Page() {
@@ -9,13 +10,13 @@ view Page() {
     </header>
     <main>
       <div class="house-area"><HousePicture house={session.drill.current.house}/></div>
-      <div class="coach-area panel">
-        if session.drill.stage == :counting {
-          tried = session.drill.current.wrong_calls.map(wrong => wrong.call)
-          <CallPad tried={tried} on.call={session.call(value)}/>
-        } else {
-          <h2>{session.drill.score().label()}</h2>
-        }
+      <div class="coach-area"><Coach drill={session.drill}/></div>
+      <div class="board-area">
+        <Scoreboard
+          board={session.drill.board}
+          is_open={session.drill.stage == :hanging}
+          on.hang={session.hang(value)}
+        />
       </div>
     </main>
   </div>

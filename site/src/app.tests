@@ -1,5 +1,5 @@
 import test_tabs { css, open_tab }
-import ./player { drawn_distances }
+import ./player { cards, drawn_distances, headline, play_end }
 
 with test_tabs
 
@@ -20,5 +20,42 @@ test "a wrong call is struck out, and the right one is taken" {
   tab.click("Red scores 3")
   expect tab.texts(css(".tried")) == ["3"]
   tab.click("Red scores 2")
-  expect not tab.is_visible("Red scores 3")
+  expect headline(tab) == "Red scores 2. Where does card 1 hang?"
+}
+
+test "the card can be hung only after the count, and stays only on the right hook" {
+  tab = open_tab("/")
+  expect tab.texts(css(".half .numbers span")) == List.filled_by(16, index => "{index + 1}")
+  expect tab.is_disabled("Red 2")
+  tab.click("Red scores 2")
+  tab.click("Yellow 2")
+  expect tab.count(css(".board .end-card")) == 0 and not tab.is_visible("Next end")
+  tab.click("Red 2")
+  expect cards(tab, "Red") == [("1", 2)] and tab.is_visible("Next end")
+  expect headline(tab) == "The board reads Red 2, Yellow 0."
+}
+
+test "through a whole game, the board carries the totals of the stones that were drawn" {
+  set_time_limit(120s)
+  tab = open_tab("/")
+  var red = List<(Text, Int)>(), yellow = List<(Text, Int)>(), blanks = List<Text>()
+  for end in 1..=8 {
+    if end > 1 { tab.click("Next end") }
+    expect tab.texts(css("#end-number")) == ["End {end} of 8"]
+    count = play_end(tab)
+    match count.team {
+      "Red" => red.push(("{end}", (red.last()?.1 else 0) + count.points))
+      "Yellow" => yellow.push(("{end}", (yellow.last()?.1 else 0) + count.points))
+      else => blanks.push("{end}")
+    }
+
+    expect cards(tab, "Red") == red and cards(tab, "Yellow") == yellow
+    expect tab.texts(css("#hook-blank .end-card")) == blanks
+  }
+
+  expect not blanks.is_empty()
+  expect headline(tab)
+    == "Final score: Red {red.last()?.1 else 0}, Yellow {yellow.last()?.1 else 0}."
+  tab.click("Play another game")
+  expect tab.count(css(".board .end-card")) == 0 and tab.is_visible("End 1 of 8")
 }

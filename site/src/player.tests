@@ -14,3 +14,51 @@ pub fn drawn_distances(tab: BrowserTab, team: Str) -> List<F64> {
 }
 
 fn number(attribute: Text?) -> F64 { attribute?.to_float() else panic("it isn't a number") }
+
+pub data Count { team: Text, points: Int }
+
+// Counts the stones as they're drawn. A blank end has no points.
+pub fn count_by_eye(tab: BrowserTab) -> Count {
+  for (team, rival) in [("Red", "Yellow"), ("Yellow", "Red")] {
+    limit = min(drawn_distances(tab, rival).first() else 198.0, 198.0)
+    points = drawn_distances(tab, team).count(distance => distance < limit)
+    if points > 0 { return Count { team, points } }
+  }
+
+  Count { team: "Nobody", points: 0 }
+}
+
+pub fn Count.button(self) -> Text {
+  if @points == 0 { "Nobody scores" } else { "{@team} scores {@points}" }
+}
+
+pub fn hook(team: Str, total: Int) -> Text { css("#hook-{team.lower_ascii()}-{total}") }
+
+// A team's cards from left to right, each with the painted number that it hangs at.
+pub fn cards(tab: BrowserTab, team: Str) -> List<(Text, Int)> {
+  var found = List<(Text, Int)>()
+  for total in 1..=16 {
+    for card in tab.texts(css("#hook-{team.lower_ascii()}-{total} .end-card")) {
+      found.push((card, total))
+    }
+  }
+
+  found
+}
+
+pub fn total_on_board(tab: BrowserTab, team: Str) -> Int { cards(tab, team).last()?.1 else 0 }
+
+pub fn right_hook(tab: BrowserTab, count: Count) -> Text {
+  if count.points == 0 { return css("#hook-blank") }
+  hook(count.team, total_on_board(tab, count.team) + count.points)
+}
+
+// Counts the end and hangs its card, with no mistakes.
+pub fn play_end(tab: BrowserTab) -> ignorable Count {
+  count = count_by_eye(tab)
+  tab.click(count.button())
+  tab.click(right_hook(tab, count))
+  count
+}
+
+pub fn headline(tab: BrowserTab) -> Text { tab.texts(css(".coach h2")).join("") }

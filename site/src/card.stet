@@ -1,0 +1,4 @@
+// The card that stands for an end.
+pub view Card(end: Int) {
+  <span class="end-card">"{end}"</span>
+}

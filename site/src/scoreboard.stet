@@ -1,0 +1,76 @@
+// The club scoreboard, with a button for each hook.
+import ./board { Board, Hook, last_number }
+import ./card { Card }
+import ./score { Team }
+
+// The board is drawn in two halves, so that a phone can put one below the other.
+const half = last_number / 2
+
+pub view Scoreboard(board: Board, is_open: Bool, on.hang: Hook) {
+  <section class="board" class.open={is_open} aria-label="Scoreboard">
+    <div class="names" aria-hidden="true">
+      <span class="band team-red">"Red"</span>
+      <span class="numbers"></span>
+      <span class="band team-yellow">"Yellow"</span>
+    </div>
+    for first in [1, half + 1] {
+      <div class="half">
+        <Band board={board} team={:red} first={first} is_open={is_open} on.hang={on.hang(value)}/>
+        <div class="numbers" aria-hidden="true">
+          for number in first..first + half { <span>"{number}"</span> }
+        </div>
+        <Band
+          board={board}
+          team={:yellow}
+          first={first}
+          is_open={is_open}
+          on.hang={on.hang(value)}
+        />
+      </div>
+    }
+    <div class="rail">
+      <HookButton board={board} hook={:blank} is_open={is_open} on.hang={on.hang(:blank)}/>
+    </div>
+  </section>
+}
+
+view Band(board: Board, team: Team, first: Int, is_open: Bool, on.hang: Hook) {
+  <div class="band team-{team.name}">
+    for number in first..first + half {
+      hook = Hook.at(team, number)
+      <HookButton board={board} hook={hook} is_open={is_open} on.hang={on.hang(hook)}/>
+    }
+  </div>
+}
+
+view HookButton(board: Board, hook: Hook, is_open: Bool, on.hang) {
+  cards = board.cards_on(hook)
+
+  <button
+    id="hook-{slug(hook)}"
+    class="plain hook"
+    aria-label={describe(hook, cards)}
+    disabled={not is_open}
+    on.click={on.hang()}
+  >
+    if hook == :blank { <span class="rail-name">"Blank ends"</span> }
+    for end in cards { <Card end={end}/> }
+  </button>
+}
+
+pub fn slug(hook: Hook) -> Text {
+  match hook {
+    :blank => "blank"
+    :at(team, number) => "{team.name}-{number}"
+  }
+}
+
+fn describe(hook: Hook, cards: [Int]) -> Text {
+  var words: Text = match hook {
+    :blank => "Blank ends"
+    :at(team, number) => "{team.label} {number}"
+  }
+
+  for end in cards { words.add(", has card {end}") }
+  words
+}
