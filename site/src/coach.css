@@ -9,3 +9,21 @@
 h2 { font-size: 1.8rem; line-height: 1.15 }
 
 .next { min-height: 3rem; border-radius: 2rem; font-size: 1.05rem; font-weight: 700 }
+
+.tone-hint { --tone: var(--hint) }
+.tone-wrong { --tone: var(--wrong) }
+.tone-right { --tone: var(--right) }
+
+.advice {
+  display: grid;
+  gap: 0.3rem;
+  padding: 0.75rem 0.9rem;
+  border: 1px solid color-mix(in srgb, var(--tone) 45%, transparent);
+  border-radius: 10px;
+  background: color-mix(in srgb, var(--tone) 9%, var(--night));
+  font-size: 1rem;
+  line-height: 1.4;
+}
+
+h3 { display: flex; align-items: center; gap: 0.4rem; color: var(--tone); font: 700 1rem var(--font-sans) }
+.giveaway { font-weight: 700 }

@@ -1,5 +1,6 @@
 // The panel that asks each question and responds to the answer.
 import icons { Icon }
+import ./advice { Advice, advice_for, giveaway, headline }
 import ./board { ends_per_game }
 import ./call_pad { CallPad }
 import ./card { Card }
@@ -15,6 +16,7 @@ pub view Coach(drill: Drill) {
     </div>
     <div class="words" aria-live="polite">
       <h2>{headline(drill)}</h2>
+      if advice_for(drill) is some(note) { <AdviceNote advice={note} answer={giveaway(drill)}/> }
     </div>
     match drill.stage {
       :counting => <CallPad
@@ -30,12 +32,17 @@ pub view Coach(drill: Drill) {
   </section>
 }
 
-fn headline(drill: Drill) -> Text {
-  totals = "Red {drill.board.total(:red)}, Yellow {drill.board.total(:yellow)}"
-  match drill.stage {
-    :counting => "Who scores, and how many?"
-    :hanging => "{drill.score().label()}. Where does card {drill.end_number()} hang?"
-    :posted if drill.is_game_over() => "Final score: {totals}."
-    :posted => "The board reads {totals}."
-  }
+view AdviceNote(advice: Advice, answer: Text?) {
+  <div class="advice tone-{advice.tone.name}">
+    <h3>
+      match advice.tone {
+        :hint => <Icon name={icons.lightbulb}/>
+        :wrong => <Icon name={icons.rotate_ccw}/>
+        :right => <Icon name={icons.check}/>
+      }
+      {advice.title}
+    </h3>
+    <p class="reason">{advice.text}</p>
+    if answer is some(text) { <p class="giveaway">{text}</p> }
+  </div>
 }

@@ -1,9 +1,9 @@
 // The course of play: count an end, hang its card, and go on to the next.
 import random
 import ./board { Board, Hook }
-import ./confusion { diagnose_call, diagnose_hook }
+import ./confusion { Confusion, diagnose_call, diagnose_hook }
 import ./end { End, WrongCall, WrongHook }
-import ./learner { Learner }
+import ./learner { Help, Learner }
 import ./plan { is_ready_to_test }
 import ./score { Score }
 
@@ -33,6 +33,22 @@ pub fn Drill.end_number(self) -> Int {
 }
 
 pub fn Drill.is_game_over(self) -> Bool { @board.is_full() }
+
+// The confusion that the question in front of her was built to test.
+pub fn Drill.lesson(self) -> Confusion {
+  if @stage == :counting { @current.count_lesson } else { @current.hang_lesson }
+}
+
+pub fn Drill.help(self) -> Help { @learner.help_for(@lesson()) }
+
+// Whether she has got the question in front of her wrong more than once.
+pub fn Drill.is_stuck(self) -> Bool {
+  match @stage {
+    :counting => @current.wrong_calls.size > 1
+    :hanging => @current.wrong_hooks.size > 1
+    :posted => false
+  }
+}
 
 // Says who scored and how many. Giving the same wrong answer again isn't a second mistake.
 pub fn Drill.call(edit self, call: Score) {

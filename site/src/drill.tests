@@ -1,4 +1,3 @@
-import ./confusion { Confusion }
 import ./score { Team }
 
 fn finish_end(edit drill: Drill) {

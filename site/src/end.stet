@@ -45,6 +45,8 @@ pub fn End.opening() -> End {
   End { house, count_lesson: :past_opponent, hang_lesson: :hung_at_end }
 }
 
+pub fn End.is_opening(self) -> Bool { @house == End.opening().house }
+
 // The causes of its wrong answers, in the order that they were given.
 pub fn End.mistakes(self) -> List<Confusion> {
   @wrong_calls.map(wrong => wrong.cause) + @wrong_hooks.map(wrong => wrong.cause)

@@ -62,3 +62,5 @@ pub fn play_end(tab: BrowserTab) -> ignorable Count {
 }
 
 pub fn headline(tab: BrowserTab) -> Text { tab.texts(css(".coach h2")).join("") }
+
+pub fn advice_shown(tab: BrowserTab) -> Text { tab.texts(css(".advice .reason")).join("") }

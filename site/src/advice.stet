@@ -1,0 +1,70 @@
+// What the coach has to say at each point of the drill.
+import ./board { total_of }
+import ./confusion { Confusion }
+import ./drill { Drill }
+import ./explain { explain_call, explain_hook, explain_posting, rule_for }
+
+pub type Tone = hint | wrong | right
+pub data Advice { tone: Tone, title: Text, text: Text }
+
+pub fn headline(drill: Drill) -> Text {
+  totals = "Red {drill.board.total(:red)}, Yellow {drill.board.total(:yellow)}"
+  match drill.stage {
+    :counting => "Who scores, and how many?"
+    :hanging => "{drill.score().label()}. Where does card {drill.end_number()} hang?"
+    :posted if drill.is_game_over() => "Final score: {totals}."
+    :posted => "The board reads {totals}."
+  }
+}
+
+// Returns none for a question that she's meant to answer unaided.
+pub fn advice_for(drill: Drill) -> Advice? {
+  if drill.stage == :posted {
+    title = if drill.current.mistakes().is_empty() { "Right the first time" } else { "That's it" }
+    return Advice { tone: :right, title, text: posting(drill) }
+  }
+
+  if correction(drill) is some(text) {
+    return Advice { tone: :wrong, title: "Not quite. Try again", text }
+  }
+
+  if drill.help() != :unaided { return practice(drill.lesson()) }
+  if drill.current.is_opening() { return welcome(drill) }
+  none
+}
+
+// The answer itself, for someone who is stuck.
+pub fn giveaway(drill: Drill) -> Text? {
+  if not drill.is_stuck() { return none }
+  if drill.stage == :hanging { return posting(drill) }
+  answer: Text = if drill.score() == :blank { "Nobody scores" } else { drill.score().label() }
+  "{answer}. Choose that to go on."
+}
+
+fn correction(drill: Drill) -> Text? {
+  end = drill.current
+  if drill.stage == :counting { return explain_call(end.house, try end.wrong_calls.last()) }
+  explain_hook(drill.board, drill.score(), try end.wrong_hooks.last())
+}
+
+fn practice(lesson: Confusion) -> Advice {
+  Advice { tone: :hint, title: "Practice: {lesson.skill}", text: rule_for(lesson) }
+}
+
+fn welcome(drill: Drill) -> Advice {
+  if drill.stage == :counting {
+    text = "The last stone has stopped. A stone counts if it's in or touching the rings, and "
+      + "nearer the center than every stone of the other color."
+    return Advice { tone: :hint, title: "You've been left to hang the score", text }
+  }
+
+  text = "On a club board the painted numbers are running totals, and the cards are the ends. "
+    + "Hang this one in the scoring team's row, at their total."
+  Advice { tone: :hint, title: "Now for the backward part", text }
+}
+
+fn posting(drill: Drill) -> Text {
+  (score, end) = (drill.score(), drill.end_number())
+  had = if score is :scored(team, _) { total_of(drill.board.ends[..end - 1], team) } else { 0 }
+  explain_posting(score, had, end)
+}

@@ -1,0 +1,40 @@
+import test_tabs { css, open_tab }
+import ./player { advice_shown, play_end }
+
+with test_tabs
+
+test "a wrong call is explained, and a second one is given the answer" {
+  tab = open_tab("/")
+  tab.double_click("Red scores 3")
+  expect advice_shown(tab).contains("counted past Yellow's nearest stone. Red has 3 in the house")
+  expect tab.texts(css(".giveaway")).is_empty() and tab.is_disabled("Red 3")
+
+  tab.click("Yellow scores 2")
+  expect advice_shown(tab).contains("The stone nearest the center is Red's")
+  expect tab.texts(css(".giveaway")) == ["Red scores 2. Choose that to go on."]
+  tab.click("Red scores 2")
+  expect tab.texts(css(".giveaway")).is_empty()
+}
+
+test "a wrong hook is explained, and a second one is given the answer" {
+  tab = open_tab("/")
+  answer = "Red had 0 and scored 2, so card 1 hangs at 2 in Red's row."
+  tab.click("Red scores 2")
+  tab.click("Red 1")
+  expect advice_shown(tab).contains("The card already says that it's end 1.")
+  tab.click("Blank ends")
+  expect tab.texts(css(".giveaway")) == [answer]
+  tab.click("Red 2")
+  expect advice_shown(tab) == answer and tab.is_visible("That's it")
+}
+
+test "the rule is repeated for two ends after a mistake, and then no more" {
+  tab = open_tab("/")
+  tab.click("Red scores 3")
+  rule = "Count outward from the center, and stop at the other team's first stone."
+  for expected in [rule, rule, ""] {
+    play_end(tab)
+    tab.click("Next end")
+    expect advice_shown(tab) == expected
+  }
+}

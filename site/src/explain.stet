@@ -1,0 +1,86 @@
+// The words for each rule and each mistake.
+import ./board { Board }
+import ./confusion { Confusion }
+import ./end { WrongCall, WrongHook }
+import ./house { House }
+import ./score { Score, Team }
+
+// The rule that clears up a confusion, in words that fit any end.
+pub table rule_for(confusion: Confusion) -> Str {
+  :wrong_scorer      => "Find the stone nearest the center first. Only its team can score."
+  :past_opponent     => "Count outward from the center, and stop at the other team's first stone."
+  :missed_biter      => "Check the edge. A stone that just touches the outer ring is in the house."
+  :counted_outside   => "If white ice shows between a stone and the outer ring, that stone is out."
+  :miscounted_stones => "Each stone that counts is worth one point, whichever ring it's in."
+  :hung_at_points    => "The painted numbers are totals. Add this end's points to what the team had."
+  :hung_at_end       => "The card says which end it was. Where it hangs says the team's total."
+  :wrong_row         => "The card goes in the row of the team that scored. The other team gets no card."
+  :wrong_total       => "Count on from the scoring team's own total, and ignore the other row."
+  :miscounted_hooks  => "Move one hook for each point, beginning with the hook after the old total."
+  :misplaced_blank   => "A card goes under Blank ends only when nobody scores."
+}
+
+pub fn explain_call(house: House, wrong: WrongCall) -> Text {
+  :scored(team, points) = house.score()
+    else return "Close isn't enough. White ice shows between every one of these stones and the rings."
+
+  (scorer, rival) = (team.label, team.other().label)
+  match wrong.cause {
+    :wrong_scorer => why_not(house, wrong.call, team)
+      + " The stone nearest the center is {scorer}'s, so {scorer} scores."
+    :past_opponent => "It looks like you counted past {rival}'s nearest stone. {scorer} has "
+      + "{house.stones_in(team)} in the house, but only those nearer than that one count."
+    :missed_biter => "It looks like you missed the stone on the edge. It touches the outer ring, "
+      + "and touching is enough. Curlers call it a biter."
+    :counted_outside =>
+      "It looks like you counted a stone that's off the rings. " + rule_for(:counted_outside)
+    :miscounted_stones if wrong.call.points_for(team) < points => "{scorer} does score, but you "
+      + "stopped early. Keep counting until you meet a {rival} stone or leave the rings."
+    else => "{scorer} doesn't have that many stones in play. " + rule_for(:miscounted_stones)
+  }
+}
+
+fn why_not(house: House, call: Score, scorer: Team) -> Text {
+  rival = scorer.other()
+  if call == :blank {
+    return "An end is blank only when no stone touches the rings."
+  }
+
+  if house.stones_in(rival) > house.stones_in(scorer) {
+    return "{rival.label} has more stones in the house, but that doesn't decide it."
+  }
+
+  "Only one team scores in an end."
+}
+
+pub fn explain_hook(board: Board, score: Score, wrong: WrongHook) -> Text {
+  :scored(team, points) = score
+    else return "Nobody scored, so neither total moves. The card goes to the side, under Blank ends."
+
+  (scorer, rival) = (team.label, team.other().label)
+  mistake: Text = match wrong.cause {
+    :hung_at_points => "{points} is this end's points, but the painted numbers are running totals."
+    :hung_at_end => "The card already says that it's end {board.next_end()}. The painted numbers "
+      + "aren't ends, they're running totals."
+    :wrong_row => "That's {rival}'s row, and {scorer} scored."
+    :wrong_total => "It looks like you added to {rival}'s total of {board.total(team.other())}."
+    :misplaced_blank => "Blank ends are those in which nobody scores, and {scorer} scored."
+    else => "That's the right row, but the wrong hook. Each point moves the card one hook along."
+  }
+
+  had = board.total(team)
+  if had == 0 {
+    return "{mistake} {scorer} had no points, so count {points} from the start."
+  }
+
+  "{mistake} {scorer} already had {had}, so count {points} on from there."
+}
+
+// Where the card for `end` belongs, given the total that the scorer `had` before it.
+pub fn explain_posting(score: Score, had: Int, end: Int) -> Text {
+  match score {
+    :blank => "Nobody scored, so card {end} hangs under Blank ends."
+    :scored(team, points) => "{team.label} had {had} and scored {points}, so card {end} hangs at "
+      + "{had + points} in {team.label}'s row."
+  }
+}
