@@ -1,7 +1,14 @@
 import ./coach { Coach }
 import ./house_picture { HousePicture }
-import ./scoreboard { Scoreboard }
+import ./marks { hook_marks, house_marks }
+import ./scoreboard { Display, Scoreboard }
 import ./session
+
+live display = Display {
+  board: session.drill.board,
+  marks: hook_marks(session.drill),
+  is_open: session.drill.stage == :hanging,
+}
 
 view Page() {
   <div class="page dark">
@@ -9,14 +16,12 @@ view Page() {
       <h1><img src="/stone.svg" alt=""/>"Hang the Score"</h1>
     </header>
     <main>
-      <div class="house-area"><HousePicture house={session.drill.current.house}/></div>
+      <div class="house-area">
+        <HousePicture house={session.drill.current.house} marks={house_marks(session.drill)}/>
+      </div>
       <div class="coach-area"><Coach drill={session.drill}/></div>
       <div class="board-area">
-        <Scoreboard
-          board={session.drill.board}
-          is_open={session.drill.stage == :hanging}
-          on.hang={session.hang(value)}
-        />
+        <Scoreboard display={@display} on.hang={session.hang(value)}/>
       </div>
     </main>
   </div>

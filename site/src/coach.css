@@ -8,6 +8,9 @@
 .words { display: flex; flex: 1; flex-direction: column; gap: 0.8rem }
 h2 { font-size: 1.8rem; line-height: 1.15 }
 
+.close-ups { display: flex; gap: 1rem }
+.close-ups:empty { display: none }
+
 .next { min-height: 3rem; border-radius: 2rem; font-size: 1.05rem; font-weight: 700 }
 
 .tone-hint { --tone: var(--hint) }

@@ -4,7 +4,9 @@ import ./advice { Advice, advice_for, giveaway, headline }
 import ./board { ends_per_game }
 import ./call_pad { CallPad }
 import ./card { Card }
+import ./close_up { CloseUp }
 import ./drill { Drill }
+import ./marks { house_marks }
 import ./session
 
 pub view Coach(drill: Drill) {
@@ -17,6 +19,9 @@ pub view Coach(drill: Drill) {
     <div class="words" aria-live="polite">
       <h2>{headline(drill)}</h2>
       if advice_for(drill) is some(note) { <AdviceNote advice={note} answer={giveaway(drill)}/> }
+      <div class="close-ups">
+        for stone in house_marks(drill).close_ups key stone { <CloseUp stone={stone}/> }
+      </div>
     </div>
     match drill.stage {
       :counting => <CallPad

@@ -1,9 +1,10 @@
 // The house as it's seen from above.
 import ./house { House, Stone }
 import ./ice { Rings, StoneShape }
+import ./marks { HouseMarks }
 import ./sheet { back_edge, front_edge, half_width }
 
-pub view HousePicture(house: House) {
+pub view HousePicture(house: House, marks: HouseMarks) {
   <svg
     id="house"
     viewBox="-{half_width} {back_edge} {2 * half_width} {front_edge - back_edge}"
@@ -11,10 +12,43 @@ pub view HousePicture(house: House) {
     aria-label={describe(house)}
   >
     <Rings/>
+    if marks.cutoff is some(stone) { <Cutoff radius={stone.distance}/> }
     for index, stone in house.stones key stone {
-      <g class="sliding" style.animation-delay="{index * 35}ms"><StoneShape stone={stone}/></g>
+      <g
+        class="sliding"
+        class.faded={marks.counted is some(counted) and not counted.has(stone)}
+        style.animation-delay="{index * 35}ms"
+      >
+        <StoneShape stone={stone}/>
+      </g>
+    }
+    for stone in marks.arrowed key stone {
+      // The arrow points in from the far side, so that it never hides a gap at the outer ring.
+      <path
+        class="arrow"
+        d="M0 -19l-9 -15h18z"
+        transform="rotate({stone.bearing}) translate(0 -{stone.distance})"
+      />
+    }
+    if marks.counted is some(counted) {
+      for index, stone in counted key stone { <Rank stone={stone} rank={index + 1}/> }
     }
   </svg>
+}
+
+// The shade is one very wide stroke, which begins at the cutoff and runs off the picture.
+view Cutoff(radius: Int) {
+  <circle class="shade" r={radius + half_width} stroke-width={2 * half_width}/>
+  <circle class="cutoff" r={radius}/>
+}
+
+view Rank(stone: Stone, rank: Int) {
+  point = sheet.position(stone)
+
+  <g class="rank team-{stone.team.name}" style.animation-delay="{(rank - 1) * 160}ms">
+    <circle cx={point.x} cy={point.y} r="12"/>
+    <text x={point.x} y={point.y}>"{rank}"</text>
+  </g>
 }
 
 // Gives a screen reader all that the eye would get, and still leaves the counting to the player.

@@ -54,6 +54,16 @@
   box-shadow: 0 1px 2px #000a;
 }
 
+.hook-mark {
+  position: absolute;
+  bottom: 0.3rem;
+  padding: 0.2rem 0.45rem;
+  border-radius: 1rem;
+  background: var(--ink);
+  color: white;
+  font: 700 0.95rem / 1 var(--font-sans);
+}
+
 .rail { display: grid; border-left: 6px solid #8a592b }
 
 .rail .hook {

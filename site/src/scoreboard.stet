@@ -6,8 +6,11 @@ import ./score { Team }
 // The board is drawn in two halves, so that a phone can put one below the other.
 const half = last_number / 2
 
-pub view Scoreboard(board: Board, is_open: Bool, on.hang: Hook) {
-  <section class="board" class.open={is_open} aria-label="Scoreboard">
+// What every hook needs to know in order to draw itself.
+pub data Display { board: Board, marks: Map<Hook, Text>, is_open: Bool }
+
+pub view Scoreboard(display: Display, on.hang: Hook) {
+  <section class="board" class.open={display.is_open} aria-label="Scoreboard">
     <div class="names" aria-hidden="true">
       <span class="band team-red">"Red"</span>
       <span class="numbers"></span>
@@ -15,46 +18,39 @@ pub view Scoreboard(board: Board, is_open: Bool, on.hang: Hook) {
     </div>
     for first in [1, half + 1] {
       <div class="half">
-        <Band board={board} team={:red} first={first} is_open={is_open} on.hang={on.hang(value)}/>
+        <Band display={display} team={:red} first={first} on.hang={on.hang(value)}/>
         <div class="numbers" aria-hidden="true">
           for number in first..first + half { <span>"{number}"</span> }
         </div>
-        <Band
-          board={board}
-          team={:yellow}
-          first={first}
-          is_open={is_open}
-          on.hang={on.hang(value)}
-        />
+        <Band display={display} team={:yellow} first={first} on.hang={on.hang(value)}/>
       </div>
     }
-    <div class="rail">
-      <HookButton board={board} hook={:blank} is_open={is_open} on.hang={on.hang(:blank)}/>
-    </div>
+    <div class="rail"><HookButton display={display} hook={:blank} on.hang={on.hang(:blank)}/></div>
   </section>
 }
 
-view Band(board: Board, team: Team, first: Int, is_open: Bool, on.hang: Hook) {
+view Band(display: Display, team: Team, first: Int, on.hang: Hook) {
   <div class="band team-{team.name}">
     for number in first..first + half {
       hook = Hook.at(team, number)
-      <HookButton board={board} hook={hook} is_open={is_open} on.hang={on.hang(hook)}/>
+      <HookButton display={display} hook={hook} on.hang={on.hang(hook)}/>
     }
   </div>
 }
 
-view HookButton(board: Board, hook: Hook, is_open: Bool, on.hang) {
-  cards = board.cards_on(hook)
+view HookButton(display: Display, hook: Hook, on.hang) {
+  cards = display.board.cards_on(hook)
 
   <button
     id="hook-{slug(hook)}"
     class="plain hook"
     aria-label={describe(hook, cards)}
-    disabled={not is_open}
+    disabled={not display.is_open}
     on.click={on.hang()}
   >
     if hook == :blank { <span class="rail-name">"Blank ends"</span> }
     for end in cards { <Card end={end}/> }
+    if display.marks.get(hook) is some(mark) { <span class="hook-mark">{mark}</span> }
   </button>
 }
 

@@ -1,0 +1,42 @@
+import test_tabs { css, open_tab }
+import ./player { count_by_eye, drawn_distances, hook, play_end, total_on_board }
+import ./samples { house_of, red, yellow }
+
+test "each confusion points to the stones that clear it up" {
+  house = house_of([yellow(208), red(190), red(40), red(210), red(240)])
+  expect point_out(:wrong_scorer, house) == HouseMarks { arrowed: [red(40)] }
+  expect point_out(:missed_biter, house)
+    == HouseMarks { arrowed: [red(190)], close_ups: [red(190), red(210)] }
+  expect point_out(:counted_outside, house).arrowed == [red(210), red(240)]
+}
+
+test "the cutoff is drawn for the mistake and the next end, and then no more" with test_tabs {
+  tab = open_tab("/")
+  expect tab.count(css(".cutoff")) == 0
+  tab.click("Red scores 3")
+  expect tab.attribute(css(".cutoff"), "r") == "112" and tab.count(css(".rank")) == 0
+  play_end(tab)
+  expect tab.texts(css(".rank")) == ["1", "2"] and tab.count(css(".faded")) == 5
+
+  tab.click("Next end")
+  rival = if count_by_eye(tab).team == "Red" { "Yellow" } else { "Red" }
+  expect tab.attribute(css(".cutoff"), "r") == drawn_distances(tab, rival)[0].to_fixed(0)
+  play_end(tab)
+  tab.click("Next end")
+  expect tab.count(css(".cutoff, .arrow, .rank, .faded")) == 0
+}
+
+test "after a wrong hook, the points are counted out along the row" with test_tabs {
+  tab = open_tab("/")
+  play_end(tab)
+  tab.click("Next end")
+  count = count_by_eye(tab)
+  tab.click(count.button())
+  expect tab.count(css(".hook-mark")) == 0
+
+  tab.click(hook(count.team, 16))
+  had = total_on_board(tab, count.team)
+  expect had == 2 and tab.count(css(".hook-mark")) == count.points + 1
+  expect tab.texts(hook(count.team, had + count.points)) == ["+{count.points}"]
+  expect tab.texts(hook(count.team, 16)) == ["✕"]
+}
