@@ -22,6 +22,9 @@ body {
   background: radial-gradient(90rem 36rem at 50% -8rem, #1c3f68, transparent) no-repeat var(--night);
 }
 
+h1, h2, h3, p { margin: 0 }
+h2 { font-family: var(--font-heading); letter-spacing: 0 }
+
 /* Anything that belongs to a team takes its colors from these. */
 .team-red { --team: var(--red); --team-dark: #8f170c; --on-team: white }
 .team-yellow { --team: var(--yellow); --team-dark: #8a6500; --on-team: var(--ink) }

@@ -3,11 +3,11 @@ import ./house { Stone }
 import ./ice { Rings, StoneShape }
 import ./sheet
 
-const reach = 32.0
+const reach = 24.0
 
 pub view CloseUp(stone: Stone) {
   // The glass is held a little toward the rings, where the gap or the overlap is.
-  middle = sheet.point_at(stone.distance - 8, stone.bearing)
+  middle = sheet.point_at(stone.distance - 9, stone.bearing)
 
   <figure class="close-up">
     <svg

@@ -14,19 +14,16 @@ pub view HousePicture(house: House, marks: HouseMarks) {
     <Rings/>
     if marks.cutoff is some(stone) { <Cutoff radius={stone.distance}/> }
     for index, stone in house.stones key stone {
-      <g
-        class="sliding"
-        class.faded={marks.counted is some(counted) and not counted.has(stone)}
-        style.animation-delay="{index * 35}ms"
-      >
-        <StoneShape stone={stone}/>
+      is_faded = marks.counted is some(counted) and not counted.has(stone)
+      <g class="sliding" style.animation-delay="{index * 35}ms">
+        <StoneShape stone={stone} is_faded={is_faded}/>
       </g>
     }
     for stone in marks.arrowed key stone {
       // The arrow points in from the far side, so that it never hides a gap at the outer ring.
       <path
         class="arrow"
-        d="M0 -19l-9 -15h18z"
+        d="M0 -13l-9 -13h5.5v-11h7v11h5.5z"
         transform="rotate({stone.bearing}) translate(0 -{stone.distance})"
       />
     }

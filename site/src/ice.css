@@ -9,3 +9,6 @@
 .cap { fill: var(--team) }
 .handle { fill: var(--team); stroke: var(--team-dark); stroke-width: 1.1 }
 .gleam { stroke: white; stroke-width: 1; stroke-linecap: round; opacity: 0.65 }
+
+/* A veil keeps the team's color, where a see-through red stone would turn purple on the blue. */
+.faded { fill: white; opacity: 0.45 }

@@ -14,7 +14,7 @@ pub view Rings() {
 
 // A stone has no shadow, and its rim is drawn inside its radius. Either would blur whether it
 // touches the rings.
-pub view StoneShape(stone: Stone) {
+pub view StoneShape(stone: Stone, is_faded: Bool = false) {
   point = sheet.position(stone)
 
   <g class="stone team-{stone.team.name}">
@@ -25,5 +25,8 @@ pub view StoneShape(stone: Stone) {
       <rect class="handle" x="-7.5" y="-2.4" width="15" height="4.8" rx="2.4"/>
       <path class="gleam" d="M-5 -0.6H3"/>
     </g>
+    if is_faded {
+      <circle class="faded" cx={point.x} cy={point.y} r={stone_radius}/>
+    }
   </g>
 }

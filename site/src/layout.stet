@@ -9,8 +9,8 @@ import ./sheet
 data Band { nearest: Distance, farthest: Distance }
 
 const rings = Band { nearest: 10, farthest: 165 }
-const biting = Band { nearest: 186, farthest: 191 }
-const just_off = Band { nearest: 206, farthest: 212 }
+const biting = Band { nearest: 189, farthest: 192 }
+const just_off = Band { nearest: 205, farthest: 209 }
 const guarding = Band { nearest: 230, farthest: 252 }
 
 // Even two of a team's stones differ by this much, which leaves room for both near the center.
