@@ -7,6 +7,15 @@ pub const last_number = 16
 // Each team has a hook at every painted number. Cards for blank ends share a rail at the side.
 pub type Hook = blank | at(team: Team, number: Int)
 
+pub fn Hook.all_on_board() -> List<Hook> {
+  var hooks: List<Hook> = [:blank]
+  for team in Team.all {
+    for number in 1..=last_number { hooks.push(:at(team, number)) }
+  }
+
+  hooks
+}
+
 pub type Board { pub readonly ends: List<Score> }
   claim @ends.size <= ends_per_game
   // No total runs off the end of the board.

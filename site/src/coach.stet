@@ -3,7 +3,7 @@ import icons { Icon }
 import ./advice { Advice, advice_for, giveaway, headline }
 import ./board { ends_per_game }
 import ./call_pad { CallPad }
-import ./card { Card }
+import ./card_in_hand { CardInHand }
 import ./close_up { CloseUp }
 import ./drill { Drill }
 import ./marks { house_marks }
@@ -28,7 +28,7 @@ pub view Coach(drill: Drill) {
         tried={drill.current.wrong_calls.map(wrong => wrong.call)}
         on.call={session.call(value)}
       />
-      :hanging => <Card end={drill.end_number()}/>
+      :hanging => <CardInHand end={drill.end_number()} on.hang={session.hang(value)}/>
       :posted => <button class="primary next" autofocus on.click={session.advance()}>
         if drill.is_game_over() { "Play another game" } else { "Next end" }
         <Icon name={icons.arrow_right}/>

@@ -1,0 +1,12 @@
+.hand {
+  --card-size: 2.6rem;
+  display: flex;
+  align-items: center;
+  gap: 1rem;
+  color: var(--soft-text);
+  font-size: 1rem;
+}
+
+#card-in-hand { position: relative; z-index: 2; cursor: grab; touch-action: none; user-select: none }
+#carried-card { transition: translate 200ms, scale 200ms }
+#carried-card.held { scale: 0.65; cursor: grabbing; transition: scale 200ms }
