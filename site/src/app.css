@@ -16,3 +16,4 @@ main {
 .house-area { grid-area: house }
 .coach-area { grid-area: coach; display: grid }
 .board-area { grid-area: board }
+.skills-area { grid-area: skills; display: grid }

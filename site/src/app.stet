@@ -3,6 +3,7 @@ import ./house_picture { HousePicture }
 import ./marks { hook_marks, house_marks }
 import ./scoreboard { Display, Scoreboard }
 import ./session
+import ./skills { Skills }
 
 live display = Display {
   board: session.drill.board,
@@ -23,6 +24,7 @@ view Page() {
       <div class="board-area">
         <Scoreboard display={@display} on.hang={session.hang(value)}/>
       </div>
+      <div class="skills-area"><Skills learner={session.drill.learner}/></div>
     </main>
   </div>
 }

@@ -11,6 +11,7 @@ h2 { font-size: 1.8rem; line-height: 1.15 }
 .close-ups { display: flex; gap: 1rem }
 .close-ups:empty { display: none }
 
+.recap { display: grid; gap: 0.35rem; font-size: 1rem }
 .next { min-height: 3rem; border-radius: 2rem; font-size: 1.05rem; font-weight: 700 }
 
 .tone-hint { --tone: var(--hint) }

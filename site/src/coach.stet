@@ -8,6 +8,7 @@ import ./close_up { CloseUp }
 import ./drill { Drill }
 import ./marks { house_marks }
 import ./session
+import ./skills { SkillList }
 
 pub view Coach(drill: Drill) {
   <section class="coach panel" aria-label="Coach">
@@ -22,6 +23,12 @@ pub view Coach(drill: Drill) {
       <div class="close-ups">
         for stone in house_marks(drill).close_ups key stone { <CloseUp stone={stone}/> }
       </div>
+      if drill.stage == :posted {
+        <div class="recap">
+          <p class="eyebrow">"Skills in this end"</p>
+          <SkillList learner={drill.learner} confusions={drill.current.confusions_met()}/>
+        </div>
+      }
     </div>
     match drill.stage {
       :counting => <CallPad

@@ -51,3 +51,9 @@ pub fn End.is_opening(self) -> Bool { @house == End.opening().house }
 pub fn End.mistakes(self) -> List<Confusion> {
   @wrong_calls.map(wrong => wrong.cause) + @wrong_hooks.map(wrong => wrong.cause)
 }
+
+// The confusions that it was built to test, and any others that she showed on it.
+pub fn End.confusions_met(self) -> List<Confusion> {
+  shown = @mistakes()
+  Confusion.all.filter(one => one == @count_lesson or one == @hang_lesson or shown.has(one))
+}
