@@ -1,3 +1,5 @@
+import icons { Icon }
+import widgets/dialog
 import ./coach { Coach }
 import ./house_picture { HousePicture }
 import ./marks { hook_marks, house_marks }
@@ -11,10 +13,26 @@ live display = Display {
   is_open: session.drill.stage == :hanging,
 }
 
+action offer_fresh_start() {
+  skip if running
+
+  is_sure = await dialog.confirm(
+    "Start over?",
+    detail: "This empties the board and forgets every skill that you've cleared.",
+    accept: "Erase my progress",
+    decline: "Keep playing",
+    is_destructive: true,
+  )
+  if is_sure { session.start_over() }
+}
+
 view Page() {
   <div class="page dark">
     <header>
       <h1><img src="/stone.svg" alt=""/>"Hang the Score"</h1>
+      <button class="ghost" on.click={offer_fresh_start()}>
+        <Icon name={icons.rotate_ccw}/><span class="label">"Start over"</span>
+      </button>
     </header>
     <main>
       <div class="house-area">
@@ -26,5 +44,6 @@ view Page() {
       </div>
       <div class="skills-area"><Skills learner={session.drill.learner}/></div>
     </main>
+    <dialog.ConfirmDialog/>
   </div>
 }

@@ -1,4 +1,5 @@
 // The club scoreboard. Its painted numbers are running totals, and its cards are the ends.
+import json { Json }
 import ./score { Score, Team }
 
 pub const ends_per_game = 8
@@ -20,6 +21,8 @@ pub type Board { pub readonly ends: List<Score> }
   claim @ends.size <= ends_per_game
   // No total runs off the end of the board.
   claim every team: Team { total_of(@ends, team) <= last_number }
+
+pub Board is Json
 
 pub fn total_of(ends: [Score], team: Team) -> Int { ends.sum(score => score.points_for(team)) }
 

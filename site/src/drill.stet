@@ -1,4 +1,5 @@
 // The course of play: count an end, hang its card, and go on to the next.
+import json { Json }
 import random
 import ./board { Board, Hook }
 import ./confusion { Confusion, diagnose_call, diagnose_hook }
@@ -21,6 +22,8 @@ pub type Drill {
   claim @board.ends == @posted.map(end => end.house.score())
   // She's never asked to hang a card that has no hook.
   claim @stage == :posted or @board.has_room_for(@current.house.score())
+
+pub Drill is Json
 
 pub fn Drill.new() -> Drill {
   Drill { learner: Learner(), board: Board(), posted: [], current: End.opening(), stage: :counting }

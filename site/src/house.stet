@@ -1,4 +1,5 @@
 // The stones at the close of an end, and how they're counted. Lengths are in centimeters.
+import json { Json }
 import ./score { Score, Team, stones_per_team }
 
 pub const house_radius = 183
@@ -43,6 +44,8 @@ pub type House { pub readonly stones: List<Stone> }
       }
     }
   }
+
+pub House is Json
 
 // Returns none if a team has too many stones, or if anything would need a measuring stick.
 pub fn House.of(stones: [Stone]) -> House? {

@@ -1,4 +1,5 @@
 // What the player has shown so far, and how much help that calls for.
+import json { Json }
 import random { Rng }
 import ./confusion { Confusion }
 
@@ -15,6 +16,8 @@ pub type Learner {
   // How many tests of each confusion she has passed since she last showed it.
   streaks: Map<Confusion, Streak> = Map(),
 }
+
+pub Learner is Json
 
 pub fn Learner.new() -> Learner { Learner {} }
 
