@@ -33,6 +33,13 @@ pub fn advice_for(drill: Drill) -> Advice? {
   none
 }
 
+// Explains the card that's already up when a game has a head start.
+pub fn handover(drill: Drill) -> Text? {
+  previous = try drill.posted.last()
+  if previous.is_players { return none }
+  "A teammate hung the first end. The board is yours from here."
+}
+
 // The answer itself, for someone who is stuck.
 pub fn giveaway(drill: Drill) -> Text? {
   if not drill.is_stuck() { return none }

@@ -13,6 +13,9 @@ h2 { font-size: 1.8rem; line-height: 1.15 }
 
 .recap { display: grid; gap: 0.35rem; font-size: 1rem }
 .next { min-height: 3rem; border-radius: 2rem; font-size: 1.05rem; font-weight: 700 }
+.summary { font-size: 1.1rem; font-weight: 700 }
+.choices { display: flex; flex-wrap: wrap; gap: 0.5rem }
+.choices button { flex: 1 1 auto }
 
 .tone-hint { --tone: var(--hint) }
 .tone-wrong { --tone: var(--wrong) }

@@ -1,12 +1,14 @@
 // The panel that asks each question and responds to the answer.
 import icons { Icon }
-import ./advice { Advice, advice_for, giveaway, headline }
+import ./advice { Advice, advice_for, giveaway, handover, headline }
 import ./board { ends_per_game }
 import ./call_pad { CallPad }
 import ./card_in_hand { CardInHand }
 import ./close_up { CloseUp }
 import ./drill { Drill }
 import ./marks { house_marks }
+import ./review
+import ./review_dialog { ReviewDialog }
 import ./session
 import ./skills { SkillList }
 
@@ -19,6 +21,7 @@ pub view Coach(drill: Drill) {
     </div>
     <div class="words" aria-live="polite">
       <h2>{headline(drill)}</h2>
+      if handover(drill) is some(text) { <p>{text}</p> }
       if advice_for(drill) is some(note) { <AdviceNote advice={note} answer={giveaway(drill)}/> }
       <div class="close-ups">
         for stone in house_marks(drill).close_ups key stone { <CloseUp stone={stone}/> }
@@ -36,12 +39,29 @@ pub view Coach(drill: Drill) {
         on.call={session.call(value)}
       />
       :hanging => <CardInHand end={drill.end_number()} on.hang={session.hang(value)}/>
-      :posted => <button class="primary next" autofocus on.click={session.advance()}>
-        if drill.is_game_over() { "Play another game" } else { "Next end" }
-        <Icon name={icons.arrow_right}/>
-      </button>
+      :posted if drill.is_game_over() => <GameOver drill={drill}/>
+      :posted => <NextButton label="Next end"/>
     }
   </section>
+}
+
+view GameOver(drill: Drill) {
+  var is_reviewing = false
+
+  <p class="summary">{review.summary(drill.posted)}</p>
+  <div class="choices">
+    <button class="next" on.click={@is_reviewing = true}>"Review the game"</button>
+    <NextButton label="Play another game"/>
+  </div>
+  if @is_reviewing {
+    <ReviewDialog drill={drill} on.close={@is_reviewing = false}/>
+  }
+}
+
+view NextButton(label: Str) {
+  <button class="primary next" autofocus on.click={session.advance()}>
+    {label}<Icon name={icons.arrow_right}/>
+  </button>
 }
 
 view AdviceNote(advice: Advice, answer: Text?) {

@@ -1,5 +1,5 @@
 import test_tabs { css, open_tab }
-import ./player { advice_shown, play_end }
+import ./player { advice_shown, count_by_eye, hook, play_end, right_hook }
 
 with test_tabs
 
@@ -37,4 +37,24 @@ test "the rule is repeated for two ends after a mistake, and then no more" {
     tab.click("Next end")
     expect advice_shown(tab) == expected
   }
+}
+
+test "after hanging the last end at its points, she takes over a game that has begun" {
+  set_time_limit(120s)
+  tab = open_tab("/")
+  for _ in 1..=7 {
+    play_end(tab)
+    tab.click("Next end")
+  }
+
+  count = count_by_eye(tab)
+  tab.click(count.button())
+  tab.click(hook(count.team, count.points))
+  tab.click(right_hook(tab, count))
+  tab.click("Play another game")
+  notice = "A teammate hung the first end. The board is yours from here."
+  expect tab.is_visible(notice) and tab.is_visible("End 2 of 8")
+  expect tab.texts(css(".board .end-card")) == ["1"]
+  play_end(tab)
+  expect not tab.is_visible(notice)
 }

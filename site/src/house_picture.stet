@@ -4,13 +4,10 @@ import ./ice { Rings, StoneShape }
 import ./marks { HouseMarks }
 import ./sheet { back_edge, front_edge, half_width }
 
+const view_box = "-{half_width} {back_edge} {2 * half_width} {front_edge - back_edge}"
+
 pub view HousePicture(house: House, marks: HouseMarks) {
-  <svg
-    id="house"
-    viewBox="-{half_width} {back_edge} {2 * half_width} {front_edge - back_edge}"
-    role="img"
-    aria-label={describe(house)}
-  >
+  <svg id="house" viewBox={view_box} role="img" aria-label={describe(house)}>
     <Rings/>
     if marks.cutoff is some(stone) { <Cutoff radius={stone.distance}/> }
     for index, stone in house.stones key stone {
@@ -30,6 +27,13 @@ pub view HousePicture(house: House, marks: HouseMarks) {
     if marks.counted is some(counted) {
       for index, stone in counted key stone { <Rank stone={stone} rank={index + 1}/> }
     }
+  </svg>
+}
+
+pub view Thumbnail(house: House) {
+  <svg class="thumbnail" viewBox={view_box} role="img" aria-label={describe(house)}>
+    <Rings/>
+    for stone in house.stones key stone { <StoneShape stone={stone}/> }
   </svg>
 }
 
