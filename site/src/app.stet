@@ -1,16 +1,25 @@
 import icons { Icon }
 import widgets/dialog
+import widgets/shortcuts
 import ./coach { Coach }
 import ./house_picture { HousePicture }
+import ./keys { call_commands }
 import ./marks { hook_marks, house_marks }
 import ./scoreboard { Display, Scoreboard }
 import ./session
 import ./skills { Skills }
 
+var listener = shortcuts.Listener()
+
 live display = Display {
   board: session.drill.board,
   marks: hook_marks(session.drill),
   is_open: session.drill.stage == :hanging,
+}
+
+fn call_by_key(event: KeyEvent) {
+  if session.drill.stage != :counting { return }
+  if @listener.press(event, call_commands()) is some(call) { session.call(call) }
 }
 
 action offer_fresh_start() {
@@ -27,7 +36,7 @@ action offer_fresh_start() {
 }
 
 view Page() {
-  <div class="page dark">
+  <div class="page dark" on.keydown={call_by_key(event)}>
     <header>
       <h1><img src="/stone.svg" alt=""/>"Hang the Score"</h1>
       <button class="ghost" on.click={offer_fresh_start()}>

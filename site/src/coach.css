@@ -1,4 +1,4 @@
-.coach { display: flex; flex-direction: column; gap: 0.9rem; min-width: 0 }
+.coach { display: flex; flex-direction: column; gap: 0.9rem; min-width: 0; outline: none }
 
 .progress { display: flex; align-items: center; gap: 0.25rem }
 #end-number { flex: 1 }

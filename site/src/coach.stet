@@ -13,7 +13,7 @@ import ./session
 import ./skills { SkillList }
 
 pub view Coach(drill: Drill) {
-  <section class="coach panel" aria-label="Coach">
+  <section class="coach panel" aria-label="Coach" tabindex="-1">
     <div class="progress eyebrow">
       <span id="end-number">"End {drill.end_number()} of {ends_per_game}"</span>
       <span class="step" class.now={drill.stage == :counting}>"Count"</span>

@@ -7,6 +7,7 @@
   background: #f6eed9;
   color: var(--ink);
   box-shadow: 0 6px 18px #0007;
+  outline: none;
   transition: box-shadow 250ms;
 }
 

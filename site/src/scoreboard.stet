@@ -1,6 +1,7 @@
 // The club scoreboard, with a button for each hook.
 import ./board { Board, Hook, last_number }
 import ./card { Card }
+import ./keys { hook_after_key }
 import ./score { Team }
 
 // The board is drawn in two halves, so that a phone can put one below the other.
@@ -10,7 +11,14 @@ const half = last_number / 2
 pub data Display { board: Board, marks: Map<Hook, Text>, is_open: Bool }
 
 pub view Scoreboard(display: Display, on.hang: Hook) {
-  <section class="board" class.open={display.is_open} aria-label="Scoreboard">
+  <section
+    class="board"
+    class.open={display.is_open}
+    aria-label="Scoreboard"
+    tabindex="-1"
+    autofocus={display.is_open}
+    on.keydown={move_focus(none, event)}
+  >
     <div class="names" aria-hidden="true">
       <span class="band team-red">"Red"</span>
       <span class="numbers"></span>
@@ -46,12 +54,22 @@ view HookButton(display: Display, hook: Hook, on.hang) {
     class="plain hook"
     aria-label={describe(hook, cards)}
     disabled={not display.is_open}
+    tabindex={if hook is :blank | :at(_, 1) { 0 } else { -1 }}
+    on.keydown={move_focus(hook, event)}
     on.click={on.hang()}
   >
     if hook == :blank { <span class="rail-name">"Blank ends"</span> }
     for end in cards { <Card end={end}/> }
     if display.marks.get(hook) is some(mark) { <span class="hook-mark">{mark}</span> }
   </button>
+}
+
+// Tab stops once in each row, and the arrows go on from there.
+fn move_focus(from: Hook?, event: KeyEvent) {
+  hook = hook_after_key(from, event.key) else return
+  event.prevent_default()
+  event.stop_propagation()
+  Window.focus("hook-{slug(hook)}")
 }
 
 pub fn slug(hook: Hook) -> Text {
