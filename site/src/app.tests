@@ -59,3 +59,12 @@ test "through a whole game, the board carries the totals of the stones that were
   tab.click("Play another game")
   expect tab.count(css(".board .end-card")) == 0 and tab.is_visible("End 1 of 8")
 }
+
+test "a double click on Next end doesn't answer the question that appears under the pointer" {
+  tab = open_tab("/")
+  play_end(tab)
+  next_button = tab.bounding_box("Next end")
+  tab.double_click("Next end")
+  expect tab.bounding_box("Nobody scores").overlaps(next_button)
+  expect tab.is_visible("End 2 of 8") and tab.count(css(".tried")) == 0
+}

@@ -37,6 +37,7 @@ pub type House { pub readonly stones: List<Stone> }
   // Every stone plainly overlaps the outer ring, or is plainly off it.
   claim every stone in @stones { (stone.distance - touching_distance).abs() >= clear_edge }
   // Of any two opposing stones in the house, one is plainly the nearer.
+  // allow(slow-guard): a house has at most sixteen stones.
   claim every a in @stones {
     every b in @stones {
       if a.team != b.team and a.is_in_house() and b.is_in_house() {
