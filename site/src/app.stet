@@ -5,10 +5,12 @@ import ./coach { Coach }
 import ./house_picture { HousePicture }
 import ./keys { call_commands }
 import ./marks { hook_marks, house_marks }
+import ./primer { Primer }
 import ./scoreboard { Display, Scoreboard }
 import ./session
 import ./skills { Skills }
 
+var shows_primer = false
 var listener = shortcuts.Listener()
 
 live display = Display {
@@ -39,6 +41,9 @@ view Page() {
   <div class="page dark" on.keydown={call_by_key(event)}>
     <header>
       <h1><img src="/stone.svg" alt=""/>"Hang the Score"</h1>
+      <button class="ghost" on.click={@shows_primer = true}>
+        <Icon name={icons.book_open}/><span class="label">"How it works"</span>
+      </button>
       <button class="ghost" on.click={offer_fresh_start()}>
         <Icon name={icons.rotate_ccw}/><span class="label">"Start over"</span>
       </button>
@@ -53,6 +58,7 @@ view Page() {
       </div>
       <div class="skills-area"><Skills learner={session.drill.learner}/></div>
     </main>
+    if @shows_primer { <Primer on.close={@shows_primer = false}/> }
     <dialog.ConfirmDialog/>
   </div>
 }

@@ -68,3 +68,13 @@ test "a double click on Next end doesn't answer the question that appears under 
   expect tab.bounding_box("Nobody scores").overlaps(next_button)
   expect tab.is_visible("End 2 of 8") and tab.count(css(".tried")) == 0
 }
+
+test "the primer shows its example board, and leaves the question as it was" {
+  tab = open_tab("/")
+  tab.click("Red scores 2")
+  tab.click("How it works")
+  expect tab.texts(css(".little-board .team-red")) == ["", "1", "", "", "3"]
+  expect tab.texts(css(".little-board .team-yellow")) == ["2", "", "", "", ""]
+  tab.press("escape")
+  expect tab.count(css(".little-board")) == 0 and tab.is_enabled("Red 2")
+}

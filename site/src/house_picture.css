@@ -6,7 +6,7 @@ svg {
   background: radial-gradient(circle at 50% 44%, var(--ice) 62%, #d9e9f7);
 }
 
-.thumbnail { width: 7rem; border-radius: 8px }
+.thumbnail { width: var(--thumbnail-width, 7rem); border-radius: 8px }
 
 .sliding {
   transform-box: fill-box;

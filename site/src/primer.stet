@@ -1,0 +1,80 @@
+// The rules in brief, with a worked example of each.
+import widgets/dialog
+import widgets/shortcuts { KeyCaps }
+import ./card { Card }
+import ./end { End }
+import ./house_picture { Thumbnail }
+import ./score { Team }
+
+pub view Primer(on.close) {
+  <dialog.Dialog class="roomy" aria-label="How it works" on.close={on.close()}>
+    <header>
+      <h2>"How it works"</h2>
+      <button on.click={on.close()}>"Close"</button>
+    </header>
+    <div class="topics">
+      <Counting/>
+      <Hanging/>
+      <Practicing/>
+      <Keys/>
+    </div>
+  </dialog.Dialog>
+}
+
+view Counting() {
+  <section>
+    <h3>"Count the end"</h3>
+    <div class="example"><Thumbnail house={End.opening().house}/></div>
+    <p>
+      "The rings are called the house. A stone scores a point if it's in or touching them, and "
+      "nearer the center than every opposing stone. Here Red scores 2. If nothing touches the "
+      "rings, the end is blank."
+    </p>
+  </section>
+}
+
+view Hanging() {
+  <section>
+    <h3>"Hang the card"</h3>
+    <div class="example little-board" aria-hidden="true">
+      <ExampleRow team={:red} cards={[none, 1, none, none, 3]}/>
+      for number in 1..=5 { <b>"{number}"</b> }
+      <ExampleRow team={:yellow} cards={[2, none, none, none, none]}/>
+    </div>
+    <p>
+      "The painted numbers are totals, and the cards are ends. Here Red took 2 in the first end, "
+      "Yellow 1 in the second, and Red 3 more in the third. So card 3 hangs at 5, and Red leads "
+      "5 to 1."
+    </p>
+  </section>
+}
+
+view ExampleRow(team: Team, cards: List<Int?>) {
+  for index, card in cards key index {
+    <span class="team-{team.name}">
+      if card is some(end) { <Card end={end}/> }
+    </span>
+  }
+}
+
+view Practicing() {
+  <section>
+    <h3>"Learn from a slip"</h3>
+    <p>
+      "A wrong answer is explained, and you put it right. The next ends test the same thing: "
+      "first with a guide drawn for you, then with a reminder, and then with no help. Get all "
+      "three and the skill is cleared."
+    </p>
+  </section>
+}
+
+view Keys() {
+  <section>
+    <h3>"Use the keys"</h3>
+    <p>
+      "To call an end, press " <KeyCaps keys="r"/> " or " <KeyCaps keys="y"/>
+      " and then the points, or " <KeyCaps keys="n"/> " if nobody scores. On the board, the "
+      "arrows choose a hook and " <KeyCaps keys="enter"/> " hangs the card."
+    </p>
+  </section>
+}
