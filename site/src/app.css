@@ -6,14 +6,37 @@ h1 img { width: 1.2em; height: 1.2em }
 
 /* The house takes the height that the board leaves, so that a whole end fits in the window. */
 main {
+  --house-width: clamp(22rem, 100dvh - 16.5rem, min(40vw, 35rem));
   display: grid;
   grid-template:
     "board board board"
-    "house coach skills" / clamp(22rem, 100dvh - 17.5rem, min(40vw, 35rem)) minmax(0, 1fr) 16rem;
+    "house coach skills" / var(--house-width) minmax(0, 1fr) 16rem;
   gap: 1rem;
 }
 
 .house-area { grid-area: house }
-.coach-area { grid-area: coach; display: grid }
 .board-area { grid-area: board }
 .skills-area { grid-area: skills; display: grid }
+
+/* The coach is as tall as the house, so that the skills can't push its buttons off a short screen. */
+.coach-area {
+  grid-area: coach;
+  display: grid;
+  align-self: start;
+  min-height: calc(var(--house-width) * 490 / 474);
+}
+
+@media (width < 72rem) {
+  main { grid-template: "board board" "house coach" "skills skills" / repeat(2, minmax(0, 1fr)) }
+  .coach-area { align-self: stretch; min-height: 0 }
+}
+
+/* A phone has room for one picture above the question, so it gets the one that's being asked about. */
+@media (width < 46rem) {
+  .page { padding-inline: 0.6rem }
+  h1 { font-size: 1.35rem }
+  .label { position: absolute; width: 1px; overflow: hidden; clip-path: inset(50%) }
+  main { grid-template: "house" "coach" "board" "skills" / minmax(0, 1fr); gap: 0.6rem }
+  main.at-board { grid-template-areas: "board" "coach" "house" "skills" }
+  .house-area { width: min(100%, max(19rem, 44svh)); margin-inline: auto }
+}

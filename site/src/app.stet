@@ -48,7 +48,7 @@ view Page() {
         <Icon name={icons.rotate_ccw}/><span class="label">"Start over"</span>
       </button>
     </header>
-    <main>
+    <main class.at-board={session.drill.stage != :counting}>
       <div class="house-area">
         <HousePicture house={session.drill.current.house} marks={house_marks(session.drill)}/>
       </div>

@@ -78,3 +78,21 @@ test "the primer shows its example board, and leaves the question as it was" {
   tab.press("escape")
   expect tab.count(css(".little-board")) == 0 and tab.is_enabled("Red 2")
 }
+
+test "the page fits a phone, a tablet and a laptop, before and after the call" {
+  set_time_limit(120s)
+  tab = open_tab("/")
+  for call in ["Red scores 3", "Red scores 2"] {
+    tab.click(call)
+    for width in [320, 390, 768, 1280] {
+      tab.resize(width, 800)
+      expect not tab.overflows_horizontally(css("html"))
+      expect tab.bounding_box("Yellow 16").width >= 30.0
+    }
+  }
+}
+
+test "random clicks, keys and reloads don't break it" {
+  set_time_limit(120s)
+  open_tab("/").run_random_steps(150)
+}

@@ -35,6 +35,6 @@
 }
 
 @container (width < 24rem) {
-  .calls { grid-template-columns: repeat(8, minmax(0, 1fr)); gap: 0.1rem 0.2rem }
-  .name { grid-column: 1 / -1; font-size: 0.8rem }
+  .calls { grid-template-columns: repeat(8, minmax(0, 1fr)); gap: 0.2rem }
+  .name { display: none }
 }

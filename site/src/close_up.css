@@ -8,3 +8,7 @@ svg {
   border-radius: 50%;
   background: var(--ice);
 }
+
+@media (width < 46rem) {
+  svg { width: 3.6rem; height: 3.6rem }
+}

@@ -34,3 +34,10 @@ h2 { font-size: 1.8rem; line-height: 1.15 }
 
 h3 { display: flex; align-items: center; gap: 0.4rem; color: var(--tone); font: 700 1rem var(--font-sans) }
 .giveaway { font-weight: 700 }
+
+@media (width < 46rem) {
+  .coach { gap: 0.5rem; padding: 0.7rem 0.8rem 0.8rem }
+  .words { gap: 0.5rem }
+  h2 { font-size: 1.35rem }
+  .advice { padding: 0.5rem 0.7rem; font-size: 0.92rem }
+}

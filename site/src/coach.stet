@@ -59,7 +59,12 @@ view GameOver(drill: Drill) {
 }
 
 view NextButton(label: Str) {
-  <button class="primary next" autofocus on.click={session.advance()}>
+  fn go_on() {
+    session.advance()
+    Window.scroll_into_view("house")
+  }
+
+  <button class="primary next" autofocus on.click={go_on()}>
     {label}<Icon name={icons.arrow_right}/>
   </button>
 }

@@ -87,3 +87,20 @@
 @media (hover: hover) {
   .hook:enabled:hover { background: #fff6 }
 }
+
+@media (width < 64rem) {
+  .board { --card-size: 1.2rem; grid-template-columns: 4rem 1fr 1fr 7rem }
+  .names { font-size: 0.7rem }
+  .numbers { font-size: 1.2rem }
+  .hook-mark { padding-inline: 0.3rem }
+}
+
+@media (width < 46rem) {
+  .board { grid-template-columns: minmax(0, 1fr); border-width: 6px }
+  .names { display: none }
+  .half { grid-template-rows: 2.8rem 1.7rem 2.8rem; border-bottom: 8px solid #8a592b }
+  .rail { min-height: 2.8rem; border-left: none }
+  .rail .hook { --card-size: 1.1rem; align-items: center }
+  .rail-name { width: auto; margin-right: 0.4rem }
+  .rail .hook-mark { position: static }
+}
