@@ -17,6 +17,16 @@
   --font-heading: "Iowan Old Style", "Palatino Linotype", Georgia, "Liberation Serif", serif;
 }
 
+/* These bring the look's dialogs, buttons and tables into the rink's colors. */
+.page {
+  --background: var(--panel);
+  --card: var(--panel);
+  --popover: var(--panel);
+  --secondary: var(--panel-edge);
+  --border: var(--panel-edge);
+  --muted-foreground: var(--soft-text);
+}
+
 body {
   min-height: 100dvh;
   background: radial-gradient(90rem 36rem at 50% -8rem, #1c3f68, transparent) no-repeat var(--night);

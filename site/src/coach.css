@@ -4,14 +4,16 @@
 #end-number { flex: 1 }
 .step { padding: 0.3rem 0.65rem; border-radius: 1rem }
 .step.now { background: var(--hint); color: var(--ink) }
+.step.done { color: var(--right) }
+.step.done::before { content: "✓ " }
 
-.words { display: flex; flex: 1; flex-direction: column; gap: 0.8rem }
+.words { display: flex; flex: 1; flex-direction: column; gap: 0.8rem; font-size: 1rem }
 h2 { font-size: 1.8rem; line-height: 1.15 }
 
 .close-ups { display: flex; gap: 1rem }
 .close-ups:empty { display: none }
 
-.recap { display: grid; gap: 0.35rem; font-size: 1rem }
+.recap { display: grid; gap: 0.35rem }
 .next { min-height: 3rem; border-radius: 2rem; font-size: 1.05rem; font-weight: 700 }
 .summary { font-size: 1.1rem; font-weight: 700 }
 .choices { display: flex; flex-wrap: wrap; gap: 0.5rem }

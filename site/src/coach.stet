@@ -14,25 +14,8 @@ import ./skills { SkillList }
 
 pub view Coach(drill: Drill) {
   <section class="coach panel" aria-label="Coach" tabindex="-1">
-    <div class="progress eyebrow">
-      <span id="end-number">"End {drill.end_number()} of {ends_per_game}"</span>
-      <span class="step" class.now={drill.stage == :counting}>"Count"</span>
-      <span class="step" class.now={drill.stage == :hanging}>"Hang"</span>
-    </div>
-    <div class="words" aria-live="polite">
-      <h2>{headline(drill)}</h2>
-      if handover(drill) is some(text) { <p>{text}</p> }
-      if advice_for(drill) is some(note) { <AdviceNote advice={note} answer={giveaway(drill)}/> }
-      <div class="close-ups">
-        for stone in house_marks(drill).close_ups key stone { <CloseUp stone={stone}/> }
-      </div>
-      if drill.stage == :posted {
-        <div class="recap">
-          <p class="eyebrow">"Skills in this end"</p>
-          <SkillList learner={drill.learner} confusions={drill.current.confusions_met()}/>
-        </div>
-      }
-    </div>
+    <Progress drill={drill}/>
+    <Words drill={drill}/>
     match drill.stage {
       :counting => <CallPad
         tried={drill.current.wrong_calls.map(wrong => wrong.call)}
@@ -43,6 +26,39 @@ pub view Coach(drill: Drill) {
       :posted => <NextButton label="Next end"/>
     }
   </section>
+}
+
+view Progress(drill: Drill) {
+  <div class="progress eyebrow">
+    <span id="end-number">"End {drill.end_number()} of {ends_per_game}"</span>
+    <span class="step" class.now={drill.stage == :counting} class.done={drill.stage != :counting}>
+      "Count"
+    </span>
+    <span class="step" class.now={drill.stage == :hanging} class.done={drill.stage == :posted}>
+      "Hang"
+    </span>
+  </div>
+}
+
+view Words(drill: Drill) {
+  <div class="words" aria-live="polite">
+    <h2>{headline(drill)}</h2>
+    if handover(drill) is some(text) { <p>{text}</p> }
+    if advice_for(drill) is some(note) {
+      <AdviceNote advice={note} answer={giveaway(drill)}/>
+    } else {
+      <p class="muted">"No hints on this one. Take your time."</p>
+    }
+    <div class="close-ups">
+      for stone in house_marks(drill).close_ups key stone { <CloseUp stone={stone}/> }
+    </div>
+    if drill.stage == :posted {
+      <div class="recap">
+        <p class="eyebrow">"Skills in this end"</p>
+        <SkillList learner={drill.learner} confusions={drill.current.confusions_met()}/>
+      </div>
+    }
+  </div>
 }
 
 view GameOver(drill: Drill) {

@@ -23,7 +23,7 @@ pub view Skills(learner: Learner) {
         <SkillList learner={learner} confusions={Confusion.all.filter(one => one.step == step)}/>
       </div>
     }
-    <p>"Get a skill's ends right {passes_to_clear} times running to clear it."</p>
+    <p>"It takes {passes_to_clear} right answers to clear a skill, and a slip starts it over."</p>
   </aside>
 }
 
