@@ -27,7 +27,7 @@ main {
 }
 
 @media (width < 72rem) {
-  main { grid-template: "board board" "house coach" "skills skills" / repeat(2, minmax(0, 1fr)) }
+  main { grid-template: "board board" "house coach" "skills skills" / minmax(0, 1fr) minmax(0, 1fr) }
   .coach-area { align-self: stretch; min-height: 0 }
 }
 

@@ -87,6 +87,7 @@ test "the page fits a phone, a tablet and a laptop, before and after the call" {
     for width in [320, 390, 768, 1280] {
       tab.resize(width, 800)
       expect not tab.overflows_horizontally(css("html"))
+      expect tab.bounding_box(css(".coach")).width >= 280.0
       expect tab.bounding_box("Yellow 16").width >= 30.0
     }
   }

@@ -1,4 +1,4 @@
-.pad { display: grid; gap: 0.6rem; container-type: inline-size }
+.pad { display: grid; grid-template-columns: 1fr; gap: 0.6rem; container-type: inline-size }
 
 .calls {
   display: grid;
@@ -37,4 +37,8 @@
 @container (width < 24rem) {
   .calls { grid-template-columns: repeat(8, minmax(0, 1fr)); gap: 0.2rem }
   .name { display: none }
+}
+
+@container (width > 30rem) {
+  .blank { grid-area: 1 / 2 / 3; width: 6rem; height: auto; border-radius: 1rem; white-space: normal }
 }
