@@ -20,7 +20,7 @@ pub fn Hook.all_on_board() -> List<Hook> {
 pub type Board { pub readonly ends: List<Score> }
   claim @ends.size <= ends_per_game
   // No total runs off the end of the board.
-  claim every team: Team { total_of(@ends, team) <= last_number }
+  claim every team in Team.all { total_of(@ends, team) <= last_number }
 
 pub Board is Json
 
@@ -43,7 +43,16 @@ pub fn Board.next_end(self) -> Int { @ends.size + 1 }
 
 pub fn Board.is_full(self) -> Bool { @ends.size == ends_per_game }
 
-pub fn Board.hook_for(self, score: Score) -> Hook { hook_after(@ends, score) }
+// Where the next card belongs.
+pub fn Board.hook_for(self, score: Score) -> Hook {
+  claim match score {
+    :blank => result == :blank
+    :scored(team, points) =>
+      result is :at(row, number) and row == team and number == @total(team) + points
+  }
+
+  hook_after(@ends, score)
+}
 
 pub fn Board.has_room_for(self, score: Score) -> Bool {
   not @is_full() and Team.all.all(team => @total(team) + score.points_for(team) <= last_number)

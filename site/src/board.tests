@@ -35,3 +35,9 @@ test "a team's furthest card is at its total, and no two share a hook" (scores: 
 
   expect furthest == total
 }
+
+test "a saved board whose total runs off the end isn't read" {
+  eight = `{"scored":["red",8]}`
+  expect json.try_decode<Board>(`{"ends":[` + "{eight},{eight}" + `]}`) is not none
+  expect json.try_decode<Board>(`{"ends":[` + "{eight},{eight},{eight}" + `]}`) is none
+}

@@ -63,6 +63,12 @@ pub fn Drill.call(edit self, call: Score) {
     @stage == if call == @score() { Stage.hanging } else { Stage.counting }
   }
 
+  // A new wrong call becomes her latest mistake, under its own cause.
+  spec is_new = not (old @current).wrong_calls.any(wrong => wrong.call == call)
+  claim if old @stage == :counting and call != @score() and is_new {
+    @learner.open.last() == diagnose_call(@current.house, call)
+  }
+
   if @stage != :counting { return }
   if diagnose_call(@current.house, call) is some(cause) {
     if @current.wrong_calls.any(wrong => wrong.call == call) { return }
@@ -84,6 +90,12 @@ pub fn Drill.hang(edit self, hook: Hook) {
   }
 
   claim if not is_right { @stage == old @stage and identical(@board, old @board) }
+
+  // A new wrong hook becomes her latest mistake, under its own cause.
+  spec is_new = not (old @current).wrong_hooks.any(wrong => wrong.hook == hook)
+  claim if old @stage == :hanging and not is_right and is_new {
+    @learner.open.last() == diagnose_hook(@board, @score(), hook)
+  }
 
   if @stage != :hanging { return }
   score = @score()

@@ -31,7 +31,7 @@ pub fn Stone.is_near_miss(self) -> Bool {
 }
 
 pub type House { pub readonly stones: List<Stone> }
-  claim every team: Team {
+  claim every team in Team.all {
     @stones.count(stone => stone.team == team) <= stones_per_team
   }
   // Every stone plainly overlaps the outer ring, or is plainly off it.
