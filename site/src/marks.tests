@@ -1,5 +1,5 @@
 import test_tabs { css, open_tab }
-import ./player { count_by_eye, drawn_distances, hook, play_end, total_on_board }
+import ./player { Count, count_by_eye, drawn_distances, hook, play_end, total_on_board }
 import ./samples { house_of, red, yellow }
 
 test "each confusion points to the stones that clear it up" {
@@ -39,4 +39,19 @@ test "after a wrong hook, the points are counted out along the row" with test_ta
   expect had == 2 and tab.count(css(".hook-mark")) == count.points + 1
   expect tab.texts(hook(count.team, had + count.points)) == ["+{count.points}"]
   expect tab.texts(hook(count.team, 16)) == ["✕"]
+}
+
+test "a missed biter is pointed out, and magnified" with test_tabs {
+  tab = open_tab("/")
+  for _ in 1..=2 {
+    play_end(tab)
+    tab.click("Next end")
+  }
+
+  count = count_by_eye(tab)
+  biter = drawn_distances(tab, count.team)[count.points - 1]
+  expect 183.0 < biter < 198.0
+  tab.click(Count { ..count, points: count.points - 1 }.button())
+  expect (tab.attribute(css(".arrow"), "transform") else "").ends_with("-{biter.to_fixed(0)})")
+  expect tab.texts(css(".close-up")).first() == "Touches: in"
 }
