@@ -1,5 +1,5 @@
 import test_tabs { css, open_tab }
-import ./player { cards, drawn_distances, headline, play_end }
+import ./player { advice_shown, cards, drawn_distances, headline, play_end, total_on_board }
 
 with test_tabs
 
@@ -47,6 +47,12 @@ test "through a whole game, the board carries the totals of the stones that were
       "Red" => red.push(("{end}", (red.last()?.1 else 0) + count.points))
       "Yellow" => yellow.push(("{end}", (yellow.last()?.1 else 0) + count.points))
       else => blanks.push("{end}")
+    }
+
+    if count.points > 0 {
+      total = total_on_board(tab, count.team)
+      sum = "had {total - count.points} and scored {count.points}, so card {end} hangs at {total} "
+      expect advice_shown(tab).starts_with("{count.team} {sum}")
     }
 
     expect cards(tab, "Red") == red and cards(tab, "Yellow") == yellow

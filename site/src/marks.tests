@@ -18,6 +18,9 @@ test "the cutoff is drawn for the mistake and the next end, and then no more" wi
   play_end(tab)
   expect tab.texts(css(".rank")) == ["1", "2"] and tab.count(css(".faded")) == 5
 
+  // The first is the stone that's 28 cm from the center, on a bearing of 50 degrees.
+  expect (tab.attribute(css(".rank text", text: "1"), "x") else "").starts_with("21.4")
+
   tab.click("Next end")
   rival = if count_by_eye(tab).team == "Red" { "Yellow" } else { "Red" }
   expect tab.attribute(css(".cutoff"), "r") == drawn_distances(tab, rival)[0].to_fixed(0)

@@ -12,10 +12,11 @@ test "the review has each end's result, totals and mistakes" with test_tabs {
   set_time_limit(120s)
   tab = open_tab("/")
   tab.click("Red scores 3")
-  var expected = List<Text>()
+  var expected = List<Text>(), houses = List<Text>()
   for end in 1..=8 {
     expect not tab.is_visible("Review the game")
     if end > 1 { tab.click("Next end") }
+    houses.push(tab.name_of(css("#house")))
     count = play_end(tab)
     result: Text = if count.points == 0 { "Blank end" } else { count.button() }
     (red, yellow) = (total_on_board(tab, "Red"), total_on_board(tab, "Yellow"))
@@ -26,6 +27,10 @@ test "the review has each end's result, totals and mistakes" with test_tabs {
   expect tab.is_visible("You got 7 of 8 ends right the first time.")
   tab.click("Review the game")
   expect tab.texts(css("tbody :is(th, td)")).join("|") == expected.join("|")
+  for index, house in houses {
+    expect tab.name_of(css("tbody tr:nth-of-type({index + 1}) .thumbnail")) == house
+  }
+
   tab.click("Close")
   expect tab.count(css("table")) == 0
 }
