@@ -54,7 +54,14 @@ h2 { font-family: var(--font-heading); letter-spacing: 0 }
 }
 
 dialog.roomy { width: min(52rem, 100vw - 1rem); max-width: none }
-dialog.roomy > header { display: flex; align-items: center; justify-content: space-between; gap: 1rem }
+
+dialog.roomy > header {
+  display: flex;
+  align-items: center;
+  justify-content: space-between;
+  gap: 1rem;
+}
+
 dialog.roomy h2 { font-size: 1.6rem }
 
 @media (prefers-reduced-motion: reduce) {

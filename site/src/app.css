@@ -1,7 +1,16 @@
 .page { max-width: 84rem; margin: auto; padding: 0.6rem 1.25rem 1.25rem; background: none }
 
 header { display: flex; align-items: center; gap: 0.25rem; margin-bottom: 0.6rem }
-h1 { display: flex; flex: 1; align-items: center; gap: 0.6rem; font-size: 1.65rem; white-space: nowrap }
+
+h1 {
+  display: flex;
+  flex: 1;
+  align-items: center;
+  gap: 0.6rem;
+  font-size: 1.65rem;
+  white-space: nowrap;
+}
+
 h1 img { width: 1.2em; height: 1.2em }
 
 /* The house takes the height that the board leaves, so that a whole end fits in the window. */
@@ -18,7 +27,7 @@ main {
 .board-area { grid-area: board }
 .skills-area { grid-area: skills; display: grid }
 
-/* The coach is as tall as the house, so that the skills can't push its buttons off a short screen. */
+/* The coach is as tall as the house, so the skills can't push its buttons off the screen. */
 .coach-area {
   grid-area: coach;
   display: grid;
@@ -27,11 +36,13 @@ main {
 }
 
 @media (width < 72rem) {
-  main { grid-template: "board board" "house coach" "skills skills" / minmax(0, 1fr) minmax(0, 1fr) }
+  main {
+    grid-template: "board board" "house coach" "skills skills" / minmax(0, 1fr) minmax(0, 1fr);
+  }
   .coach-area { align-self: stretch; min-height: 0 }
 }
 
-/* A phone has room for one picture above the question, so it gets the one that's being asked about. */
+/* A phone has room for one picture above the question, so it shows the one that she needs. */
 @media (width < 46rem) {
   .page { padding-inline: 0.6rem }
   h1 { font-size: 1.35rem }

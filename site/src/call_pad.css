@@ -40,5 +40,11 @@
 }
 
 @container (width > 30rem) {
-  .blank { grid-area: 1 / 2 / 3; width: 6rem; height: auto; border-radius: 1rem; white-space: normal }
+  .blank {
+    grid-area: 1 / 2 / 3;
+    width: 6rem;
+    height: auto;
+    border-radius: 1rem;
+    white-space: normal;
+  }
 }

@@ -7,6 +7,13 @@
   font-size: 1rem;
 }
 
-#card-in-hand { position: relative; z-index: 2; cursor: grab; touch-action: none; user-select: none }
+#card-in-hand {
+  position: relative;
+  z-index: 2;
+  cursor: grab;
+  touch-action: none;
+  user-select: none;
+}
+
 #carried-card { transition: translate 200ms, scale 200ms }
 #carried-card.held { scale: 0.65; cursor: grabbing; transition: scale 200ms }

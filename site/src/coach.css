@@ -34,7 +34,14 @@ h2 { font-size: 1.8rem; line-height: 1.15 }
   line-height: 1.4;
 }
 
-h3 { display: flex; align-items: center; gap: 0.4rem; color: var(--tone); font: 700 1rem var(--font-sans) }
+h3 {
+  display: flex;
+  align-items: center;
+  gap: 0.4rem;
+  color: var(--tone);
+  font: 700 1rem var(--font-sans);
+}
+
 .giveaway { font-weight: 700 }
 
 @media (width < 46rem) {

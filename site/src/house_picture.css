@@ -19,8 +19,22 @@ svg {
 }
 
 .shade { fill: none; stroke: #0f3a72; stroke-opacity: 0.3; animation: appear 500ms }
-.cutoff { fill: none; stroke: var(--ink); stroke-width: 2; stroke-dasharray: 6 4; animation: appear 500ms }
-.arrow { fill: #a21cdb; stroke: white; stroke-width: 1.5; stroke-linejoin: round; animation: appear 500ms }
+
+.cutoff {
+  fill: none;
+  stroke: var(--ink);
+  stroke-width: 2;
+  stroke-dasharray: 6 4;
+  animation: appear 500ms;
+}
+
+.arrow {
+  fill: #a21cdb;
+  stroke: white;
+  stroke-width: 1.5;
+  stroke-linejoin: round;
+  animation: appear 500ms;
+}
 
 .rank { animation: appear 200ms backwards }
 .rank circle { fill: var(--team) }

@@ -1,4 +1,11 @@
-.skills { display: flex; flex-wrap: wrap; align-content: start; gap: 0.9rem 1.5rem; padding: 1.1rem 1rem }
+.skills {
+  display: flex;
+  flex-wrap: wrap;
+  align-content: start;
+  gap: 0.9rem 1.5rem;
+  padding: 1.1rem 1rem;
+}
+
 .group { flex: 1 1 13rem }
 
 h2 { display: flex; align-items: center; gap: 0.4rem; width: 100%; font-size: 1.15rem }
@@ -7,7 +14,16 @@ h3 { margin-bottom: 0.35rem }
 p { width: 100%; color: var(--soft-text); font-size: 0.8rem }
 
 ul { display: grid; gap: 2px; margin: 0 -0.4rem; padding: 0; list-style: none }
-li { display: flex; align-items: center; gap: 0.45rem; margin: 0; padding: 0.25rem 0.4rem; border-radius: 6px }
+
+li {
+  display: flex;
+  align-items: center;
+  gap: 0.45rem;
+  margin: 0;
+  padding: 0.25rem 0.4rem;
+  border-radius: 6px;
+}
+
 li.practicing { background: #ffab701f; color: var(--wrong) }
 li.cleared { color: var(--right) }
 .skill { flex: 1 }
