@@ -8,6 +8,8 @@ pub type Tone = hint | wrong | right
 pub data Advice { tone: Tone, title: Text, text: Text }
 
 pub fn headline(drill: Drill) -> Text {
+  claim never panics
+
   totals = "Red {drill.board.total(:red)}, Yellow {drill.board.total(:yellow)}"
   match drill.stage {
     :counting => "Who scores, and how many?"
@@ -19,6 +21,8 @@ pub fn headline(drill: Drill) -> Text {
 
 // Returns none for a question that she's meant to answer unaided.
 pub fn advice_for(drill: Drill) -> Advice? {
+  claim never panics
+
   if drill.stage == :posted {
     title = if drill.current.mistakes().is_empty() { "Right the first time" } else { "That's it" }
     return Advice { tone: :right, title, text: posting(drill) }
@@ -42,6 +46,8 @@ pub fn handover(drill: Drill) -> Text? {
 
 // The answer itself, for someone who is stuck.
 pub fn giveaway(drill: Drill) -> Text? {
+  claim never panics
+
   if not drill.is_stuck() { return none }
   if drill.stage == :hanging { return posting(drill) }
   answer: Text = if drill.score() == :blank { "Nobody scores" } else { drill.score().label() }

@@ -13,13 +13,15 @@ pub type Stage = counting | hanging | posted
 pub type Drill {
   pub readonly learner: Learner,
   pub readonly board: Board,
-  // The ends whose cards are on the board. Once the current end is posted, it's the last of them.
+  // The ends whose cards are on the board.
   pub readonly posted: List<End>,
   pub readonly current: End,
   pub readonly stage: Stage,
 }
   // Whatever the player answers, the board carries just what the stones really scored.
   claim @board.ends == @posted.map(end => end.house.score())
+  // Once the current end is posted, its card is the last one up.
+  claim if @stage == :posted { @posted.last() == @current }
   // She's never asked to hang a card that has no hook.
   claim @stage == :posted or @board.has_room_for(@current.house.score())
 

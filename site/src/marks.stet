@@ -16,6 +16,8 @@ pub data HouseMarks {
 }
 
 pub fn house_marks(drill: Drill) -> HouseMarks {
+  claim never panics
+
   house = drill.current.house
   var marks = HouseMarks {}
   if drill.stage == :counting {
@@ -58,6 +60,8 @@ fn mark_edge(arrowed: [Stone], stones: [Stone]) -> HouseMarks {
 
 // A word or a sign to write on some of the hooks.
 pub fn hook_marks(drill: Drill) -> Map<Hook, Text> {
+  claim never panics
+
   var marks = Map<Hook, Text>()
   if drill.stage != :hanging { return marks }
   if drill.help() != :guide and drill.current.wrong_hooks.is_empty() { return marks }

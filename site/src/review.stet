@@ -9,6 +9,8 @@ pub data Line { end: Int, result: Text, red: Int, yellow: Int, note: Text }
 pub Line is Fields
 
 pub fn lines(drill: Drill) -> List<Line> {
+  claim never panics
+
   List.filled_by(drill.posted.size, index => {
     so_far = drill.board.ends[..index + 1]
     Line {

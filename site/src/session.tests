@@ -1,7 +1,15 @@
-import test_tabs { css, open_tab }
-import ./player { advice_shown, cards, drawn_distances, headline, play_end }
+import test_tabs { BrowserTab, css, open_tab }
+import ./player { advice_shown, cards, count_by_eye, drawn_distances, headline, play_end }
 
 with test_tabs
+
+fn reload_with_edit(tab: BrowserTab, from: Str, to: Str) {
+  text = tab.stored(:local, "hang-the-score") else panic("nothing was saved")
+  expect text.contains(from)
+
+  tab.store(:local, "hang-the-score", text.replace(from, to))
+  tab.reload()
+}
 
 test "a reload keeps the game, and doesn't get her out of a correction" {
   tab = open_tab("/")
@@ -27,12 +35,22 @@ test "a save that breaks a rule isn't played from" {
   (from, to) = each((`["red",2]`, `["red",3]`), (`"distance":78`, `"distance":110`), (`{`, `[`))
   tab = open_tab("/")
   play_end(tab)
-  text = tab.stored(:local, "hang-the-score") else panic("nothing was saved")
-  expect text.contains(from)
-
-  tab.store(:local, "hang-the-score", text.replace(from, to))
-  tab.reload()
+  reload_with_edit(tab, from, to)
   expect headline(tab) == "Who scores, and how many?" and cards(tab, "Red").is_empty()
+}
+
+test "a save that calls an end posted before its card is up isn't played from" {
+  tab = open_tab("/")
+  for _ in 0..each(0, 1) {
+    play_end(tab)
+    tab.click("Next end")
+  }
+
+  tab.click(count_by_eye(tab).button())
+  reload_with_edit(tab, `"hanging"`, `"posted"`)
+  expect headline(tab) == "Who scores, and how many?" and tab.is_visible("End 1 of 8")
+  play_end(tab)
+  expect cards(tab, "Red") == [("1", 2)]
 }
 
 test "she can still play when the browser won't save" {
