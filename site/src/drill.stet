@@ -4,7 +4,7 @@ import random
 import ./board { Board, Hook }
 import ./confusion { Confusion, diagnose_call, diagnose_hook }
 import ./end { End, WrongCall, WrongHook }
-import ./learner { Help, Learner }
+import ./learner { Help, Learner, is_one_miss, is_one_pass }
 import ./plan { is_ready_to_test }
 import ./score { Score }
 
@@ -57,7 +57,8 @@ pub fn Drill.is_stuck(self) -> Bool {
 
 // Says who scored and how many. Giving the same wrong answer again isn't a second mistake.
 pub fn Drill.call(edit self, call: Score) {
-  claim identical(@board, old @board) and identical(@current.house, old @current.house)
+  claim identical(@board, old @board)
+  claim identical(@current, End { ..old @current, wrong_calls: @current.wrong_calls })
   claim if old @stage != :counting { identical(self, old self) }
 
   // Play goes on after the right call, and after no other.
@@ -69,6 +70,26 @@ pub fn Drill.call(edit self, call: Score) {
   spec is_new = not (old @current).wrong_calls.any(wrong => wrong.call == call)
   claim if old @stage == :counting and call != @score() and is_new {
     @learner.open.last() == diagnose_call(@current.house, call)
+  }
+
+  // It's put on record and starts just that cause over, unless she has tried it already.
+  claim if old @stage == :counting and diagnose_call(@current.house, call) is some(cause) {
+    if is_new {
+      @current.wrong_calls == old @current.wrong_calls + [WrongCall { call, cause }]
+        and is_one_miss(old @learner, @learner, cause)
+    } else {
+      identical(self, old self)
+    }
+  }
+
+  // The right call earns a pass in the count's lesson if it's her first, and otherwise nothing.
+  claim if old @stage == :counting and call == @score() {
+    identical(@current, old @current)
+      and if @current.wrong_calls.is_empty() {
+        is_one_pass(old @learner, @learner, @current.count_lesson)
+      } else {
+        identical(@learner, old @learner)
+      }
   }
 
   if @stage != :counting { return }
@@ -86,7 +107,8 @@ pub fn Drill.call(edit self, call: Score) {
 // Hangs the end's card, which stays only on the right hook.
 pub fn Drill.hang(edit self, hook: Hook) {
   spec is_right = old @stage == :hanging and hook == (old @board).hook_for(old @score())
-  claim identical(@current.house, old @current.house)
+  claim identical(@current, End { ..old @current, wrong_hooks: @current.wrong_hooks })
+  claim if old @stage != :hanging { identical(self, old self) }
   claim if is_right {
     @stage == :posted and @board.ends == old @board.ends + [@score()]
   }
@@ -97,6 +119,26 @@ pub fn Drill.hang(edit self, hook: Hook) {
   spec is_new = not (old @current).wrong_hooks.any(wrong => wrong.hook == hook)
   claim if old @stage == :hanging and not is_right and is_new {
     @learner.open.last() == diagnose_hook(@board, @score(), hook)
+  }
+
+  // It's put on record and starts just that cause over, unless she has tried it already.
+  claim if old @stage == :hanging and diagnose_hook(old @board, @score(), hook) is some(cause) {
+    if is_new {
+      @current.wrong_hooks == old @current.wrong_hooks + [WrongHook { hook, cause }]
+        and is_one_miss(old @learner, @learner, cause)
+    } else {
+      identical(self, old self)
+    }
+  }
+
+  // The right hook earns a pass in the board's lesson if it's her first, however the count went.
+  claim if is_right {
+    identical(@current, old @current)
+      and if @current.wrong_hooks.is_empty() {
+        is_one_pass(old @learner, @learner, @current.hang_lesson)
+      } else {
+        identical(@learner, old @learner)
+      }
   }
 
   if @stage != :hanging { return }

@@ -23,6 +23,17 @@ test "a wrong answer holds up play until it's corrected, and earns no pass" {
   expect Confusion.all.all(confusion => drill.learner.streak(confusion) == 0)
 }
 
+test "each question earns its own pass, however the other went" {
+  (miscounts, mishangs) = (each(false, true), each(false, true))
+  var drill = Drill()
+  if miscounts { drill.call(:scored(:yellow, 1)) }
+  drill.call(:scored(:red, 2))
+  if mishangs { drill.hang(:at(:yellow, 2)) }
+  drill.hang(:at(:red, 2))
+  expect drill.learner.streak(:past_opponent) == if miscounts { 0 } else { 1 }
+  expect drill.learner.streak(:hung_at_end) == if mishangs { 0 } else { 1 }
+}
+
 test "an answer that's given twice counts once" {
   var drill = Drill()
   for _ in 0..2 { drill.call(:blank) }

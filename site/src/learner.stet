@@ -24,6 +24,8 @@ pub fn Learner.new() -> Learner { Learner {} }
 pub fn Learner.streak(self, confusion: Confusion) -> Streak { @streaks.get(confusion) else 0 }
 
 pub fn Learner.has_cleared(self, confusion: Confusion) -> Bool {
+  claim result == (@streak(confusion) == 3)
+
   @streak(confusion) == passes_to_clear
 }
 
@@ -36,7 +38,24 @@ pub fn Learner.help_for(self, confusion: Confusion) -> Help {
   }
 }
 
+// The confusion starts over and becomes the latest mistake. Every other stays as it stood.
+pub spec fn is_one_miss(was: Learner, now: Learner, missed: Confusion) -> Bool {
+  now.open == was.open.filter(other => other != missed) + [missed] and every one: Confusion {
+    now.streak(one) == if one == missed { 0 } else { was.streak(one) }
+  }
+}
+
+// The confusion gains a pass, and its third clears it. Every other stays as it stood.
+pub spec fn is_one_pass(was: Learner, now: Learner, passed: Confusion) -> Bool {
+  passes = min(was.streak(passed) + 1, 3)
+  now.open == (if passes == 3 { was.open.filter(other => other != passed) } else { was.open })
+    and every one: Confusion {
+      now.streak(one) == if one == passed { passes } else { was.streak(one) }
+    }
+}
+
 pub fn Learner.miss(edit self, confusion: Confusion) {
+  claim is_one_miss(old self, self, confusion)
   claim @open.last() == confusion
   claim @help_for(confusion) == :guide and not @has_cleared(confusion)
 
@@ -50,6 +69,8 @@ pub fn Learner.miss(edit self, confusion: Confusion) {
 
 // Records that she answered a test of this confusion right the first time.
 pub fn Learner.pass(edit self, confusion: Confusion) {
+  claim is_one_pass(old self, self, confusion)
+
   spec help_before = (old self).help_for(confusion)
   claim @help_for(confusion) == if help_before == :guide { Help.reminder } else { Help.unaided }
 
