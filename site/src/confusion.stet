@@ -20,10 +20,43 @@ pub table Confusion | step: Step | skill: Str {
   misplaced_blank   | :hang      | "Blanks go to the side"
 }
 
+// What has to be so of a house and a call for this cause's explanation to be true.
+fn fits_call(cause: Confusion, house: House, call: Score) -> Bool {
+  :scored(team, points) = house.score() else return cause == :counted_outside and call != :blank
+
+  called = call.points_for(team)
+  in_play = house.stones.count(stone => stone.team == team)
+  match cause {
+    :wrong_scorer => called == 0
+    :past_opponent => points < called <= house.stones_in(team)
+    :missed_biter =>
+      called < points and house.stones.any(stone => stone.is_biter() and house.counts(stone))
+    :counted_outside => house.stones_in(team) < called <= in_play
+    :miscounted_stones => 0 < called < points or called > in_play
+    else => false
+  }
+}
+
+// The same, for a card with this score that was hung on this hook.
+fn fits_hook(cause: Confusion, board: Board, score: Score, hook: Hook) -> Bool {
+  :scored(team, points) = score else return cause == :misplaced_blank and hook != :blank
+  :at(row, number) = hook else return cause == :misplaced_blank
+
+  is_wrong_number = row == team and number != board.total(team) + points
+  match cause {
+    :wrong_row => row != team
+    :hung_at_points => is_wrong_number and number == points
+    :hung_at_end => is_wrong_number and number == board.ends.size + 1
+    :wrong_total => is_wrong_number and number == board.total(team.other()) + points
+    :miscounted_hooks => is_wrong_number
+    else => false
+  }
+}
+
 // Why someone would make this call, or none if it's right.
 pub fn diagnose_call(house: House, call: Score) -> Confusion? {
   claim (result is none) == (call == house.score())
-  claim if result is some(cause) { cause.step == :count }
+  claim if result is some(cause) { cause.step == :count and fits_call(cause, house, call) }
 
   // She's never told that she missed a biter when there isn't one.
   claim if result == :missed_biter { house.stones.any(stone => stone.is_biter()) }
@@ -48,7 +81,7 @@ pub fn diagnose_call(house: House, call: Score) -> Confusion? {
 // Why someone would hang the card for `score` on this hook, or none if it's the right one.
 pub fn diagnose_hook(board: Board, score: Score, hook: Hook) -> Confusion? {
   claim (result is none) == (hook == board.hook_for(score))
-  claim if result is some(cause) { cause.step == :hang }
+  claim if result is some(cause) { cause.step == :hang and fits_hook(cause, board, score, hook) }
 
   if hook == board.hook_for(score) { return none }
   :scored(team, points) = score else return :misplaced_blank

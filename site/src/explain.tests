@@ -1,5 +1,6 @@
 import ./board { Hook }
 import ./confusion { diagnose_call, diagnose_hook }
+import ./house { Stone }
 import ./samples { board_of, house_of, red, yellow }
 
 fn reply_to_call(house: House, call: Score) -> Text {
@@ -40,4 +41,164 @@ test "a wrong hook is explained with the figures on the board" {
   expect reply_to_hook(score, :at(:yellow, 7)).starts_with("That's Yellow's row, and Red scored.")
   expect reply_to_hook(score, :blank).contains("and Red scored.")
   expect reply_to_hook(:blank, :at(:red, 6)).starts_with("Nobody scored")
+}
+
+test "a team's first points are counted from the start" {
+  wrong = WrongHook { hook: :at(:yellow, 2), cause: :hung_at_end }
+  expect explain_hook(board_of([:scored(:red, 4)]), :scored(:yellow, 3), wrong)
+    == "The card already says that it's end 2. The painted numbers aren't ends, they're running "
+      + "totals. Yellow had no points, so count 3 from the start."
+}
+
+test "each confusion's rule is the one that clears it up" {
+  expect Confusion.all.map(confusion => "{confusion.skill}: {rule_for(confusion)}") == [
+    "Nearest stone wins: Find the stone nearest the center first. Only its team can score.",
+    "Stop at the opponent: Count outward from the center, and stop at the other team's first stone.",
+    "Touching is in: Check the edge. A stone that just touches the outer ring is in the house.",
+    "Close is still out: If white ice shows between a stone and the outer ring, that stone is out.",
+    "One stone, one point: Each stone that counts is worth one point, whichever ring it's in.",
+    "Hang at the total: The painted numbers are totals. Add this end's points to what the team had.",
+    "The card is the end: The card says which end it was. Where it hangs says the team's total.",
+    "Use the scorer's row: The card goes in the row of the team that scored. "
+      + "The other team gets no card.",
+    "Add to their own total: Count on from the scoring team's own total, and ignore the other row.",
+    "One point, one hook: Move one hook for each point, beginning with the hook after the old total.",
+    "Blanks go to the side: A card goes under Blank ends only when nobody scores.",
+  ]
+}
+
+// The rest of this file checks each sentence of each reply against the position. It works from the
+// stones and the scores alone, so that it can't share a mistake with the page. A sentence that it
+// doesn't know counts as false.
+
+fn sentences(reply: Str) -> List<Text> {
+  reply.split('.').list().map(part => "{part.trim()}").filter(part => not part.is_empty())
+}
+
+fn false_sentences(reply: Str, facts: [(Text, Bool)]) -> List<Text> {
+  sentences(reply).filter(sentence => not facts.has((sentence, true)))
+}
+
+// The team's name, and its opponent's.
+fn names(team: Team) -> (Text, Text) {
+  if team == :red { ("Red", "Yellow") } else { ("Yellow", "Red") }
+}
+
+fn all_scores() -> List<Score> {
+  var scores: List<Score> = [:blank]
+  for team in Team.all {
+    for points in 1..=8 { scores.push(:scored(team, points)) }
+  }
+
+  scores
+}
+
+// What might be said about a call, and whether it's true.
+fn facts_of_call(stones: [Stone], call: Score) -> List<(Text, Bool)> {
+  inside = stones.filter(stone => stone.distance <= 198).sorted_by(stone => stone.distance)
+  shot = inside.first() else return [
+    ("Close isn't enough", true),
+    ("White ice shows between every one of these stones and the rings", true),
+  ]
+
+  (scorer, rival) = names(shot.team)
+  points = inside.find_where(stone => stone.team != shot.team) else inside.size
+  own_inside = inside.count(stone => stone.team == shot.team)
+  own_in_play = stones.count(stone => stone.team == shot.team)
+  called = if call is :scored(team, number) and team == shot.team { Int(number) } else { 0 }
+  named_rival = called == 0 and call != :blank
+  has_biter = inside[points - 1].distance > 183
+  [
+    ("An end is blank only when no stone touches the rings", call == :blank),
+    ("Only one team scores in an end", named_rival),
+    (
+      "{rival} has more stones in the house, but that doesn't decide it",
+      named_rival and inside.size > 2 * own_inside,
+    ),
+    ("The stone nearest the center is {scorer}'s, so {scorer} scores", called == 0),
+    ("It looks like you counted past {rival}'s nearest stone", points < called <= own_inside),
+    (
+      "{scorer} has {own_inside} in the house, but only those nearer than that one count",
+      own_inside > points,
+    ),
+    ("It looks like you missed the stone on the edge", has_biter and called < points),
+    ("It touches the outer ring, and touching is enough", has_biter),
+    ("Curlers call it a biter", has_biter),
+    ("It looks like you counted a stone that's off the rings", own_inside < called <= own_in_play),
+    (
+      "If white ice shows between a stone and the outer ring, that stone is out",
+      called > own_inside,
+    ),
+    ("{scorer} does score, but you stopped early", 0 < called < points),
+    ("Keep counting until you meet a {rival} stone or leave the rings", 0 < called < points),
+    ("{scorer} doesn't have that many stones in play", called > own_in_play),
+    ("Each stone that counts is worth one point, whichever ring it's in", called > points),
+  ]
+}
+
+test "every sentence about every wrong call is true, in each house with up to six stones" {
+  set_time_limit(120s)
+
+  // Three places are in the rings, one bites, one just misses and one is well short.
+  var stones = List<Stone>()
+  for distance in [90, 240, 20, 190, 140, 207] {
+    if each(true, false) { stones.push(each(red(distance), yellow(distance))) }
+  }
+
+  house = house_of(stones)
+  for call in all_scores().filter(score => score != house.score()) {
+    reply = reply_to_call(house, call)
+    expect sentences(reply).size >= 2
+    expect false_sentences(reply, facts_of_call(stones, call)) == []
+  }
+}
+
+// A game so far, and the end that's to be hung, from the side of the team that scored.
+data Position { team: Team, points: Int, rival_has: Int, end: Int }
+
+// What might be said about the cause of a wrong hook, and whether it's true.
+fn facts_of_hook(position: Position, hook: Hook) -> List<(Text, Bool)> {
+  Position { team, points, rival_has, end } = position
+  (scorer, rival) = names(team)
+  (is_own_row, number) = if hook is :at(row, at) { (row == team, at) } else { (false, 0) }
+  [
+    ("{points} is this end's points, but the painted numbers are running totals", number == points),
+    ("The card already says that it's end {end}", number == end),
+    ("The painted numbers aren't ends, they're running totals", number == end),
+    ("That's {rival}'s row, and {scorer} scored", hook != :blank and not is_own_row),
+    ("It looks like you added to {rival}'s total of {rival_has}", number == rival_has + points),
+    ("Blank ends are those in which nobody scores, and {scorer} scored", hook == :blank),
+    ("That's the right row, but the wrong hook", is_own_row),
+    ("Each point moves the card one hook along", is_own_row),
+  ]
+}
+
+test "every sentence about every wrong hook is true, and the last leads to the right hook" {
+  set_time_limit(120s)
+  (team, points) = (each(Team.red, Team.yellow), each(1..=4))
+  (had, rival_has) = (each(0, 1, 5, 8), each(0, 2, 7))
+  var ends = List.filled(each(0, 5), Score.blank)
+  if had > 0 { ends.push(:scored(team, had)) }
+  if rival_has > 0 { ends.push(:scored(team.other(), rival_has)) }
+
+  (board, score) = (board_of(ends), Score.scored(team, points))
+  position = Position { team, points, rival_has, end: ends.size + 1 }
+  way_there = if had == 0 {
+    " {names(team).0} had no points, so count {points} from the start."
+  } else {
+    " {names(team).0} already had {had}, so count {points} on from there."
+  }
+
+  for hook in Hook.all_on_board().filter(one => one != :at(team, had + points)) {
+    cause = diagnose_hook(board, score, hook) else panic("the hook is right")
+    reply = explain_hook(board, score, WrongHook { hook, cause })
+    expect reply.ends_with(way_there) and sentences(reply).size >= 2
+    expect false_sentences(reply.replace(way_there, ""), facts_of_hook(position, hook)) == []
+  }
+}
+
+test explain_posting {
+  :blank, 0, 6              => "Nobody scored, so card 6 hangs under Blank ends."
+  :scored(:red, 2), 0, 1    => "Red had 0 and scored 2, so card 1 hangs at 2 in Red's row."
+  :scored(:yellow, 3), 4, 5 => "Yellow had 4 and scored 3, so card 5 hangs at 7 in Yellow's row."
 }
