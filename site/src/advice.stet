@@ -1,7 +1,7 @@
 // What the coach has to say at each point of the drill.
 import ./board { total_of }
 import ./confusion { Confusion }
-import ./drill { Drill }
+import ./drill { Drill, wrong_answers }
 import ./explain { explain_call, explain_hook, explain_posting, rule_for }
 
 pub type Tone = hint | wrong | right
@@ -22,6 +22,25 @@ pub fn headline(drill: Drill) -> Text {
 // Returns none for a question that she's meant to answer unaided.
 pub fn advice_for(drill: Drill) -> Advice? {
   claim never panics
+
+  // Her latest wrong answer is explained until she puts it right, and nothing else is called wrong.
+  claim (result?.tone == :wrong) == (wrong_answers(drill) > 0)
+  claim if drill.stage == :counting and drill.current.wrong_calls.last() is some(wrong) {
+    result?.text == explain_call(drill.current.house, wrong)
+  }
+
+  claim if drill.stage == :hanging and drill.current.wrong_hooks.last() is some(wrong) {
+    result?.text == explain_hook(drill.board, drill.score(), wrong)
+  }
+
+  // The lesson's rule is repeated while help is due. After that, only the opening end has a hint.
+  claim if drill.stage != :posted and wrong_answers(drill) == 0 {
+    if drill.help() == :unaided {
+      (result is none) == not drill.current.is_opening()
+    } else {
+      result?.text == rule_for(drill.lesson())
+    }
+  }
 
   if drill.stage == :posted {
     title = if drill.current.mistakes().is_empty() { "Right the first time" } else { "That's it" }
@@ -47,6 +66,7 @@ pub fn handover(drill: Drill) -> Text? {
 // The answer itself, for someone who is stuck.
 pub fn giveaway(drill: Drill) -> Text? {
   claim never panics
+  claim (result is not none) == (wrong_answers(drill) >= 2)
 
   if not drill.is_stuck() { return none }
   if drill.stage == :hanging { return posting(drill) }

@@ -1,5 +1,5 @@
 import test_tabs { css, open_tab }
-import ./player { advice_shown, count_by_eye, hook, play_end, right_hook }
+import ./player { advice_shown, count_by_eye, hook, play_end, right_hook, total_on_board }
 
 with test_tabs
 
@@ -26,6 +26,42 @@ test "a wrong hook is explained, and a second one is given the answer" {
   expect tab.texts(css(".giveaway")) == [answer]
   tab.click("Red 2")
   expect advice_shown(tab) == answer and tab.is_visible("That's it")
+}
+
+test "someone who is stuck on every question of a game is given each true answer" {
+  set_time_limit(120s)
+  tab = open_tab("/")
+  var scorers = Set<Text>()
+  for end in 1..=8 {
+    if end > 1 { tab.click("Next end") }
+    count = count_by_eye(tab)
+    (team, points) = (count.team, count.points)
+    scorers.add(team)
+    for wrong in ["Red scores 8", "Yellow scores 8"] { tab.click(wrong) }
+    expect tab.texts(css(".giveaway")) == ["{count.button()}. Choose that to go on."]
+    expect tab.count(css(".rank")) == points
+
+    tab.click(count.button())
+    result: Text = if points == 0 { "Blank end" } else { count.button() }
+    expect player.headline(tab) == "{result}. Where does card {end} hang?"
+    for row in ["Red", "Yellow"] { tab.click(hook(row, 16)) }
+
+    // This slip makes the next end a blank one.
+    if end == 3 { tab.click(css("#hook-blank")) }
+
+    had = total_on_board(tab, team)
+    answer = if points == 0 {
+      "Nobody scored, so card {end} hangs under Blank ends."
+    } else {
+      "{team} had {had} and scored {points}, so card {end} hangs at {had + points} in {team}'s row."
+    }
+
+    expect tab.texts(css(".giveaway")) == [answer]
+    tab.click(right_hook(tab, count))
+    expect advice_shown(tab) == answer and tab.is_visible("That's it")
+  }
+
+  expect ["Red", "Yellow", "Nobody"].all(team => scorers.has(team))
 }
 
 test "the rule is repeated for two ends after a mistake, and then no more" {

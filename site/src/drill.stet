@@ -46,6 +46,15 @@ pub fn Drill.lesson(self) -> Confusion {
 
 pub fn Drill.help(self) -> Help { @learner.help_for(@lesson()) }
 
+// How many times she has got the question in front of her wrong.
+pub spec fn wrong_answers(drill: Drill) -> Int {
+  match drill.stage {
+    :counting => drill.current.wrong_calls.size
+    :hanging => drill.current.wrong_hooks.size
+    :posted => 0
+  }
+}
+
 // Whether she has got the question in front of her wrong more than once.
 pub fn Drill.is_stuck(self) -> Bool {
   match @stage {

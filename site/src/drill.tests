@@ -1,10 +1,5 @@
+import ./samples { finish_end }
 import ./score { Team }
-
-fn finish_end(edit drill: Drill) {
-  score = drill.score()
-  drill.call(score)
-  drill.hang(drill.board.hook_for(score))
-}
 
 test "a wrong answer holds up play until it's corrected, and earns no pass" {
   var drill = Drill()

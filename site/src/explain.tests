@@ -1,7 +1,7 @@
 import ./board { Hook }
 import ./confusion { diagnose_call, diagnose_hook }
 import ./house { Stone }
-import ./samples { board_of, house_of, red, yellow }
+import ./samples { all_scores, board_of, house_of, red, yellow }
 
 fn reply_to_call(house: House, call: Score) -> Text {
   cause = diagnose_call(house, call) else panic("the call is right")
@@ -82,15 +82,6 @@ fn false_sentences(reply: Str, facts: [(Text, Bool)]) -> List<Text> {
 // The team's name, and its opponent's.
 fn names(team: Team) -> (Text, Text) {
   if team == :red { ("Red", "Yellow") } else { ("Yellow", "Red") }
-}
-
-fn all_scores() -> List<Score> {
-  var scores: List<Score> = [:blank]
-  for team in Team.all {
-    for points in 1..=8 { scores.push(:scored(team, points)) }
-  }
-
-  scores
 }
 
 // What might be said about a call, and whether it's true.

@@ -1,7 +1,7 @@
 // What the coach draws on the house and the board, as a guide or to explain a mistake.
 import ./board { Hook }
 import ./confusion { Confusion }
-import ./drill { Drill }
+import ./drill { Drill, wrong_answers }
 import ./house { House, Stone }
 
 pub data HouseMarks {
@@ -17,6 +17,20 @@ pub data HouseMarks {
 
 pub fn house_marks(drill: Drill) -> HouseMarks {
   claim never panics
+
+  // Once the guide has faded, her first call is made on a bare house.
+  claim if drill.stage == :counting and wrong_answers(drill) == 0 and drill.help() != :guide {
+    result == HouseMarks {}
+  }
+
+  // The stones are numbered only once she has the answer, and then just those that count.
+  claim (result.counted is none) == (drill.stage == :counting and wrong_answers(drill) < 2)
+  claim if result.counted is some(counted) {
+    is_permutation(
+      counted,
+      drill.current.house.stones.filter(stone => drill.current.house.counts(stone)),
+    )
+  }
 
   house = drill.current.house
   var marks = HouseMarks {}
@@ -62,6 +76,15 @@ fn mark_edge(arrowed: [Stone], stones: [Stone]) -> HouseMarks {
 pub fn hook_marks(drill: Drill) -> Map<Hook, Text> {
   claim never panics
 
+  // The board never gives away the count, and once the guide has faded it's bare for her first
+  // hook.
+  claim if drill.stage != :hanging or (wrong_answers(drill) == 0 and drill.help() != :guide) {
+    result.size == 0
+  }
+
+  // The right hook is never crossed out.
+  claim result.get(drill.board.hook_for(drill.score())) != "✕"
+
   var marks = Map<Hook, Text>()
   if drill.stage != :hanging { return marks }
   if drill.help() != :guide and drill.current.wrong_hooks.is_empty() { return marks }
@@ -69,11 +92,16 @@ pub fn hook_marks(drill: Drill) -> Map<Hook, Text> {
   match drill.score() {
     :blank => marks[:blank] = "Here"
     :scored(team, points) => for point in 1..=points {
+      invariant every _, mark in marks { mark.starts_with("+") }
+      invariant point == 1 or marks.has(:at(team, drill.board.total(team) + point - 1))
+
       marks[:at(team, drill.board.total(team) + point)] = "+{point}"
     }
   }
 
   for wrong in drill.current.wrong_hooks {
+    invariant marks.get(drill.board.hook_for(drill.score())) is some(mark) and mark != "✕"
+
     if not marks.has(wrong.hook) { marks[wrong.hook] = "✕" }
   }
 

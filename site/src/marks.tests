@@ -1,6 +1,6 @@
 import test_tabs { css, open_tab }
 import ./player { Count, count_by_eye, drawn_distances, hook, play_end, total_on_board }
-import ./samples { house_of, red, yellow }
+import ./samples { finish_end, house_of, play_until_mistake, red, yellow }
 
 test "each confusion points to the stones that clear it up" {
   house = house_of([yellow(208), red(190), red(40), red(210), red(240)])
@@ -8,6 +8,26 @@ test "each confusion points to the stones that clear it up" {
   expect point_out(:missed_biter, house)
     == HouseMarks { arrowed: [red(190)], close_ups: [red(190), red(210)] }
   expect point_out(:counted_outside, house).arrowed == [red(210), red(240)]
+}
+
+test "the cutoff is at the opponent's nearest stone, if that's in the house" {
+  confusion = each(Confusion.past_opponent, Confusion.miscounted_stones)
+  expect point_out(confusion, house_of([red(150), yellow(120), red(90), yellow(30)]))
+    == HouseMarks { arrowed: [red(90)], cutoff: red(90) }
+  expect point_out(confusion, house_of([yellow(30), red(208)])) == HouseMarks {}
+}
+
+test "on a blank end, the marks show a gap and then the Blank ends rail" {
+  expect point_out(:counted_outside, house_of([red(240), yellow(208)]))
+    == HouseMarks { arrowed: [red(240), yellow(208)], close_ups: [yellow(208)] }
+
+  var drill = play_until_mistake(:misplaced_blank, 0)
+  finish_end(edit drill)
+  drill.advance(1)
+  drill.call(:blank)
+  drill.hang(:at(:red, 2))
+  marks = hook_marks(drill)
+  expect marks.size == 2 and marks.get(:blank) == "Here" and marks.get(:at(:red, 2)) == "✕"
 }
 
 test "the cutoff is drawn for the mistake and the next end, and then no more" with test_tabs {
@@ -57,4 +77,15 @@ test "a missed biter is pointed out, and magnified" with test_tabs {
   tab.click(Count { ..count, points: count.points - 1 }.button())
   expect (tab.attribute(css(".arrow"), "transform") else "").ends_with("-{biter.to_fixed(0)})")
   expect tab.texts(css(".close-up")).first() == "Touches: in"
+}
+
+test "a stone that's just off the rings is magnified, and said to be out" with test_tabs {
+  tab = open_tab("/")
+  tab.click("Red scores 2")
+  tab.click("Blank ends")
+  tab.click("Red 2")
+  tab.click("Next end")
+  expect count_by_eye(tab).points == 0 and tab.count(css(".close-up")) == 0
+  tab.click("Red scores 1")
+  expect tab.texts(css(".close-up")) == ["A gap: out"]
 }
