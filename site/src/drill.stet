@@ -3,7 +3,7 @@ import json { Json }
 import random
 import ./board { Board, Hook }
 import ./confusion { Confusion, diagnose_call, diagnose_hook }
-import ./end { End, WrongCall, WrongHook }
+import ./end { End, WrongCall, WrongHook, tests_latest_mistake }
 import ./learner { Help, Learner, is_one_miss, is_one_pass }
 import ./plan { is_ready_to_test }
 import ./score { Score }
@@ -171,6 +171,15 @@ pub fn Drill.advance(edit self, seed: Int) {
   claim if old @stage == :posted { @stage == :counting } else { identical(self, old self) }
   claim if not old @is_game_over() { identical(@board, old @board) }
   claim identical(@learner, old @learner)
+
+  // The new end is hers, has no answers yet, and is built around her latest mistake.
+  claim if old @stage == :posted { @current.is_players and @current.mistakes().is_empty() }
+  claim if old @stage == :posted { tests_latest_mistake(@current, @board, @learner) }
+
+  // A new game keeps none of her cards, and has at most one of a teammate's.
+  claim if old @is_game_over() {
+    @posted.size <= 1 and every end in @posted { not end.is_players }
+  }
 
   if @stage != :posted { return }
   var rng = random.new(seed)

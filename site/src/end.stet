@@ -5,7 +5,7 @@ import ./confusion { Confusion }
 import ./house { House, Stone }
 import ./layout
 import ./learner { Learner }
-import ./plan { plan_end }
+import ./plan { is_ready_to_test, plan_end }
 import ./score { Score }
 
 pub data WrongCall { call: Score, cause: Confusion }
@@ -21,8 +21,16 @@ pub data End {
   is_players: Bool = true,
 }
 
+// Her latest open mistake is one of the end's lessons, if any end on this board could test it.
+pub spec fn tests_latest_mistake(end: End, board: Board, learner: Learner) -> Bool {
+  latest = learner.open.last() else return true
+  latest == end.count_lesson or latest == end.hang_lesson or not is_ready_to_test(latest, board)
+}
+
 pub fn End.deal(board: Board, learner: Learner, edit rng: Rng) -> End {
+  proved require not board.is_full()
   claim board.has_room_for(result.house.score())
+  claim tests_latest_mistake(result, board, learner)
 
   planned = plan_end(board, learner.priorities(edit rng), edit rng)
   house = layout.lay_out(planned.score, planned.count_lesson, edit rng)

@@ -1,4 +1,6 @@
-import ./confusion { diagnose_call }
+import ./board { Hook }
+import ./confusion { diagnose_call, diagnose_hook }
+import ./samples { finish_end, play_until_mistake }
 
 type UsualPoints = Int where 1 <= it <= 4
 
@@ -53,5 +55,25 @@ test "a player with the confusion gets its layout wrong, and is told so" (seed: 
     points = rng.between(1, 2) + (if lesson == :miscounted_stones { 1 } else { 0 })
     house = lay_out(:scored(team, points), lesson, edit rng)
     expect diagnose_call(house, confused_call(lesson, house, team)) == lesson
+  }
+}
+
+test "each end that's dealt after a mistake can catch both of the confusions that it tests" {
+  set_time_limit(120s)
+  first_seed = each(0..5) * 100
+  var drill = play_until_mistake(each(Confusion.all), first_seed)
+  for turn in 0..16 {
+    finish_end(edit drill)
+    drill.advance(first_seed + 50 + turn)
+    (end, board, score) = (drill.current, drill.board, drill.score())
+    expect Hook.all_on_board().any(hook => diagnose_hook(board, score, hook) == end.hang_lesson)
+
+    if score is :scored(team, points) {
+      expect points <= 4 and board.total(team) + points != board.total(team.other())
+    }
+
+    scorer = end.house.shot_stone()?.team else Team.red
+    call = confused_call(end.count_lesson, end.house, scorer)
+    expect diagnose_call(end.house, call) == end.count_lesson
   }
 }

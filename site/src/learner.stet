@@ -85,10 +85,16 @@ pub fn Learner.pass(edit self, confusion: Confusion) {
 // Every confusion, with the most urgent to test first. Her mistakes lead, from the latest back.
 // Then come those that she hasn't met, in teaching order, and then the least practiced.
 pub fn Learner.priorities(self, edit rng: Rng) -> List<Confusion> {
+  claim if @open.last() is some(latest) { result.first() == latest }
+  claim every confusion: Confusion { result.has(confusion) }
+
   others = Confusion.all.filter(confusion => not @open.has(confusion))
   unmet = others.filter(confusion => @streak(confusion) == 0)
   var practiced = others.filter(confusion => @streak(confusion) > 0)
+  prove every one: Confusion { @open.has(one) or unmet.has(one) or practiced.has(one) }
   rng.shuffle(edit practiced)
   practiced.sort_by(confusion => @streak(confusion))
+  prove every one: Confusion { @open.has(one) or unmet.has(one) or practiced.has(one) }
+  prove every one in @open { @open.reversed().has(one) }
   @open.reversed() + unmet + practiced
 }

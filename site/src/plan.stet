@@ -9,11 +9,37 @@ pub data Plan { score: Score, count_lesson: Confusion, hang_lesson: Confusion }
 // A size that's listed more often is dealt more often.
 const usual_points: List<Points> = [1, 1, 2, 2, 2, 3, 3, 4]
 
+// An end scores at most 4, stays on the board, and doesn't tie the game.
+spec fn may_be_dealt(board: Board, score: Score) -> Bool {
+  :scored(team, points) = score else return true
+  total = board.total(team) + points
+  points <= 4 and total <= last_number and total != board.total(team.other())
+}
+
 // Gives each of the two questions the most urgent confusion that it can test. The more urgent of
 // the two chooses first, so the other has to make do with the scores that are left.
 pub fn plan_end(board: Board, priorities: [Confusion], edit rng: Rng) -> Plan {
+  proved require not board.is_full()
+  claim may_be_dealt(board, result.score)
+  claim result.count_lesson.step == :count and can_test(result.count_lesson, board, result.score)
+  claim result.hang_lesson.step == :hang and can_test(result.hang_lesson, board, result.score)
+  claim if priorities.first() is some(urgent) and is_ready_to_test(urgent, board) {
+    urgent == result.count_lesson or urgent == result.hang_lesson
+  }
+
   var scores = possible_scores(board), lessons = Map<Step, Confusion>()
-  for confusion in priorities {
+  for index, confusion in priorities {
+    invariant every score in scores { may_be_dealt(board, score) }
+    invariant every step, lesson in lessons {
+      lesson.step == step and every score in scores { can_test(lesson, board, score) }
+    }
+
+    invariant if index == 0 {
+      lessons.size == 0 and scores == possible_scores(board)
+    } else if is_ready_to_test(priorities[0], board) {
+      lessons.get(priorities[0].step) == priorities[0]
+    }
+
     if lessons.has(confusion.step) { continue }
     suitable = scores.filter(score => can_test(confusion, board, score))
     if suitable.is_empty() { continue }
@@ -35,9 +61,15 @@ pub fn is_ready_to_test(confusion: Confusion, board: Board) -> Bool {
 }
 
 fn possible_scores(board: Board) -> List<Score> {
+  claim board.is_full() or every score in result { may_be_dealt(board, score) }
+
   var scores: List<Score> = [:blank]
   for team in Team.all {
+    invariant board.is_full() or every score in scores { may_be_dealt(board, score) }
+
     for points in usual_points {
+      invariant board.is_full() or every score in scores { may_be_dealt(board, score) }
+
       if keeps_game_useful(board, team, points) { scores.push(:scored(team, points)) }
     }
   }
