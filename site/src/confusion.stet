@@ -21,7 +21,7 @@ pub table Confusion | step: Step | skill: Str {
 }
 
 // What has to be so of a house and a call for this cause's explanation to be true.
-fn fits_call(cause: Confusion, house: House, call: Score) -> Bool {
+pub fn fits_call(cause: Confusion, house: House, call: Score) -> Bool {
   :scored(team, points) = house.score() else return cause == :counted_outside and call != :blank
 
   called = call.points_for(team)
@@ -38,7 +38,7 @@ fn fits_call(cause: Confusion, house: House, call: Score) -> Bool {
 }
 
 // The same, for a card with this score that was hung on this hook.
-fn fits_hook(cause: Confusion, board: Board, score: Score, hook: Hook) -> Bool {
+pub fn fits_hook(cause: Confusion, board: Board, score: Score, hook: Hook) -> Bool {
   :scored(team, points) = score else return cause == :misplaced_blank and hook != :blank
   :at(row, number) = hook else return cause == :misplaced_blank
 

@@ -2,7 +2,7 @@
 import json { Json }
 import random
 import ./board { Board, Hook }
-import ./confusion { Confusion, diagnose_call, diagnose_hook }
+import ./confusion { Confusion, diagnose_call, diagnose_hook, fits_call, fits_hook }
 import ./end { End, WrongCall, WrongHook, tests_latest_mistake }
 import ./learner { Help, Learner, is_one_miss, is_one_pass }
 import ./plan { is_ready_to_test }
@@ -24,6 +24,13 @@ pub type Drill {
   claim if @stage == :posted { @posted.last() == @current }
   // She's never asked to hang a card that has no hook.
   claim @stage == :posted or @board.has_room_for(@current.house.score())
+  // A pass goes only to a skill that its question can test.
+  claim @current.count_lesson.step == :count and @current.hang_lesson.step == :hang
+  // Each answer that's on record as wrong is wrong, and for a cause that fits the facts.
+  claim every wrong in @current.wrong_calls { fits_call(wrong.cause, @current.house, wrong.call) }
+  claim @stage == :posted or every wrong in @current.wrong_hooks {
+    @stage == :hanging and fits_hook(wrong.cause, @board, @current.house.score(), wrong.hook)
+  }
 
 pub Drill is Json
 

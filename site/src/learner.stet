@@ -16,6 +16,8 @@ pub type Learner {
   // How many tests of each confusion she has passed since she last showed it.
   streaks: Map<Confusion, Streak> = Map(),
 }
+  // No confusion is both open and cleared.
+  claim every confusion in @open { @streaks.get(confusion) != passes_to_clear }
 
 pub Learner is Json
 
@@ -78,8 +80,9 @@ pub fn Learner.pass(edit self, confusion: Confusion) {
   claim if help_before != :unaided { @open.has(confusion) and not @has_cleared(confusion) }
   claim every other in old @open { other == confusion or @open.has(other) }
 
-  @streaks[confusion] = min(@streak(confusion) + 1, passes_to_clear)
-  if @has_cleared(confusion) { @open.retain(other => other != confusion) }
+  passes = min(@streak(confusion) + 1, passes_to_clear)
+  if passes == passes_to_clear { @open.retain(other => other != confusion) }
+  @streaks[confusion] = passes
 }
 
 // Every confusion, with the most urgent to test first. Her mistakes lead, from the latest back.
