@@ -84,5 +84,10 @@ pub fn Board.hook_of(self, end: Int) -> Hook {
 
 // The numbers on the cards that hang on a hook.
 pub fn Board.cards_on(self, hook: Hook) -> List<Int> {
+  claim every end in result { 1 <= end <= @ends.size and @hook_of(end) == hook }
+  claim every end in 1..=@ends.size {
+    if @hook_of(end) == hook { result.has(end) }
+  }
+
   List.filled_by(@ends.size, index => index + 1).filter(end => @hook_of(end) == hook)
 }

@@ -4,9 +4,10 @@ import random
 import ./board { Board, Hook }
 import ./confusion { Confusion, diagnose_call, diagnose_hook, fits_call, fits_hook }
 import ./end { End, WrongCall, WrongHook, tests_latest_mistake }
+import ./house { House, counts_by_the_book }
 import ./learner { Help, Learner, is_one_miss, is_one_pass }
 import ./plan { is_ready_to_test }
-import ./score { Score }
+import ./score { Score, Team }
 
 pub type Stage = counting | hanging | posted
 
@@ -33,6 +34,17 @@ pub type Drill {
   }
 
 pub Drill is Json
+
+spec fn counting_stones(house: House, team: Team) -> Int {
+  house.stones.count(stone => stone.team == team and counts_by_the_book(stone, house.stones))
+}
+
+// From the stones to the board in one step, with none of the code's own counting or adding between.
+pub proof fn totals_are_true(drill: Drill, team: Team) {
+  claim if every end in drill.posted { end.house.score() returns _ } {
+    drill.board.total(team) == drill.posted.sum(end => counting_stones(end.house, team))
+  }
+}
 
 pub fn Drill.new() -> Drill {
   Drill { learner: Learner(), board: Board(), posted: [], current: End.opening(), stage: :counting }

@@ -1,5 +1,4 @@
 import ./samples { finish_end }
-import ./score { Team }
 
 test "a wrong answer holds up play until it's corrected, and earns no pass" {
   var drill = Drill()

@@ -48,8 +48,29 @@ pub type House { pub readonly stones: List<Stone> }
 
 pub House is Json
 
+// Rule 2 in README.md's own figures, so that a change to a constant above can't loosen it.
+spec fn is_fair_to_ask(stones: [Stone]) -> Bool {
+  has_legal_teams = every team: Team { stones.count(stone => stone.team == team) <= 8 }
+  has_clear_edge = every stone in stones { stone.distance <= 192 or stone.distance >= 204 }
+  has_clear_leads = every near in stones {
+    every far in stones {
+      if near.team != far.team and near.distance <= far.distance <= 198 {
+        far.distance - near.distance >= 20
+      }
+    }
+  }
+
+  has_legal_teams and has_clear_edge and has_clear_leads
+}
+
+// This covers a house that's read from a save, as well as one that's dealt.
+pub proof fn every_house_is_fair(house: House) { claim is_fair_to_ask(house.stones) }
+
 // Returns none if a team has too many stones, or if anything would need a measuring stick.
 pub fn House.of(stones: [Stone]) -> House? {
+  claim (result is not none) == is_fair_to_ask(stones)
+  claim if result is some(house) { house.stones == stones }
+
   if Team.all.any(team => stones.count(stone => stone.team == team) > stones_per_team) {
     return none
   }
@@ -82,7 +103,7 @@ pub fn House.stones_in(self, team: Team) -> Int {
 
 // The rule as the spec gives it: a stone counts if it's in or touching the rings, and nearer the
 // center than every opposing stone.
-spec fn counts_by_the_book(stone: Stone, stones: [Stone]) -> Bool {
+pub spec fn counts_by_the_book(stone: Stone, stones: [Stone]) -> Bool {
   stone.distance - stone_radius <= house_radius
     and every other in stones { other.team == stone.team or stone.distance < other.distance }
 }

@@ -31,6 +31,21 @@ test "two tabs share one game, and its card is hung once" {
   expect cards(first, "Red") == [("1", 2)] and first.is_disabled("Red 4")
 }
 
+test "a tab that missed the other's answers can't hang the card again, or skip an end" {
+  (first, second) = (open_tab("/"), open_tab("/", browser: "behind"))
+
+  // The second tab's storage changes without its hearing, as a frozen tab's would.
+  for tab in [first, second] { tab.click("Red scores 2") }
+  for button in ["Red 2", "Next end"] {
+    first.click(button)
+    text = first.stored(:local, "hang-the-score") else panic("nothing was saved")
+    second.store(:local, "hang-the-score", text, is_heard: false)
+    second.click(button)
+    expect second.stored(:local, "hang-the-score") == text
+    expect cards(second, "Red") == [("1", 2)] and second.screen() == first.screen()
+  }
+}
+
 test "a save that breaks a rule isn't played from" {
   (from, to) = each((`["red",2]`, `["red",3]`), (`"distance":78`, `"distance":110`), (`{`, `[`))
   tab = open_tab("/")
