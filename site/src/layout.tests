@@ -31,6 +31,19 @@ test "a layout has the score that was asked for, on stones that could really lie
   }
 }
 
+test "wherever a stone may be placed, all of it is in the picture" {
+  band = each(rings, biting, just_off, guarding)
+  for distance in band.nearest..=band.farthest {
+    for bearing in 0..360 {
+      stone = Stone { team: :red, distance, bearing }
+      if not (sheet.is_in_play(stone) and is_likely(stone)) { continue }
+      point = sheet.position(stone)
+      expect point.x.abs() + 15.0 < F64(sheet.half_width)
+      expect F64(sheet.back_edge) + 15.0 < point.y < F64(sheet.front_edge) - 15.0
+    }
+  }
+}
+
 // What a player would say if she counted this house with the confusion.
 fn confused_call(confusion: Confusion, house: House, team: Team) -> Score {
   own = house.stones.filter(stone => stone.team == team)

@@ -1,0 +1,106 @@
+#!/usr/bin/env node
+// Rules 1 and 2 are proved of a house's figures. This tests that the pixels show those figures.
+import assert from "node:assert/strict";
+import { density, withPage } from "./browser.mjs";
+import { apart, findSheet } from "./eye.mjs";
+
+// An edge may be this many centimeters from its place, which is a quarter of the smallest margin.
+const blur = 1.5;
+
+const windows = [[320, 568], [768, 1024], [1280, 600], [1600, 1000]];
+
+const red = (distance, bearing) => ({ team: "red", distance, bearing });
+const yellow = (distance, bearing) => ({ team: "yellow", distance, bearing });
+
+// These have the least margins that rule 2 allows, and stones as far out as any that's dealt.
+const houses = {
+  "the edges": [
+    red(192, 20), red(192, 290), red(192, 160), red(204, 330), yellow(204, 50), yellow(209, 90),
+    yellow(209, 270), yellow(252, 180), red(252, 125), yellow(252, 235),
+  ],
+  "a crowd": [
+    yellow(10, 300), red(30, 120), yellow(50, 30), red(70, 210), yellow(122, 0), red(165, 359),
+  ],
+};
+
+// Starts the page from a first end with these stones.
+async function show(page, stones) {
+  const game = {
+    learner: {},
+    board: { ends: [] },
+    posted: [],
+    current: { house: { stones }, count_lesson: "wrong_scorer", hang_lesson: "wrong_row" },
+    stage: "counting",
+  };
+  await page.run((text) => localStorage.setItem("hang-the-score", text), JSON.stringify(game));
+  await page.load();
+}
+
+function pointAt({ distance, bearing }, from = { x: 0, y: 0 }) {
+  const angle = (bearing * Math.PI) / 180;
+  return { x: from.x + distance * Math.sin(angle), y: from.y - distance * Math.cos(angle) };
+}
+
+function colorsAround(sheet, stone, distance) {
+  const around = (_, step) => pointAt({ distance, bearing: step * 10 }, pointAt(stone));
+  return Array.from({ length: 36 }, around).map(sheet.colorAt);
+}
+
+// Each stone is whole, in its place, and in its own team's color and not the other's.
+function checkStones(sheet, stones) {
+  for (const stone of stones) {
+    const name = `the ${stone.team} stone at ${stone.distance} cm and ${stone.bearing} degrees`;
+    const body = [3, 5, 7, 9].flatMap((distance) => colorsAround(sheet, stone, distance));
+    const share = body.filter((color) => color === stone.team).length / body.length;
+    assert(share > 0.8, `${name} doesn't look ${stone.team}`);
+    assert(!body.includes(stone.team === "red" ? "yellow" : "red"), `${name} has both colors`);
+
+    for (const color of colorsAround(sheet, stone, 15 - blur)) {
+      assert(["gray", "dark", stone.team].includes(color), `the edge of ${name} is ${color}`);
+    }
+  }
+}
+
+// Everywhere else there's only ring or white ice. So no stone looks wider than it is, no gap is
+// filled in, and nothing else could be taken for a stone.
+function checkIce(sheet, stones) {
+  const rings = [[15, "white"], [61, "green"], [122, "white"], [183, "blue"], [Infinity, "white"]];
+  const middles = stones.map((stone) => pointAt(stone));
+  for (let y = -200; y <= 268; y++) {
+    for (let x = -225; x <= 225; x++) {
+      const distance = Math.hypot(x, y);
+      const toLinesAndEdges = [x, y, y + 183, ...rings.map(([radius]) => distance - radius)];
+      if (distance > 270 || toLinesAndEdges.some((gap) => Math.abs(gap) <= blur)) continue;
+      if (middles.some((middle) => apart(middle, { x, y }) <= 15 + blur)) continue;
+
+      const [, expected] = rings.find(([radius]) => distance < radius);
+      const seen = sheet.colorAt({ x, y });
+      if (seen !== expected) assert.fail(`(${x}, ${y}) is ${seen}, and should be ${expected}`);
+    }
+  }
+}
+
+async function test(title, body) {
+  try {
+    await body();
+    console.log(`ok: ${title}`);
+  } catch (error) {
+    console.log(`FAILED: ${title}: ${error.message}`);
+    process.exitCode = 1;
+  }
+}
+
+await withPage(async (page) => {
+  for (const [width, height] of windows) {
+    await page.resize(width, height);
+    for (const [name, stones] of Object.entries(houses)) {
+      await test(`the picture of ${name} is true, ${width} wide`, async () => {
+        await show(page, stones);
+        const sheet = findSheet(await page.look("#house"));
+        assert((6 * sheet.pixelsPerCm) / density >= 3.5, "6 cm is under 3.5 CSS pixels");
+        checkStones(sheet, stones);
+        checkIce(sheet, stones);
+      });
+    }
+  }
+});
