@@ -8,6 +8,7 @@ export function colorAt(picture, x, y) {
   if (red > 2 * green && red > 2 * blue && red > 120) return "red";
   if (red > blue + 90 && green > blue + 70) return "yellow";
   if (blue > red + 90 && blue > green + 30) return "blue";
+  if (red > green + 90 && blue > green + 90) return "purple";
   if (green > red + 70) return "green";
   if (Math.min(red, green, blue) > 210) return "white";
   return Math.max(red, green, blue) < 110 ? "dark" : "gray";

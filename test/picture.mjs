@@ -2,7 +2,7 @@
 // Rules 1 and 2 are proved of a house's figures. This tests that the pixels show those figures.
 import assert from "node:assert/strict";
 import { density, withPage } from "./browser.mjs";
-import { apart, findSheet } from "./eye.mjs";
+import { apart, boxAround, colorAt, findSheet, pointsOf } from "./eye.mjs";
 
 // An edge may be this many centimeters from its place, which is a quarter of the smallest margin.
 const blur = 1.5;
@@ -23,14 +23,15 @@ const houses = {
   ],
 };
 
-// Starts the page from a first end with these stones.
-async function show(page, stones) {
+// Starts the page from a first end with these stones. A mistake that's open brings its guide.
+async function show(page, stones, { mistake, stage = "counting" } = {}) {
+  const lessons = { count_lesson: mistake ?? "wrong_scorer", hang_lesson: "wrong_row" };
   const game = {
-    learner: {},
+    learner: { open: mistake ? [mistake] : [] },
     board: { ends: [] },
     posted: [],
-    current: { house: { stones }, count_lesson: "wrong_scorer", hang_lesson: "wrong_row" },
-    stage: "counting",
+    current: { house: { stones }, ...lessons },
+    stage,
   };
   await page.run((text) => localStorage.setItem("hang-the-score", text), JSON.stringify(game));
   await page.load();
@@ -80,6 +81,25 @@ function checkIce(sheet, stones) {
   }
 }
 
+// Whether white shows on the shortest way from a magnified stone's rim to the outer ring.
+function showsGap(picture, team) {
+  const middle = { x: picture.width / 2, y: picture.height / 2 };
+  const inGlass = (color) =>
+    pointsOf(picture, color).filter((point) => apart(point, middle) < 0.44 * picture.width);
+  const [cap, ring] = [inGlass(team), inGlass("blue")];
+  assert(cap.length > 0 && ring.length > 0, "the glass doesn't show both the stone and the ring");
+
+  const nearest = (points, to) => points.reduce((a, b) => (apart(a, to) < apart(b, to) ? a : b));
+  const to = nearest(ring, boxAround(cap));
+  const from = nearest(cap, to);
+  const way = Array.from({ length: 20 }, (_, step) => step / 20).map((part) =>
+    colorAt(picture, from.x + (to.x - from.x) * part, from.y + (to.y - from.y) * part),
+  );
+  return way.includes("white");
+}
+
+const shareOf = (picture, color) => pointsOf(picture, color).length / picture.width / picture.height;
+
 async function test(title, body) {
   try {
     await body();
@@ -103,4 +123,47 @@ await withPage(async (page) => {
       });
     }
   }
+
+  await page.resize(390, 800);
+  const [edges, crowd] = [houses["the edges"], houses["a crowd"]];
+
+  await test("a guide's arrows leave each near miss's gap white", async () => {
+    await show(page, edges, { mistake: "counted_outside" });
+    assert(shareOf(await page.look(".arrow"), "purple") > 0.15, "no arrow shows");
+    const sheet = findSheet(await page.look("#house"));
+    for (const { bearing } of edges.filter((stone) => stone.distance >= 204)) {
+      assert.equal(sheet.colorAt(pointAt({ distance: 186, bearing: bearing + 1 })), "white");
+    }
+  });
+
+  await test("the magnifying glass shows a gap for a near miss, and none for a biter", async () => {
+    await show(page, edges, { mistake: "missed_biter" });
+    assert(!showsGap(await page.look(".close-up:first-child svg"), "red"), "the biter has a gap");
+    assert(showsGap(await page.look(".close-up:last-child svg"), "red"), "the near miss has none");
+  });
+
+  await test("the shade begins at the opponent's nearest stone", async () => {
+    await show(page, [yellow(30, 200), red(90, 300)], { mistake: "past_opponent" });
+    const sheet = findSheet(await page.look("#house"));
+    const seen = [86, 94, 200].map((distance) => sheet.colorAt(pointAt({ distance, bearing: 45 })));
+    assert.deepEqual(seen, ["white", "gray", "gray"]);
+  });
+
+  await test("each team's buttons and row have the color of its stones", async () => {
+    await show(page, crowd);
+    for (const [team, color] of [["Red", "red"], ["Yellow", "yellow"]]) {
+      for (const label of [`${team} scores 2`, `${team} 2`, `${team} 12`]) {
+        const picture = await page.look(`[aria-label="${label}"]`);
+        assert(shareOf(picture, color) > 0.4, `${label} doesn't look ${color}`);
+      }
+    }
+  });
+
+  await test("a card that's hung shows on its hook, with a dark number", async () => {
+    await show(page, crowd, { stage: "hanging" });
+    assert(shareOf(await page.look("#hook-yellow-1"), "white") < 0.01, "the hook isn't bare");
+    await page.run(() => document.querySelector("#hook-yellow-1").click());
+    const card = await page.look("#hook-yellow-1 .end-card");
+    assert(shareOf(card, "white") > 0.6 && shareOf(card, "dark") > 0.03, "it can't be read");
+  });
 });

@@ -1,7 +1,12 @@
-import test_tabs { css, open_tab }
-import ./player { advice_shown, cards, drawn_distances, headline, play_end, total_on_board }
+import test_tabs { BoundingBox, css, open_tab }
+import ./player { advice_shown, cards, drawn_distances, headline, hook, play_end, total_on_board }
+import ./sheet { Point }
 
 with test_tabs
+
+fn middle(box: BoundingBox) -> Point {
+  Point { x: box.x + box.width / 2.0, y: box.y + box.height / 2.0 }
+}
 
 test "the opening house is drawn to scale, and described for a screen reader" {
   tab = open_tab("/")
@@ -81,6 +86,9 @@ test "the primer shows its example board, and leaves the question as it was" {
   tab.click("How it works")
   expect tab.texts(css(".little-board .team-red")) == ["", "1", "", "", "3"]
   expect tab.texts(css(".little-board .team-yellow")) == ["2", "", "", "", ""]
+  expect tab.has_text(css("dialog"), "Here Red scores 2.")
+  expect tab.name_of(css("dialog .thumbnail")) == tab.attribute(css("#house"), "aria-label")
+  expect tab.has_text(css("dialog"), "So card 3 hangs at 5, and Red leads 5 to 1.")
   tab.press("escape")
   expect tab.count(css(".little-board")) == 0 and tab.is_enabled("Red 2")
 }
@@ -96,6 +104,27 @@ test "the page fits a phone, a tablet and a laptop, before and after the call" {
       expect tab.bounding_box(css(".coach")).width >= 280.0
       expect tab.bounding_box("Yellow 16").width >= 30.0
     }
+  }
+}
+
+test "each hook is in line with its painted number, and a card hangs within its hook" {
+  set_time_limit(120s)
+  tab = open_tab("/")
+  tab.set_reduced_motion(true)
+  play_end(tab)
+  for width in [320, 768, 1280] {
+    tab.resize(width, 800)
+    for total in 1..=16 {
+      number = middle(tab.bounding_box(css(".half .numbers span", text: "{total}")))
+      red = middle(tab.bounding_box(hook("Red", total)))
+      yellow = middle(tab.bounding_box(hook("Yellow", total)))
+      expect (red.x - number.x).abs() < 2.0 and (yellow.x - number.x).abs() < 2.0
+      expect number.y - 60.0 < red.y < number.y < yellow.y < number.y + 60.0
+    }
+
+    card = middle(tab.bounding_box(css(".board .end-card")))
+    its_hook = middle(tab.bounding_box(hook("Red", 2)))
+    expect (card.x - its_hook.x).abs() < 2.0 and (card.y - its_hook.y).abs() < 10.0
   }
 }
 
