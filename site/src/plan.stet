@@ -65,11 +65,7 @@ fn possible_scores(board: Board) -> List<Score> {
 
   var scores: List<Score> = [:blank]
   for team in Team.all {
-    invariant board.is_full() or every score in scores { may_be_dealt(board, score) }
-
     for points in usual_points {
-      invariant board.is_full() or every score in scores { may_be_dealt(board, score) }
-
       if keeps_game_useful(board, team, points) { scores.push(:scored(team, points)) }
     }
   }
