@@ -20,6 +20,13 @@ test "the opening house is drawn to scale, and described for a screen reader" {
       + "Yellow short of the rings, Red short of the rings."
 }
 
+test "each call button shows the points that it calls" {
+  tab = open_tab("/")
+  for team in ["Red", "Yellow"] {
+    for points in 1..=8 { expect tab.texts("{team} scores {points}") == ["{points}"] }
+  }
+}
+
 test "a wrong call is struck out, and the right one is taken" {
   tab = open_tab("/")
   tab.click("Red scores 3")

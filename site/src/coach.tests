@@ -40,10 +40,12 @@ test "someone who is stuck on every question of a game is given each true answer
     for wrong in ["Red scores 8", "Yellow scores 8"] { tab.click(wrong) }
     expect tab.texts(css(".giveaway")) == ["{count.button()}. Choose that to go on."]
     expect tab.count(css(".rank")) == points
+    expect tab.count(css(".rank.team-{team.lower_ascii()}")) == points
 
     tab.click(count.button())
     result: Text = if points == 0 { "Blank end" } else { count.button() }
     expect player.headline(tab) == "{result}. Where does card {end} hang?"
+    expect tab.texts(css("#card-in-hand")) == ["{end}"]
     for row in ["Red", "Yellow"] { tab.click(hook(row, 16)) }
 
     // This slip makes the next end a blank one.
@@ -62,6 +64,14 @@ test "someone who is stuck on every question of a game is given each true answer
   }
 
   expect ["Red", "Yellow", "Nobody"].all(team => scorers.has(team))
+}
+
+test "the recap lists the end's two lessons, and any other confusion that she showed" {
+  tab = open_tab("/")
+  tab.click("Yellow scores 1")
+  play_end(tab)
+  expect tab.texts(css(".recap .skill"))
+    == ["Nearest stone wins", "Stop at the opponent", "The card is the end"]
 }
 
 test "the rule is repeated for two ends after a mistake, and then no more" {

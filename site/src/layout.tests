@@ -44,6 +44,13 @@ test "wherever a stone may be placed, all of it is in the picture" {
   }
 }
 
+test "the first stone to slide in doesn't give away who scored" {
+  var rng = random.new(1)
+  firsts =
+    List.filled_by(20, _ => lay_out(:scored(:red, 2), :past_opponent, edit rng).stones[0].team)
+  expect firsts.has(:red) and firsts.has(:yellow)
+}
+
 // What a player would say if she counted this house with the confusion.
 fn confused_call(confusion: Confusion, house: House, team: Team) -> Score {
   own = house.stones.filter(stone => stone.team == team)

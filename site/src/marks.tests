@@ -17,6 +17,14 @@ test "the cutoff is at the opponent's nearest stone, if that's in the house" {
   expect point_out(confusion, house_of([yellow(30), red(208)])) == HouseMarks {}
 }
 
+test "a correction's marks are for her latest mistake, and not for the end's lesson" {
+  var drill = Drill()
+  drill.call(:scored(:red, 3))
+  drill.call(:scored(:yellow, 1))
+  marks = house_marks(drill)
+  expect marks.arrowed.map(stone => stone.distance) == [28] and marks.cutoff is none
+}
+
 test "on a blank end, the marks show a gap and then the Blank ends rail" {
   expect point_out(:counted_outside, house_of([red(240), yellow(208)]))
     == HouseMarks { arrowed: [red(240), yellow(208)], close_ups: [yellow(208)] }
