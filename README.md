@@ -12,10 +12,11 @@ the points, or N if nobody scores, and use the arrows and Enter on the board.
 It's a web page with no server, written in Stet. Stet's pages are experimental, and this one has
 been tried only in Chromium.
 
-    stet run --watch    # serves the page, and needs Node 22.15 or later
-    stet test           # runs the tests, some of them in Chromium
-    stet prove          # proves the claims
-    stet release        # writes the site to site/dist
+    stet run --watch       # serves the page, and needs Node 22.15 or later
+    stet test              # runs the tests, some of them in Chromium
+    stet test --scripts    # also checks the built page's pixels, with `chromium` from the PATH
+    stet prove             # proves the claims
+    stet release           # writes the site to site/dist
 
 ## The rules that it keeps
 
@@ -43,39 +44,69 @@ Where the brief was silent, these were decided:
 
 ## What's proved
 
-For every input, in calls that return:
+These hold for every input, in calls that return. They're about the game's values, and no proof
+covers what a view draws.
 
-- A house's score is just the stones that rule 1 counts, and an end is blank only when no stone
-  touches the rings (house.stet).
-- The board's ends are the true scores of the houses that were posted (drill.stet). A card's hook
-  is at its team's running total, and posting it moves no earlier card (board.stet).
-- The right call and the right hook move play on, no other answer does, and an end can't be
-  skipped (drill.stet).
-- Every wrong answer gets a cause, and no right one does (confusion.stet). A new wrong answer's
-  cause becomes the latest mistake (drill.stet). Whether it's the likely cause is only tested.
-- A mistake sets its help back to the guide, and forgets no older mistake. Help then goes to a
-  reminder and to none, and a pass with a guide or a reminder clears nothing (learner.stet).
-  Which answers earn a pass is only tested.
+1. **Counting.** A house's score is just the stones that rule 1 counts, and an end is blank only
+   when no stone touches the rings (house.stet). Just those stones get numbers (marks.stet).
+2. **Margins.** Every house has the margins of rule 2, and one that has them, with at most eight
+   stones a side, is never refused (house.stet). That's so because each house is checked, as below.
+3. **Corrections.** The right call and the right hook move play on, no other answer does, and an
+   end can't be skipped (drill.stet). Every wrong answer gets a cause that fits the stones or the
+   board, and no right one does (confusion.stet). The coach explains the latest wrong answer until
+   it's put right, and gives the answer from the second on (advice.stet). Whether the cause is the
+   likeliest, and whether the words are true, is only tested.
+4. **Totals.** A team's total is the number of its stones that counted in the posted ends, and an
+   end that's just been posted is the last of those (drill.stet). A card is at its team's running
+   total and on no other hook, and posting it moves no earlier card (board.stet).
+5. **Lessons.** The latest open mistake is one of the next end's two lessons, if the planner finds
+   a score on that board that can test it (drill.stet). A planned score is at most 4, fits the
+   board and makes no new tie (plan.stet). That it finds such a score, and that the stones match
+   the plan, is only tested.
+6. **Fading.** A right first answer earns one pass in its own question's lesson, however the other
+   question went, and nothing else earns one. A new wrong answer starts just its own cause over, and
+   a repeated one changes nothing (drill.stet). Help goes from the guide to a reminder to none, and
+   the third pass clears (learner.stet). The rule is repeated while help is due, and a first answer
+   gets no marks once the guide has faded (advice.stet, marks.stet). That a guide does draw
+   something, and that the help is the current lesson's, is only tested.
 
-Two rules are **checked on every deal**: that the house has the margins of rule 2, and that its
-score fits on the board. It's proved that nothing gets past those checks. That the generator always
-passes them is only tested.
+Working out the headline, the advice, the marks and the review's lines never panics, whatever save
+was read. Start over runs only after a yes, though that proof rests on Stet's experimental model of
+a page (app.stet).
+
+## What's checked as it runs
+
+- **Every deal** is checked for the margins of rule 2, and for room on the board. It's proved that
+  nothing gets past those checks. That the generator always passes them is only tested.
+- **Every save** is checked against the claims on House, Board, Learner and Drill as it's read, and
+  one that breaks any gives a new game. It's proved that play keeps those claims. They don't cover
+  where a stone lies around the center, or the mistakes on ends that are posted, so a save that's
+  edited by hand can still overlap its stones or falsify its review.
 
 ## What's only tested
 
 - Rule 5, for each confusion at every end and pair of totals that a game can reach, and over
   generated games with random mistakes.
 - That a layout has the planned score, catches a player who has its confusion, and has no stones
-  that overlap or lie out of play.
-- All that the page draws and says. Page tests count the stones from the picture, play whole games,
-  and read back the cards, totals, explanations, guides, skills and review. They also cover
-  dragging, the keys, double clicks, reloads, two tabs, damaged saves and narrow screens.
+  that overlap, lie out of play or fall outside the picture.
+- **The words.** Each sentence of an explanation is compared with facts that the test works out for
+  itself, for every wrong call in 729 houses and every wrong hook in 192 positions. A sentence that
+  it doesn't know fails, so new wording has to be added to explain.tests with what makes it true.
+- **The picture.** test/picture.mjs takes screenshots of the built site at four window sizes. For
+  two houses with the least margins, it compares the rings, the ice, and each stone's place, size
+  and color with the house's figures, to within 1.5 cm. It also looks at the arrows, the shade, the
+  close-ups, a card, and the teams' colors on the buttons and the board.
+- **The rest of the page.** Page tests count the stones from the markup, play whole games, and read
+  back the cards, totals, given answers, guides, skills and review. They also cover the hooks' places
+  by their numbers, dragging, the keys, double clicks, reloads, two tabs, damaged saves and narrow
+  screens.
 
 That the margins are wide enough for the eye is a judgment, made from screenshots.
 
 ## The code
 
-It's all in site/src, with each file's tests and styles beside it.
+It's all in site/src, with each file's tests and styles beside it. The script that reads pixels is
+in test/, and is JavaScript because Stet's page tests can read pixels only from a canvas.
 
 | Files | Job |
 |-|-|

@@ -10,7 +10,7 @@ import ./scoreboard { Display, Scoreboard }
 import ./session
 import ./skills { Skills }
 
-// No handler erases her progress unless she has just agreed to that.
+// No handler starts the drill over unless she has just agreed to that.
 claim before session.start_over() { dialog.confirm returned true }
 
 var shows_primer = false
