@@ -28,6 +28,12 @@ test "a wrong hook is explained, and a second one is given the answer" {
   expect advice_shown(tab) == answer and tab.is_visible("That's it")
 }
 
+test "going back to an earlier wrong hook brings back its explanation" {
+  tab = open_tab("/")
+  for button in ["Red scores 2", "Yellow 2", "Red 5", "Yellow 2"] { tab.click(button) }
+  expect advice_shown(tab).starts_with("That's Yellow's row, and Red scored.")
+}
+
 test "someone who is stuck on every question of a game is given each true answer" {
   set_time_limit(120s)
   tab = open_tab("/")
