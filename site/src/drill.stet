@@ -94,13 +94,14 @@ pub fn Drill.call(edit self, call: Score) {
     @stage == if call == @score() { Stage.hanging } else { Stage.counting }
   }
 
-  // A new wrong call becomes her latest mistake, under its own cause.
-  spec is_new = not (old @current).wrong_calls.any(wrong => wrong.call == call)
-  claim if old @stage == :counting and call != @score() and is_new {
-    @learner.open.last() == diagnose_call(@current.house, call)
+  // Whatever she tried before, a wrong call is the one that's explained and tested next.
+  claim if old @stage == :counting and call != @score() {
+    @current.wrong_calls.last()?.call == call
+      and @learner.open.last() == diagnose_call(@current.house, call)
   }
 
   // It's put on record and starts just that cause over, unless she has tried it already.
+  spec is_new = not (old @current).wrong_calls.any(wrong => wrong.call == call)
   claim if old @stage == :counting and diagnose_call(@current.house, call) is some(cause) {
     if is_new {
       @current.wrong_calls == old @current.wrong_calls + [WrongCall { call, cause }]
@@ -143,13 +144,14 @@ pub fn Drill.hang(edit self, hook: Hook) {
 
   claim if not is_right { @stage == old @stage and identical(@board, old @board) }
 
-  // A new wrong hook becomes her latest mistake, under its own cause.
-  spec is_new = not (old @current).wrong_hooks.any(wrong => wrong.hook == hook)
-  claim if old @stage == :hanging and not is_right and is_new {
-    @learner.open.last() == diagnose_hook(@board, @score(), hook)
+  // Whatever she tried before, a wrong hook is the one that's explained and tested next.
+  claim if old @stage == :hanging and not is_right {
+    @current.wrong_hooks.last()?.hook == hook
+      and @learner.open.last() == diagnose_hook(@board, @score(), hook)
   }
 
   // It's put on record and starts just that cause over, unless she has tried it already.
+  spec is_new = not (old @current).wrong_hooks.any(wrong => wrong.hook == hook)
   claim if old @stage == :hanging and diagnose_hook(old @board, @score(), hook) is some(cause) {
     if is_new {
       @current.wrong_hooks == old @current.wrong_hooks + [WrongHook { hook, cause }]
