@@ -36,7 +36,8 @@ Where the brief was silent, these were decided:
 - Each end has a lesson for the count and one for the board. Mistakes have first call on them, then
   skills that haven't come up, and then the least practiced.
 - If an answer fits several causes, it's put down to the first in a fixed order. That's a guess.
-- A second wrong answer to one question brings the answer. Repeating a wrong answer does nothing.
+- A second wrong answer to one question brings the answer. One that's repeated is explained again
+  and becomes the latest mistake, but doesn't count as a second.
 - Cards for blank ends hang at the side of the board. Clubs differ on this.
 - An end scores at most 4, and never ties the game, since a tie would hide adding to the wrong total.
 - An empty board can't test a mistake about totals. If one is open when a game ends, a teammate
@@ -64,8 +65,8 @@ covers what a view draws.
    board and makes no new tie (plan.stet). That it finds such a score, and that the stones match
    the plan, is only tested.
 6. **Fading.** A right first answer earns one pass in its own question's lesson, however the other
-   question went, and nothing else earns one. A new wrong answer starts just its own cause over, and
-   a repeated one changes nothing (drill.stet). Help goes from the guide to a reminder to none, and
+   question went, and nothing else earns one. A wrong answer starts just its own cause over, even
+   if it was tried before (drill.stet). Help goes from the guide to a reminder to none, and
    the third pass clears (learner.stet). The rule is repeated while help is due, and a first answer
    gets no marks once the guide has faded (advice.stet, marks.stet). That a guide does draw
    something, and that the help is the current lesson's, is only tested.

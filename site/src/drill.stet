@@ -100,15 +100,11 @@ pub fn Drill.call(edit self, call: Score) {
       and @learner.open.last() == diagnose_call(@current.house, call)
   }
 
-  // It's put on record and starts just that cause over, unless she has tried it already.
-  spec is_new = not (old @current).wrong_calls.any(wrong => wrong.call == call)
+  // It's on record once, however often she gives it, and starts just its own cause over.
+  spec others = (old @current).wrong_calls.filter(wrong => wrong.call != call)
   claim if old @stage == :counting and diagnose_call(@current.house, call) is some(cause) {
-    if is_new {
-      @current.wrong_calls == old @current.wrong_calls + [WrongCall { call, cause }]
-        and is_one_miss(old @learner, @learner, cause)
-    } else {
-      identical(self, old self)
-    }
+    @current.wrong_calls == others + [WrongCall { call, cause }]
+      and is_one_miss(old @learner, @learner, cause)
   }
 
   // The right call earns a pass in the count's lesson if it's her first, and otherwise nothing.
@@ -123,7 +119,7 @@ pub fn Drill.call(edit self, call: Score) {
 
   if @stage != :counting { return }
   if diagnose_call(@current.house, call) is some(cause) {
-    if @current.wrong_calls.any(wrong => wrong.call == call) { return }
+    @current.wrong_calls.retain(wrong => wrong.call != call)
     @current.wrong_calls.push(WrongCall { call, cause })
     @learner.miss(cause)
     return
@@ -150,15 +146,11 @@ pub fn Drill.hang(edit self, hook: Hook) {
       and @learner.open.last() == diagnose_hook(@board, @score(), hook)
   }
 
-  // It's put on record and starts just that cause over, unless she has tried it already.
-  spec is_new = not (old @current).wrong_hooks.any(wrong => wrong.hook == hook)
+  // It's on record once, however often she gives it, and starts just its own cause over.
+  spec others = (old @current).wrong_hooks.filter(wrong => wrong.hook != hook)
   claim if old @stage == :hanging and diagnose_hook(old @board, @score(), hook) is some(cause) {
-    if is_new {
-      @current.wrong_hooks == old @current.wrong_hooks + [WrongHook { hook, cause }]
-        and is_one_miss(old @learner, @learner, cause)
-    } else {
-      identical(self, old self)
-    }
+    @current.wrong_hooks == others + [WrongHook { hook, cause }]
+      and is_one_miss(old @learner, @learner, cause)
   }
 
   // The right hook earns a pass in the board's lesson if it's her first, however the count went.
@@ -174,7 +166,7 @@ pub fn Drill.hang(edit self, hook: Hook) {
   if @stage != :hanging { return }
   score = @score()
   if diagnose_hook(@board, score, hook) is some(cause) {
-    if @current.wrong_hooks.any(wrong => wrong.hook == hook) { return }
+    @current.wrong_hooks.retain(wrong => wrong.hook != hook)
     @current.wrong_hooks.push(WrongHook { hook, cause })
     @learner.miss(cause)
     return
