@@ -38,6 +38,17 @@ test "an answer that's given twice counts once" {
   expect drill.board.total(:red) == 2
 }
 
+test "hanging every card under Blank ends doesn't clear the mistake of doing so" {
+  var drill = Drill()
+  for seed in 0..4 {
+    drill.advance(seed)
+    drill.call(drill.score())
+    drill.hang(:blank)
+    finish_end(edit drill)
+    expect drill.learner.open.size == 1
+  }
+}
+
 test "a teammate starts the next game if the last mistake needs points on the board" {
   var drill = Drill()
   for seed in 0..7 {
