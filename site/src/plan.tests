@@ -1,3 +1,4 @@
+import ./board { Hook }
 import ./samples { board_of }
 
 fn led_by(urgent: [Confusion]) -> List<Confusion> { urgent + Confusion.all[..] }
@@ -54,4 +55,69 @@ test "when two confusions can't share an end, the more urgent has it" {
   biter_first = led_by([:missed_biter, :misplaced_blank])
   plan = plan_end(Board(), biter_first, edit rng)
   expect plan.count_lesson == :missed_biter and plan.hang_lesson != :misplaced_blank
+}
+
+// Ways of choosing a hook that a player might stick to. They're written without the page's causes,
+// so that they can show up a cause that lumps two of them together.
+type Habit =
+  | at_points
+  | at_end_number
+  | in_other_row
+  | from_other_total
+  | counts_old_hook
+  | all_at_side
+  | blanks_in_row
+
+fn habitual_hook(habit: Habit, board: Board, score: Score) -> Hook {
+  :scored(team, points) = score
+    else return if habit == :blanks_in_row { :at(:red, board.next_end()) } else { :blank }
+
+  (had, rival_has) = (board.total(team), board.total(team.other()))
+  match habit {
+    :at_points => :at(team, points)
+    :at_end_number => :at(team, board.next_end())
+    :in_other_row => :at(team.other(), had + points)
+    :from_other_total => :at(team, rival_has + points)
+    :counts_old_hook if had > 0 => :at(team, had + points - 1)
+    :all_at_side => :blank
+    else => :at(team, had + points)
+  }
+}
+
+// The cause that she'd be given, or none if her habit leads to the right hook or off the board.
+fn verdict(habit: Habit, board: Board, score: Score) -> Confusion? {
+  hook = habitual_hook(habit, board, score)
+  if hook is :at(_, number) and number > last_number { return none }
+  diagnose_hook(board, score, hook)
+}
+
+// The causes that a habit is given where no other would choose the same hook.
+fn causes_of(habit: Habit, boards: [Board]) -> Set<Confusion> {
+  var causes = Set<Confusion>()
+  for board in boards {
+    for score in possible_scores(board) {
+      hook = habitual_hook(habit, board, score)
+      is_alone = Habit.all.count(other => habitual_hook(other, board, score) == hook) == 1
+      if is_alone and verdict(habit, board, score) is some(cause) { causes.add(cause) }
+    }
+  }
+
+  causes
+}
+
+test "the end after a mistake catches the habit behind it, on every board where one could" {
+  set_time_limit(120s)
+  (habit, boards) = (each(Habit.all), reachable_boards())
+  causes = causes_of(habit, boards)
+  expect causes.size == 1
+
+  var rng = random.new(1)
+  for cause in causes {
+    for board in boards {
+      // A single point is too easy to test counting along the row.
+      scores = possible_scores(board).filter(score => score is not :scored(_, 1))
+      if not scores.any(score => verdict(habit, board, score) == cause) { continue }
+      expect verdict(habit, board, plan_end(board, led_by([cause]), edit rng).score) == cause
+    }
+  }
 }
