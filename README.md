@@ -38,7 +38,8 @@ Where the brief was silent, these were decided:
 - If an answer fits several causes, it's put down to the first in a fixed order. That's a guess.
 - A second wrong answer to one question brings the answer. One that's repeated is explained again
   and becomes the latest mistake, but doesn't count as a second.
-- Cards for blank ends hang at the side of the board. Clubs differ on this.
+- Cards for blank ends hang at the side of the board. Clubs differ on this. Hanging a scored end
+  there counts as using the wrong row, so that it's practiced on scored ends.
 - An end scores at most 4, and never ties the game, since a tie would hide adding to the wrong total.
 - An empty board can't test a mistake about totals. If one is open when a game ends, a teammate
   hangs the first end of the next.

@@ -1,5 +1,6 @@
 import test_tabs { css, open_tab }
 import ./player { advice_shown, count_by_eye, hook, play_end, right_hook, total_on_board }
+import ./samples { game_with_blank_start, open_saved }
 
 with test_tabs
 
@@ -36,7 +37,10 @@ test "going back to an earlier wrong hook brings back its explanation" {
 
 test "someone who is stuck on every question of a game is given each true answer" {
   set_time_limit(120s)
-  tab = open_tab("/")
+
+  // Her slips on a blank end bring another, and those on a scored end never do.
+  is_blank = each(false, true)
+  tab = if is_blank { open_saved(game_with_blank_start()) } else { open_tab("/") }
   var scorers = Set<Text>()
   for end in 1..=8 {
     if end > 1 { tab.click("Next end") }
@@ -54,9 +58,6 @@ test "someone who is stuck on every question of a game is given each true answer
     expect tab.texts(css("#card-in-hand")) == ["{end}"]
     for row in ["Red", "Yellow"] { tab.click(hook(row, 16)) }
 
-    // This slip makes the next end a blank one.
-    if end == 3 { tab.click(css("#hook-blank")) }
-
     had = total_on_board(tab, team)
     answer = if points == 0 {
       "Nobody scored, so card {end} hangs under Blank ends."
@@ -69,7 +70,7 @@ test "someone who is stuck on every question of a game is given each true answer
     expect advice_shown(tab) == answer and tab.is_visible("That's it")
   }
 
-  expect ["Red", "Yellow", "Nobody"].all(team => scorers.has(team))
+  expect if is_blank { scorers.has("Nobody") } else { scorers.has("Red") and scorers.has("Yellow") }
 }
 
 test "the recap lists the end's two lessons, and any other confusion that she showed" {

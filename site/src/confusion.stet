@@ -40,7 +40,9 @@ pub fn fits_call(cause: Confusion, house: House, call: Score) -> Bool {
 // The same, for a card with this score that was hung on this hook.
 pub fn fits_hook(cause: Confusion, board: Board, score: Score, hook: Hook) -> Bool {
   :scored(team, points) = score else return cause == :misplaced_blank and hook != :blank
-  :at(row, number) = hook else return cause == :misplaced_blank
+
+  // Saves from the first release put a scored card at the side down to misplaced_blank.
+  :at(row, number) = hook else return cause is :wrong_row | :misplaced_blank
 
   is_wrong_number = row == team and number != board.total(team) + points
   match cause {
@@ -83,9 +85,12 @@ pub fn diagnose_hook(board: Board, score: Score, hook: Hook) -> Confusion? {
   claim (result is none) == (hook == board.hook_for(score))
   claim if result is some(cause) { cause.step == :hang and fits_hook(cause, board, score, hook) }
 
+  // This cause is practiced on blank ends, which can't test a mistake with a scored one.
+  claim if result == :misplaced_blank { score == :blank }
+
   if hook == board.hook_for(score) { return none }
   :scored(team, points) = score else return :misplaced_blank
-  :at(row, number) = hook else return :misplaced_blank
+  :at(row, number) = hook else return :wrong_row
 
   if row != team { return :wrong_row }
   if number == points { return :hung_at_points }

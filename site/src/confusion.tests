@@ -33,6 +33,6 @@ test "a wrong hook is read for its cause" {
   expect diagnose_hook(board, score, :at(:red, 6)) == :wrong_total
   expect diagnose_hook(board, score, :at(:red, 8)) == :miscounted_hooks
   expect diagnose_hook(board, score, :at(:yellow, 7)) == :wrong_row
-  expect diagnose_hook(board, score, :blank) == :misplaced_blank
+  expect diagnose_hook(board, score, :blank) == :wrong_row
   expect diagnose_hook(board, :blank, :at(:red, 4)) == :misplaced_blank
 }

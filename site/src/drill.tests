@@ -34,7 +34,7 @@ test "an answer that's given twice counts once" {
   for _ in 0..2 { drill.call(:scored(:red, 2)) }
   for _ in 0..2 { drill.hang(:blank) }
   for _ in 0..2 { drill.hang(:at(:red, 2)) }
-  expect drill.current.mistakes() == [:wrong_scorer, :misplaced_blank]
+  expect drill.current.mistakes() == [:wrong_scorer, :wrong_row]
   expect drill.board.total(:red) == 2
 }
 
@@ -94,6 +94,12 @@ test "a save from the first release is read as the game that it was" {
   drill.call(:scored(:red, 2))
   drill.hang(:at(:red, 1))
   expect json.try_decode<Drill>(first_save) == drill
+}
+
+test "a first-release save with a scored card tried at the side is still read" {
+  from = `{"at":["red",1]},"cause":"hung_at_end"`
+  saved = json.try_decode<Drill>(first_save.replace(from, `"blank","cause":"misplaced_blank"`))
+  expect saved?.current.mistakes() == [:past_opponent, :misplaced_blank]
 }
 
 test "a save that would make the page say something false isn't read" {

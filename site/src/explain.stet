@@ -59,12 +59,12 @@ pub fn explain_hook(board: Board, score: Score, wrong: WrongHook) -> Text {
 
   (scorer, rival) = (team.label, team.other().label)
   mistake: Text = match wrong.cause {
+    _ if wrong.hook == :blank => "Blank ends are those in which nobody scores, and {scorer} scored."
     :hung_at_points => "{points} is this end's points, but the painted numbers are running totals."
     :hung_at_end => "The card already says that it's end {board.next_end()}. The painted numbers "
       + "aren't ends, they're running totals."
     :wrong_row => "That's {rival}'s row, and {scorer} scored."
     :wrong_total => "It looks like you added to {rival}'s total of {board.total(team.other())}."
-    :misplaced_blank => "Blank ends are those in which nobody scores, and {scorer} scored."
     else => "That's the right row, but the wrong hook. Each point moves the card one hook along."
   }
 

@@ -1,6 +1,8 @@
 import test_tabs { css, open_tab }
 import ./player { Count, count_by_eye, drawn_distances, hook, play_end, total_on_board }
-import ./samples { finish_end, house_of, play_until_mistake, red, yellow }
+import ./samples {
+  finish_end, game_with_blank_start, house_of, open_saved, play_until_mistake, red, yellow,
+}
 
 test "each confusion points to the stones that clear it up" {
   house = house_of([yellow(208), red(190), red(40), red(210), red(240)])
@@ -88,11 +90,7 @@ test "a missed biter is pointed out, and magnified" with test_tabs {
 }
 
 test "a stone that's just off the rings is magnified, and said to be out" with test_tabs {
-  tab = open_tab("/")
-  tab.click("Red scores 2")
-  tab.click("Blank ends")
-  tab.click("Red 2")
-  tab.click("Next end")
+  tab = open_saved(game_with_blank_start())
   expect count_by_eye(tab).points == 0 and tab.count(css(".close-up")) == 0
   tab.click("Red scores 1")
   expect tab.texts(css(".close-up")) == ["A gap: out"]

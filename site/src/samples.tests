@@ -1,4 +1,6 @@
 // Short ways for tests to write down a position.
+import json
+import test_tabs { BrowserTab, open_tab }
 import ./board { Board, Hook }
 import ./confusion { Confusion, diagnose_call, diagnose_hook }
 import ./drill { Drill }
@@ -53,4 +55,23 @@ pub fn play_until_mistake(confusion: Confusion, first_seed: Int) -> Drill {
   }
 
   panic("three games gave no chance to show it")
+}
+
+// A new game whose first end is blank, since she hung the last game's blank cards in a row.
+pub fn game_with_blank_start() -> Drill {
+  var drill = play_until_mistake(:misplaced_blank, 0)
+  loop {
+    finish_end(edit drill)
+    drill.advance(drill.end_number())
+    if drill.end_number() == 1 { return drill }
+    drill.call(:blank)
+    drill.hang(:at(:red, 1))
+  }
+}
+
+pub fn open_saved(drill: Drill) -> BrowserTab {
+  tab = open_tab("/")
+  tab.store(:local, "hang-the-score", json.encode(drill))
+  tab.reload()
+  tab
 }
