@@ -41,7 +41,7 @@ pub fn plan_end(board: Board, priorities: [Confusion], edit rng: Rng) -> Plan {
     }
 
     if lessons.has(confusion.step) { continue }
-    suitable = scores.filter(score => can_test(confusion, board, score))
+    suitable = best_tests(confusion, board, scores)
     if suitable.is_empty() { continue }
     scores = suitable
     lessons[confusion.step] = confusion
@@ -79,6 +79,22 @@ fn keeps_game_useful(board: Board, team: Team, points: Points) -> Bool {
   total = board.total(team) + points
   ends_to_come = ends_per_game - board.next_end()
   total + ends_to_come <= last_number and total != board.total(team.other())
+}
+
+// Those of the scores that test this confusion best, if any can test it.
+fn best_tests(confusion: Confusion, board: Board, scores: [Score]) -> List<Score> {
+  suitable = scores.filter(score => can_test(confusion, board, score))
+  if confusion != :miscounted_hooks { return suitable }
+  telling = suitable.filter(score => shows_early_start(board, score))
+  if telling.is_empty() { suitable } else { telling }
+}
+
+// Whether counting the old total's hook as the first point would be seen for what it is. Some
+// boards have no such score, so a test of counting hooks can't insist on one.
+fn shows_early_start(board: Board, score: Score) -> Bool {
+  :scored(team, points) = score else return false
+  had = board.total(team)
+  had > 0 and diagnose_hook(board, score, :at(team, had + points - 1)) == :miscounted_hooks
 }
 
 // Whether someone with this confusion could give themselves away on an end with this score.
