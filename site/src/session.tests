@@ -46,6 +46,18 @@ test "a tab that missed the other's answers can't hang the card again, or skip a
   }
 }
 
+test "the right call in a tab that's behind isn't held against her" {
+  (first, second) = (open_tab("/"), open_tab("/", browser: "behind"))
+  for _ in 0..2 {
+    play_end(first)
+    first.click("Next end")
+  }
+
+  second.store(:local, "hang-the-score", first.stored(:local, "hang-the-score"), is_heard: false)
+  second.click(count_by_eye(second).button())
+  expect second.texts(css(".skills .practicing")) == [] and second.is_visible("End 3 of 8")
+}
+
 test "a save that breaks a rule isn't played from" {
   (from, to) = each((`["red",2]`, `["red",3]`), (`"distance":78`, `"distance":110`), (`{`, `[`))
   tab = open_tab("/")
