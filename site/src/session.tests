@@ -1,5 +1,10 @@
+import json
 import test_tabs { BrowserTab, css, open_tab }
-import ./player { advice_shown, cards, count_by_eye, drawn_distances, headline, play_end }
+import ./advice
+import ./player {
+  advice_shown, cards, count_by_eye, drawn_distances, headline, play_end, right_hook,
+}
+import ./samples { open_saved }
 
 with test_tabs
 
@@ -16,10 +21,10 @@ test "a reload keeps the game, and doesn't get her out of a correction" {
   play_end(tab)
   tab.click("Next end")
   tab.click("Nobody scores")
-  (stones, advice) = (drawn_distances(tab, "Red"), advice_shown(tab))
+  (stones, words) = (drawn_distances(tab, "Red"), advice_shown(tab))
 
   tab.reload()
-  expect drawn_distances(tab, "Red") == stones and advice_shown(tab) == advice
+  expect drawn_distances(tab, "Red") == stones and advice_shown(tab) == words
   expect cards(tab, "Red") == [("1", 2)]
   expect tab.texts(css(".skills .practicing")) == ["Nearest stone wins"]
 }
@@ -56,6 +61,37 @@ test "the right call in a tab that's behind isn't held against her" {
   second.store(:local, "hang-the-score", first.stored(:local, "hang-the-score"), is_heard: false)
   second.click(count_by_eye(second).button())
   expect second.texts(css(".skills .practicing")) == [] and second.is_visible("End 3 of 8")
+}
+
+// A faultless player's game after this many calls, hooks and presses of Next end.
+fn game_after(steps: Int) -> Drill {
+  var game = Drill()
+  for step in 0..steps {
+    match game.stage {
+      :counting => game.call(game.score())
+      :hanging => game.hang(game.board.hook_for(game.score()))
+      :posted => game.advance(step)
+    }
+  }
+
+  game
+}
+
+test "whatever a tab shows and however far it's behind, a press there only catches it up" {
+  set_time_limit(120s)
+  steps = each(0, 1, 2, 21, 22, 23)
+  (shown, newest) = (game_after(steps), game_after(steps + each(1, 2, 3, 24)))
+  tab = open_saved(shown)
+  tab.store(:local, "hang-the-score", json.encode(newest), is_heard: false)
+  tab.click(match shown.stage {
+    :counting => count_by_eye(tab).button()
+    :hanging => right_hook(tab, count_by_eye(tab))
+    :posted => css(".primary.next")
+  })
+
+  expect tab.stored(:local, "hang-the-score") == json.encode(newest)
+  expect tab.is_visible("End {newest.end_number()} of 8")
+  expect headline(tab) == advice.headline(newest)
 }
 
 test "a save that breaks a rule isn't played from" {
