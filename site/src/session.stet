@@ -7,13 +7,20 @@ import ./score { Score }
 live saved = storage.slot("hang-the-score", Drill())
 pub live drill = @saved.value
 
-pub fn call(score: Score) { @saved.change(it => it.call(score)) }
+// A tab can miss another's saves. What she does there is about a question that has gone, so it only
+// brings the tab up to date.
+fn play(move: pure fn(edit Drill)) {
+  shown = copy @drill
+  @saved.change(it => if it == shown { move(edit it) })
+}
 
-pub fn hang(hook: Hook) { @saved.change(it => it.hang(hook)) }
+pub fn call(score: Score) { play(it => it.call(score)) }
+
+pub fn hang(hook: Hook) { play(it => it.hang(hook)) }
 
 pub fn advance() {
   seed = Random.below(1 << 32)
-  @saved.change(it => it.advance(seed))
+  play(it => it.advance(seed))
 }
 
 pub fn start_over() { @saved.set(Drill()) }

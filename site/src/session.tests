@@ -123,6 +123,18 @@ test "she can still play when the browser won't save" {
   expect cards(tab, "Red") == [("1", 2)]
 }
 
+test "she can play on when the browser stops saving partway through a game" {
+  tab = open_tab("/")
+  play_end(tab)
+  tab.set_storage_full(true)
+  for _ in 0..2 {
+    tab.click("Next end")
+    play_end(tab)
+  }
+
+  expect tab.count(css(".board .end-card")) == 3
+}
+
 test "starting over asks first, and then forgets the game and the skills" {
   tab = open_tab("/")
   play_end(tab)
