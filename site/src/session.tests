@@ -116,6 +116,18 @@ test "a save that calls an end posted before its card is up isn't played from" {
   expect cards(tab, "Red") == [("1", 2)]
 }
 
+const lost_notice = "Your saved progress couldn't be read, so this is a new game."
+
+test "she's told when her save can't be read, until she plays on" {
+  tab = open_tab("/")
+  expect not tab.is_visible(lost_notice)
+  play_end(tab)
+  reload_with_edit(tab, `{`, `[`)
+  expect tab.is_visible(lost_notice)
+  play_end(tab)
+  expect not tab.is_visible(lost_notice) and cards(tab, "Red") == [("1", 2)]
+}
+
 test "she can still play when the browser won't save" {
   tab = open_tab("/")
   tab.set_storage_full(true)
