@@ -128,6 +128,15 @@ test "she's told when her save can't be read, until she plays on" {
   expect not tab.is_visible(lost_notice) and cards(tab, "Red") == [("1", 2)]
 }
 
+test "whatever is cut from a save, she has her game or is told why not" (from: u16, length: u8) {
+  text = json.encode(game_after(4))
+  start = Int(from) % text.size
+  tab = open_tab("/")
+  tab.store(:local, "hang-the-score", text[..start] + text[min(start + length, text.size)..])
+  tab.reload()
+  expect tab.is_visible("End 2 of 8") != tab.is_visible(lost_notice)
+}
+
 test "she can still play when the browser won't save" {
   tab = open_tab("/")
   tab.set_storage_full(true)
