@@ -81,7 +81,7 @@ a page (app.stet).
 - **Every deal** is checked for the margins of rule 2, and for room on the board. It's proved that
   nothing gets past those checks. That the generator always passes them is only tested.
 - **Every save** is checked against the claims on House, Board, Learner and Drill as it's read, and
-  one that breaks any gives a new game. It's proved that play keeps those claims. They don't cover
+  one that breaks any gives a new game, with a notice that says so. It's proved that play keeps those claims. They don't cover
   where a stone lies around the center, or the mistakes on ends that are posted, so a save that's
   edited by hand can still overlap its stones or falsify its review.
 

@@ -13,6 +13,8 @@ h1 {
 
 h1 img { width: 1.2em; height: 1.2em }
 
+.alert { margin-bottom: 0.6rem }
+
 /* The house takes the height that the board leaves, so that a whole end fits in the window. */
 main {
   --house-width: clamp(22rem, 100dvh - 16.5rem, min(40vw, 35rem));

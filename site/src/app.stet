@@ -51,6 +51,11 @@ view Page() {
         <Icon name={icons.rotate_ccw}/><span class="label">"Start over"</span>
       </button>
     </header>
+    if session.is_save_unreadable {
+      <p class="alert warning" role="alert">
+        "Your saved progress couldn't be read, so this is a new game."
+      </p>
+    }
     <main class.at-board={session.drill.stage != :counting}>
       <div class="house-area">
         <HousePicture house={session.drill.current.house} marks={house_marks(session.drill)}/>

@@ -6,6 +6,7 @@ import ./score { Score }
 
 live saved = storage.slot("hang-the-score", Drill())
 pub live drill = @saved.value
+pub live is_save_unreadable = @saved.is_unreadable
 
 // A tab can miss another's saves. What she does there is about a question that has gone, so it only
 // brings the tab up to date.
