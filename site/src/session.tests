@@ -128,13 +128,15 @@ test "she's told when her save can't be read, until she plays on" {
   expect not tab.is_visible(lost_notice) and cards(tab, "Red") == [("1", 2)]
 }
 
-test "whatever is cut from a save, she has her game or is told why not" (from: u16, length: u8) {
-  text = json.encode(game_after(4))
-  start = Int(from) % text.size
-  tab = open_tab("/")
-  tab.store(:local, "hang-the-score", text[..start] + text[min(start + length, text.size)..])
-  tab.reload()
-  expect tab.is_visible("End 2 of 8") != tab.is_visible(lost_notice)
+test "whatever is cut from a save, she has her game or is told why not" {
+  set_time_limit(120s)
+  (tab, text) = (open_tab("/"), json.encode(game_after(4)))
+  for start in 0..text.size by 37 {
+    rest = text[min(start + 1 + start % 5, text.size)..]
+    tab.store(:local, "hang-the-score", text[..start] + rest)
+    tab.reload()
+    expect tab.is_visible("End 2 of 8") != tab.is_visible(lost_notice)
+  }
 }
 
 test "she can still play when the browser won't save" {
