@@ -136,6 +136,20 @@ await withPage(async (page) => {
     }
   });
 
+  await test("the arrow to the nearest stone doesn't lie on the stone behind it", async () => {
+    await show(page, [red(40, 45), yellow(73, 45)], { mistake: "wrong_scorer" });
+    checkStones(findSheet(await page.look("#house")), [yellow(73, 45)]);
+  });
+
+  await test("an arrow to a stone by the picture's edge is as whole as any other", async () => {
+    const shares = [];
+    for (const stone of [red(205, 150), red(252, 180), red(209, 90)]) {
+      await show(page, [stone], { mistake: "counted_outside" });
+      shares.push(shareOf(await page.look("#house"), "purple"));
+    }
+    assert(Math.min(...shares) > 0.9 * Math.max(...shares), "one is cut off");
+  });
+
   await test("the magnifying glass shows a gap for a near miss, and none for a biter", async () => {
     await show(page, edges, { mistake: "missed_biter" });
     assert(!showsGap(await page.look(".close-up:first-child svg"), "red"), "the biter has a gap");
