@@ -1,4 +1,5 @@
 // The house as it's seen from above.
+import ./arrow
 import ./house { House, Stone }
 import ./ice { Rings, StoneShape }
 import ./marks { HouseMarks }
@@ -16,14 +17,7 @@ pub view HousePicture(house: House, marks: HouseMarks) {
         <StoneShape stone={stone} is_faded={is_faded}/>
       </g>
     }
-    for stone in marks.arrowed key stone {
-      // The arrow points in from the far side, so that it never hides a gap at the outer ring.
-      <path
-        class="arrow"
-        d="M0 -13l-9 -13h5.5v-11h7v11h5.5z"
-        transform="rotate({stone.bearing}) translate(0 -{stone.distance})"
-      />
-    }
+    for stone in marks.arrowed key stone { <Arrow stone={stone} house={house}/> }
     if marks.counted is some(counted) {
       for index, stone in counted key stone { <Rank stone={stone} rank={index + 1}/> }
     }
@@ -41,6 +35,16 @@ pub view Thumbnail(house: House) {
 view Cutoff(radius: Int) {
   <circle class="shade" r={radius + half_width} stroke-width={2 * half_width}/>
   <circle class="cutoff" r={radius}/>
+}
+
+view Arrow(stone: Stone, house: House) {
+  point = sheet.position(stone)
+
+  <path
+    class="arrow"
+    d="M0 -13l-9 -13h5.5v-11h7v11h5.5z"
+    transform="translate({point.x} {point.y}) rotate({arrow.bearing_from(stone, house)})"
+  />
 }
 
 view Rank(stone: Stone, rank: Int) {

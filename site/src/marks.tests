@@ -85,7 +85,10 @@ test "a missed biter is pointed out, and magnified" with test_tabs {
   biter = drawn_distances(tab, count.team)[count.points - 1]
   expect 183.0 < biter < 198.0
   tab.click(Count { ..count, points: count.points - 1 }.button())
-  expect (tab.attribute(css(".arrow"), "transform") else "").ends_with("-{biter.to_fixed(0)})")
+  transform = tab.attribute(css(".arrow"), "transform") else ""
+  place = transform.replace("translate(", "").cut(')').0.split(' ').list()
+  [x, y] = place.filter_map(word => word.to_float()) else panic("the arrow has no place")
+  expect x.hypot(y) == biter
   expect tab.texts(css(".close-up")).first() == "Touches: in"
 }
 

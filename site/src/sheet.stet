@@ -9,6 +9,8 @@ const radians_per_degree = 3.141592653589793 / 180.0
 
 pub data Point { x: F64, y: F64 }
 
+pub fn Point.distance_to(self, other: Point) -> F64 { (@x - other.x).hypot(@y - other.y) }
+
 pub fn point_at(distance: Int, bearing: Int) -> Point {
   angle = F64(bearing) * radians_per_degree
   Point { x: F64(distance) * angle.sin(), y: -F64(distance) * angle.cos() }
@@ -24,6 +26,5 @@ pub fn is_in_play(stone: Stone) -> Bool {
 
 // The width of bare ice between two stones, which is negative if they overlap.
 pub fn ice_between(a: Stone, b: Stone) -> F64 {
-  (from, to) = (position(a), position(b))
-  (from.x - to.x).hypot(from.y - to.y) - F64(2 * stone_radius)
+  position(a).distance_to(position(b)) - F64(2 * stone_radius)
 }
