@@ -3,7 +3,7 @@ import json { Json }
 import random
 import ./board { Board, Hook }
 import ./confusion { Confusion, diagnose_call, diagnose_hook, fits_call, fits_hook }
-import ./end { End, WrongCall, WrongHook, tests_latest_mistake }
+import ./end { End, WrongCall, WrongHook, has_score_for_lessons, tests_latest_mistake }
 import ./house { House, counts_by_the_book }
 import ./learner { Help, Learner, is_one_miss, is_one_pass }
 import ./plan { is_ready_to_test }
@@ -188,6 +188,7 @@ pub fn Drill.advance(edit self, seed: Int) {
   // The new end is hers, has no answers yet, and is built around her latest mistake.
   claim if old @stage == :posted { @current.is_players and @current.mistakes().is_empty() }
   claim if old @stage == :posted { tests_latest_mistake(@current, @board, @learner) }
+  claim if old @stage == :posted { has_score_for_lessons(@current, @board) }
 
   // A new game keeps none of her cards, and has at most one of a teammate's.
   claim if old @is_game_over() {

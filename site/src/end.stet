@@ -5,7 +5,7 @@ import ./confusion { Confusion }
 import ./house { House, Stone }
 import ./layout
 import ./learner { Learner }
-import ./plan { is_ready_to_test, plan_end }
+import ./plan { can_test, is_ready_to_test, may_be_dealt, plan_end }
 import ./score { Score }
 
 pub data WrongCall { call: Score, cause: Confusion }
@@ -27,14 +27,23 @@ pub spec fn tests_latest_mistake(end: End, board: Board, learner: Learner) -> Bo
   latest == end.count_lesson or latest == end.hang_lesson or not is_ready_to_test(latest, board)
 }
 
+// What the stones really score may be dealt, and suits both of the end's lessons.
+pub spec fn has_score_for_lessons(end: End, board: Board) -> Bool {
+  score = end.house.score()
+  may_be_dealt(board, score)
+    and can_test(end.count_lesson, board, score)
+    and can_test(end.hang_lesson, board, score)
+}
+
 pub fn End.deal(board: Board, learner: Learner, edit rng: Rng) -> End {
   proved require not board.is_full()
   claim board.has_room_for(result.house.score())
   claim tests_latest_mistake(result, board, learner)
+  claim has_score_for_lessons(result, board)
 
   planned = plan_end(board, learner.priorities(edit rng), edit rng)
   house = layout.lay_out(planned.score, planned.count_lesson, edit rng)
-  if not board.has_room_for(house.score()) { panic("a plan always fits the board") }
+  if house.score() != planned.score { panic("a layout always has its planned score") }
   End { house, count_lesson: planned.count_lesson, hang_lesson: planned.hang_lesson }
 }
 

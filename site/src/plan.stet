@@ -10,7 +10,7 @@ pub data Plan { score: Score, count_lesson: Confusion, hang_lesson: Confusion }
 const usual_points: List<Points> = [1, 1, 2, 2, 2, 3, 3, 4]
 
 // An end scores at most 4, stays on the board, and doesn't tie the game.
-spec fn may_be_dealt(board: Board, score: Score) -> Bool {
+pub spec fn may_be_dealt(board: Board, score: Score) -> Bool {
   :scored(team, points) = score else return true
   total = board.total(team) + points
   points <= 4 and total <= last_number and total != board.total(team.other())
@@ -98,7 +98,7 @@ fn shows_early_start(board: Board, score: Score) -> Bool {
 }
 
 // Whether someone with this confusion could give themselves away on an end with this score.
-fn can_test(confusion: Confusion, board: Board, score: Score) -> Bool {
+pub fn can_test(confusion: Confusion, board: Board, score: Score) -> Bool {
   :scored(team, points) = score else return confusion is :counted_outside | :misplaced_blank
 
   match confusion {
