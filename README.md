@@ -6,7 +6,7 @@ painted numbers are running totals and the cards are the ends.
 Look at the stones, and choose who scored and how many. Then drag the end's card to its hook, or
 just choose the hook. A wrong answer is read for one of eleven causes and explained, and you put it
 right before play goes on. The next ends are built to test that cause. A game has eight ends and
-closes with a review, and your browser keeps your progress. With the keys, press R or Y and then
+closes with a review, and your browser keeps your progress. With the keys, press R or Y and at once
 the points, or N if nobody scores, and use the arrows and Enter on the board.
 
 It's a web page with no server, written in Stet. Stet's pages are experimental, and this one has
@@ -17,6 +17,22 @@ been tried only in Chromium.
     stet test --scripts    # also checks the built page's pixels, with `chromium` from the PATH
     stet prove             # proves the claims
     stet release           # writes the site to site/dist
+
+## Questions for the owner
+
+1. **Should luck be able to clear a skill?** The scoring team is random, so someone who hangs every
+   card in Yellow's row clears "Use the scorer's row" if Yellow scores three times running. The
+   drill could remember her row and deal to the other team, which adds to the save.
+2. **When an answer fits several causes, should the end's lesson get the blame?** A fixed order
+   decides. So one point too many on a "One stone, one point" end is put down to counting a stone
+   that's off the rings, and starts that skill over.
+3. **Should her skills outlast a game that can't be read?** They're saved together, so she loses
+   both, and is told. A rollback to the first release does that to anyone who is correcting a scored
+   card that she hung under Blank ends. The skills could be read by themselves.
+4. **Should a save that's edited by hand be checked further?** One with overlapping stones or a false
+   review is played from. Refusing it would cost her the skills too.
+5. **Should it fit a phone that's held sideways?** There she has to scroll to read why a hook was
+   wrong. That would take a layout of its own.
 
 ## The rules that it keeps
 
@@ -62,9 +78,10 @@ covers what a view draws.
    end that's just been posted is the last of those (drill.stet). A card is at its team's running
    total and on no other hook, and posting it moves no earlier card (board.stet).
 5. **Lessons.** The latest open mistake is one of the next end's two lessons, if the planner finds
-   a score on that board that can test it (drill.stet). A planned score is at most 4, fits the
-   board and makes no new tie (plan.stet). That it finds such a score, and that the stones match
-   the plan, is only tested.
+   a score on that board that can test it (drill.stet). What the dealt stones score is at most 4,
+   fits the board, makes no new tie and suits both lessons, because each deal is checked against its
+   plan (end.stet). The planner is its own judge of what suits a lesson. That it finds such a score,
+   and that the end would really catch the mistake, is only tested.
 6. **Fading.** A right first answer earns one pass in its own question's lesson, however the other
    question went, and nothing else earns one. A wrong answer starts just its own cause over, even
    if it was tried before (drill.stet). Help goes from the guide to a reminder to none, and
@@ -78,17 +95,23 @@ a page (app.stet).
 
 ## What's checked as it runs
 
-- **Every deal** is checked for the margins of rule 2, and for room on the board. It's proved that
+- **Every deal** is checked for the margins of rule 2, and for its planned score. It's proved that
   nothing gets past those checks. That the generator always passes them is only tested.
 - **Every save** is checked against the claims on House, Board, Learner and Drill as it's read, and
-  one that breaks any gives a new game, with a notice that says so. It's proved that play keeps those claims. They don't cover
-  where a stone lies around the center, or the mistakes on ends that are posted, so a save that's
-  edited by hand can still overlap its stones or falsify its review.
+  one that breaks any gives a new game, with a notice that says so. It's proved that play keeps
+  those claims. They don't cover where a stone lies around the center, or the mistakes on ends that
+  are posted, so a save that's edited by hand can still overlap its stones or falsify its review.
+- **Every move** is made only if the saved game is the one that the tab shows. Otherwise it just
+  brings the tab up to date. That's tested, and not proved.
 
 ## What's only tested
 
 - Rule 5, for each confusion at every end and pair of totals that a game can reach, and over
   generated games with random mistakes.
+- That the end after a mistake at the board catches the habit behind it, for seven habits, wherever
+  a blank end or a score of 2 or more could.
+- That a guide's arrows point to their stones, hide no other stone or gap, and stay in the picture.
+  Where there's no room, an arrow goes where it hides the least.
 - That a layout has the planned score, catches a player who has its confusion, and has no stones
   that overlap, lie out of play or fall outside the picture.
 - **The words.** Each sentence of an explanation is compared with facts that the test works out for
@@ -115,7 +138,7 @@ in test/, and is JavaScript because Stet's page tests can read pixels only from 
 | score, house, sheet, board | The rules of curling and of the board |
 | confusion, learner | Reading mistakes, and fading the help |
 | plan, layout, end, drill | Building each end, and the course of play |
-| explain, advice, marks, review, keys | What to say and draw, and what the keys do |
+| explain, advice, marks, arrow, review, keys | What to say and draw, and what the keys do |
 | session | The saved state |
 | app and the rest | The views |
 

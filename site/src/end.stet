@@ -64,7 +64,7 @@ pub fn End.opening() -> End {
 
 pub fn End.is_opening(self) -> Bool { @house == End.opening().house }
 
-// The causes of its wrong answers, in the order that they were given.
+// The causes of its wrong answers, in the order that each was last given.
 pub fn End.mistakes(self) -> List<Confusion> {
   @wrong_calls.map(wrong => wrong.cause) + @wrong_hooks.map(wrong => wrong.cause)
 }
