@@ -128,6 +128,28 @@ test "she's told when her save can't be read, until she plays on" {
   expect not tab.is_visible(lost_notice) and cards(tab, "Red") == [("1", 2)]
 }
 
+// The page wrote this after Red 4 on the opening end, when a guard could still get the blame.
+const guard_save = `{"learner":{"open":["counted_outside"],"streaks":[["counted_outside",0]]},`
+  + `"board":{"ends":[]},"posted":[],`
+  + `"current":{"house":{"stones":[{"team":"yellow","distance":238,"bearing":190},`
+  + `{"team":"red","distance":78,"bearing":235},{"team":"yellow","distance":112,"bearing":120},`
+  + `{"team":"red","distance":240,"bearing":150},{"team":"red","distance":156,"bearing":315},`
+  + `{"team":"yellow","distance":128,"bearing":40},{"team":"red","distance":28,"bearing":50}]},`
+  + `"count_lesson":"past_opponent","hang_lesson":"hung_at_end",`
+  + `"wrong_calls":[{"call":{"scored":["red",4]},"cause":"counted_outside"}],`
+  + `"wrong_hooks":[],"is_players":true},"stage":"counting"}`
+
+test "a save that blames a guard opens in the middle of its correction" {
+  tab = open_tab("/")
+  tab.store(:local, "hang-the-score", guard_save)
+  tab.reload()
+  expect not tab.is_visible(lost_notice) and tab.texts(css(".team-red .tried")) == ["4"]
+  expect tab.texts(css(".skills .practicing")) == ["Close is still out"]
+  expect advice_shown(tab).starts_with("It looks like you counted a stone that's off the rings.")
+  tab.click("Red scores 2")
+  expect headline(tab) == "Red scores 2. Where does card 1 hang?"
+}
+
 test "whatever is cut from a save, she has her game or is told why not" {
   set_time_limit(120s)
   (tab, text) = (open_tab("/"), json.encode(game_after(4)))
