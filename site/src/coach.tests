@@ -17,6 +17,20 @@ test "a wrong call is explained, and a second one is given the answer" {
   expect tab.texts(css(".giveaway")).is_empty()
 }
 
+test "an extra point on the opening end isn't blamed on the distant guard" {
+  tab = open_tab("/")
+  tab.click("Red scores 4")
+  expect tab.texts(css(".skills .practicing")) == ["One stone, one point"]
+  expect advice_shown(tab).contains("Red has 3 in or touching the rings")
+  expect advice_shown(tab).contains("Each stone that counts is worth one point")
+}
+
+test "counting all of Red's stones in the opening house is counting past the opponent" {
+  tab = open_tab("/")
+  tab.click("Red scores 3")
+  expect tab.texts(css(".skills .practicing")) == ["Stop at the opponent"]
+}
+
 test "a wrong hook is explained, and a second one is given the answer" {
   tab = open_tab("/")
   answer = "Red had 0 and scored 2, so card 1 hangs at 2 in Red's row."

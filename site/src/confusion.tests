@@ -1,4 +1,5 @@
 import ./samples { board_of, house_of, red, yellow }
+import ./score { Team }
 
 test "a wrong call is read for its cause" {
   house = house_of([red(20), red(50), yellow(90), red(130), red(150), red(230)])
@@ -17,6 +18,23 @@ test "a mistake at the edge of the rings is told apart by its direction" {
   expect diagnose_call(house, :scored(:yellow, 4)) == :counted_outside
   expect diagnose_call(house_of([red(190)]), :blank) == :missed_biter
   expect diagnose_call(house_of([red(208)]), :scored(:red, 1)) == :counted_outside
+}
+
+test "extra points are put down to near misses only if there are enough of them" {
+  house = house_of([red(53), red(75), red(207), red(209), red(249), red(252)])
+  expect diagnose_call(house, :scored(:red, each(3, 4))) == :counted_outside
+  expect diagnose_call(house, :scored(:red, each(5..=8))) == :miscounted_stones
+}
+
+test "a near miss is the team's own, and is under 30 cm off the rings" {
+  call = Score.scored(:red, 2)
+  expect diagnose_call(house_of([red(50), red(227), yellow(207)]), call) == :counted_outside
+  expect diagnose_call(house_of([red(50), red(228), yellow(207)]), call) == :miscounted_stones
+}
+
+test "on a blank end, any points are put down to counting a stone that's out" {
+  house = house_of([red(each(204, 250)), yellow(240)])
+  expect diagnose_call(house, :scored(each(Team.all), each(1..=8))) == :counted_outside
 }
 
 test "a biter that doesn't count isn't blamed for a short call" {
