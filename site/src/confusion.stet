@@ -1,7 +1,7 @@
 // The ways that new curlers go wrong, and how a wrong answer is read for its cause.
 import ./board { Board, Hook }
 import ./house { House }
-import ./score { Score }
+import ./score { Score, Team }
 
 // Every end asks two questions.
 pub type Step = count | hang
@@ -55,6 +55,10 @@ pub fn fits_hook(cause: Confusion, board: Board, score: Score, hook: Hook) -> Bo
   }
 }
 
+spec fn within(house: House, team: Team, distance: Int) -> Int {
+  house.stones.count(stone => stone.team == team and stone.distance <= distance)
+}
+
 // Why someone would make this call, or none if it's right.
 pub fn diagnose_call(house: House, call: Score) -> Confusion? {
   claim (result is none) == (call == house.score())
@@ -62,6 +66,21 @@ pub fn diagnose_call(house: House, call: Score) -> Confusion? {
 
   // She's never told that she missed a biter when there isn't one.
   claim if result == :missed_biter { house.stones.any(stone => stone.is_biter()) }
+
+  // Points beyond the scorer's stones in the house go to its near misses, if it has that many. The
+  // figures are README.md's: a stone touches at 198 cm, and a near miss is under 30 cm further out.
+  claim if house.score() is :scored(team, _) and call.points_for(team) > within(house, team, 198) {
+    result == if call.points_for(team) <= within(house, team, 227) {
+      Confusion.counted_outside
+    } else {
+      Confusion.miscounted_stones
+    }
+  }
+
+  // When somebody scores, she's never sent to practice close stones unless one was close.
+  claim if result == :counted_outside and house.score() != :blank {
+    house.stones.any(stone => stone.is_near_miss())
+  }
 
   truth = house.score()
   if call == truth { return none }

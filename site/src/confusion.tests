@@ -1,5 +1,4 @@
 import ./samples { board_of, house_of, red, yellow }
-import ./score { Team }
 
 test "a wrong call is read for its cause" {
   house = house_of([red(20), red(50), yellow(90), red(130), red(150), red(230)])

@@ -78,6 +78,15 @@ test "a player with the confusion gets its layout wrong, and is told so" (seed: 
   }
 }
 
+test "an end that tests one point a stone reads any extra point as that" (seed: u32, team: Team) {
+  var rng = random.new(seed)
+  points = rng.between(2, 4)
+  house = lay_out(:scored(team, points), :miscounted_stones, edit rng)
+  for called in points + 1..=8 {
+    expect diagnose_call(house, :scored(team, called)) == :miscounted_stones
+  }
+}
+
 test "each end that's dealt after a mistake can catch both of the confusions that it tests" {
   set_time_limit(120s)
   first_seed = each(0..5) * 100
