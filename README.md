@@ -18,22 +18,6 @@ been tried only in Chromium.
     stet prove             # proves the claims
     stet release           # writes the site to site/dist
 
-## Questions for the owner
-
-1. **Should luck be able to clear a skill?** The scoring team is random, so someone who hangs every
-   card in Yellow's row clears "Use the scorer's row" if Yellow scores three times running. The
-   drill could remember her row and deal to the other team, which adds to the save.
-2. **When an answer fits several causes, should the end's lesson get the blame?** A fixed order
-   decides. So one point too many on a "One stone, one point" end is put down to counting a stone
-   that's off the rings, and starts that skill over.
-3. **Should her skills outlast a game that can't be read?** They're saved together, so she loses
-   both, and is told. A rollback to the first release does that to anyone who is correcting a scored
-   card that she hung under Blank ends. The skills could be read by themselves.
-4. **Should a save that's edited by hand be checked further?** One with overlapping stones or a false
-   review is played from. Refusing it would cost her the skills too.
-5. **Should it fit a phone that's held sideways?** There she has to scroll to read why a hook was
-   wrong. That would take a layout of its own.
-
 ## The rules that it keeps
 
 1. Only stones in or touching the rings, and nearer the center than every opposing stone, count.
@@ -51,7 +35,12 @@ Where the brief was silent, these were decided:
 
 - Each end has a lesson for the count and one for the board. Mistakes have first call on them, then
   skills that haven't come up, and then the least practiced.
-- If an answer fits several causes, it's put down to the first in a fixed order. That's a guess.
+- If an answer fits several causes, it's put down to the first in a fixed order. That's a guess, and
+  the end's lesson plays no part in it.
+- If she names the right team, with more points than it has stones in or touching the rings, the
+  cause is "Close is still out" when that team's near misses are enough to make up the difference,
+  and otherwise "One stone, one point". A near miss is off the rings by less than a stone's width,
+  30 cm. That's a guess too, since a call can't settle its cause.
 - A second wrong answer to one question brings the answer. One that's repeated is explained again
   and becomes the latest mistake, but doesn't count as a second.
 - Cards for blank ends hang at the side of the board. Clubs differ on this. Hanging a scored end
@@ -59,6 +48,14 @@ Where the brief was silent, these were decided:
 - An end scores at most 4, and never ties the game, since a tie would hide adding to the wrong total.
 - An empty board can't test a mistake about totals. If one is open when a game ends, a teammate
   hangs the first end of the next.
+
+## Limits
+
+- **Luck may clear a skill.** Someone who hangs every card in Yellow's row clears "Use the scorer's
+  row" if Yellow scores three times running. Her next slip opens it again.
+- **A save that can't be read loses her skills too,** and she's told. A rollback does that to anyone
+  whose current end has a mistake that the older page couldn't have put down to the same cause.
+- **A save that's edited by hand** is played from, even with overlapping stones or a false review.
 
 ## What's proved
 
@@ -71,9 +68,10 @@ covers what a view draws.
    stones a side, is never refused (house.stet). That's so because each house is checked, as below.
 3. **Corrections.** The right call and the right hook move play on, no other answer does, and an
    end can't be skipped (drill.stet). Every wrong answer gets a cause that fits the stones or the
-   board, and no right one does (confusion.stet). The coach explains the latest wrong answer until
-   it's put right, and gives the answer from the second on (advice.stet). Whether the cause is the
-   likeliest, and whether the words are true, is only tested.
+   board, and no right one does. More points than the scorer has stones in the house get just the
+   cause that the rule above gives (confusion.stet). The coach explains the latest wrong answer
+   until it's put right, and gives the answer from the second on (advice.stet). Which cause any
+   other answer gets when several fit, and whether the words are true, is only tested.
 4. **Totals.** A team's total is the number of its stones that counted in the posted ends, and an
    end that's just been posted is the last of those (drill.stet). A card is at its team's running
    total and on no other hook, and posting it moves no earlier card (board.stet).

@@ -31,8 +31,10 @@ pub fn fits_call(cause: Confusion, house: House, call: Score) -> Bool {
     :past_opponent => points < called <= house.stones_in(team)
     :missed_biter =>
       called < points and house.stones.any(stone => stone.is_biter() and house.counts(stone))
+    // Older saves put extra points down to any stone off the rings, and not just to near misses.
     :counted_outside => house.stones_in(team) < called <= in_play
-    :miscounted_stones => 0 < called < points or called > in_play
+    :miscounted_stones =>
+      0 < called < points or called > house.stones_in(team) + house.near_misses(team)
     else => false
   }
 }
@@ -70,11 +72,12 @@ pub fn diagnose_call(house: House, call: Score) -> Confusion? {
   // Points beyond the scorer's stones in the house go to its near misses, if it has that many. The
   // figures are README.md's: a stone touches at 198 cm, and a near miss is under 30 cm further out.
   claim if house.score() is :scored(team, _) and call.points_for(team) > within(house, team, 198) {
-    result == if call.points_for(team) <= within(house, team, 227) {
-      Confusion.counted_outside
-    } else {
-      Confusion.miscounted_stones
-    }
+    result
+      == if call.points_for(team) <= within(house, team, 227) {
+        Confusion.counted_outside
+      } else {
+        Confusion.miscounted_stones
+      }
   }
 
   // When somebody scores, she's never sent to practice close stones unless one was close.
@@ -95,7 +98,7 @@ pub fn diagnose_call(house: House, call: Score) -> Confusion? {
   }
 
   if called <= house.stones_in(team) { return :past_opponent }
-  if called <= house.stones.count(stone => stone.team == team) { return :counted_outside }
+  if called <= house.stones_in(team) + house.near_misses(team) { return :counted_outside }
   :miscounted_stones
 }
 

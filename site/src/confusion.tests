@@ -1,7 +1,7 @@
 import ./samples { board_of, house_of, red, yellow }
 
 test "a wrong call is read for its cause" {
-  house = house_of([red(20), red(50), yellow(90), red(130), red(150), red(230)])
+  house = house_of([red(20), red(50), yellow(90), red(130), red(150), red(210), red(230)])
   expect diagnose_call(house, :scored(:red, 2)) is none
   expect diagnose_call(house, :scored(:red, each(3, 4))) == :past_opponent
   expect diagnose_call(house, :scored(:red, 5)) == :counted_outside

@@ -36,7 +36,8 @@ pub fn explain_call(house: House, wrong: WrongCall) -> Text {
       "It looks like you counted a stone that's off the rings. " + rule_for(:counted_outside)
     :miscounted_stones if wrong.call.points_for(team) < points => "{scorer} does score, but you "
       + "stopped early. Keep counting until you meet a {rival} stone or leave the rings."
-    else => "{scorer} doesn't have that many stones in play. " + rule_for(:miscounted_stones)
+    else => "That's too many. {scorer} has {house.stones_in(team)} in or touching the rings. "
+      + rule_for(:miscounted_stones)
   }
 }
 

@@ -21,7 +21,9 @@ test "a wrong call is explained with the facts of its house" {
       + "The stone nearest the center is Yellow's, so Yellow scores."
   expect reply_to_call(crowded, :blank).starts_with("An end is blank only when")
   expect reply_to_call(crowded, :scored(:yellow, 1)).contains("until you meet a Red stone")
-  expect reply_to_call(crowded, :scored(:yellow, 5)).starts_with("Yellow doesn't have that many")
+  expect reply_to_call(crowded, :scored(:yellow, 5))
+    == "That's too many. Yellow has 2 in or touching the rings. "
+      + "Each stone that counts is worth one point, whichever ring it's in."
 
   edgy = house_of([red(50), red(190), red(210), yellow(210)])
   expect reply_to_call(edgy, :scored(:red, 1)).contains("biter")
@@ -95,7 +97,7 @@ fn facts_of_call(stones: [Stone], call: Score) -> List<(Text, Bool)> {
   (scorer, rival) = names(shot.team)
   points = inside.find_where(stone => stone.team != shot.team) else inside.size
   own_inside = inside.count(stone => stone.team == shot.team)
-  own_in_play = stones.count(stone => stone.team == shot.team)
+  own_close = stones.count(stone => stone.team == shot.team and stone.distance < 228)
   called = if call is :scored(team, number) and team == shot.team { Int(number) } else { 0 }
   named_rival = called == 0 and call != :blank
   has_biter = inside[points - 1].distance > 183
@@ -115,14 +117,15 @@ fn facts_of_call(stones: [Stone], call: Score) -> List<(Text, Bool)> {
     ("It looks like you missed the stone on the edge", has_biter and called < points),
     ("It touches the outer ring, and touching is enough", has_biter),
     ("Curlers call it a biter", has_biter),
-    ("It looks like you counted a stone that's off the rings", own_inside < called <= own_in_play),
+    ("It looks like you counted a stone that's off the rings", own_inside < called <= own_close),
     (
       "If white ice shows between a stone and the outer ring, that stone is out",
       called > own_inside,
     ),
     ("{scorer} does score, but you stopped early", 0 < called < points),
     ("Keep counting until you meet a {rival} stone or leave the rings", 0 < called < points),
-    ("{scorer} doesn't have that many stones in play", called > own_in_play),
+    ("That's too many", called > points),
+    ("{scorer} has {own_inside} in or touching the rings", called > own_close),
     ("Each stone that counts is worth one point, whichever ring it's in", called > points),
   ]
 }

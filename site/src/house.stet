@@ -101,6 +101,10 @@ pub fn House.stones_in(self, team: Team) -> Int {
   @stones.count(stone => stone.team == team and stone.is_in_house())
 }
 
+pub fn House.near_misses(self, team: Team) -> Int {
+  @stones.count(stone => stone.team == team and stone.is_near_miss())
+}
+
 // The rule as the spec gives it: a stone counts if it's in or touching the rings, and nearer the
 // center than every opposing stone.
 pub spec fn counts_by_the_book(stone: Stone, stones: [Stone]) -> Bool {
