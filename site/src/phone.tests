@@ -1,6 +1,12 @@
 // What she can see on a phone without scrolling.
-import test_tabs { BrowserTab, css, open_blank_tab }
-import ./player { Count, count_by_eye, play_end }
+import json
+import test_tabs { BrowserTab, becomes_true, css, open_blank_tab }
+import ./advice { handover }
+import ./board { Hook }
+import ./confusion { Confusion, diagnose_call, diagnose_hook }
+import ./drill { Drill }
+import ./player { Count, count_by_eye, headline, play_end }
+import ./samples { all_scores, finish_end, game_with_blank_start, play_until_mistake }
 
 with test_tabs
 
@@ -57,4 +63,114 @@ test "the rows of both halves of the board are named" {
   tab = open_phone(each(upright, sideways))
   expect tab.texts(css(".names .team-red")) == ["R", "R"]
   expect tab.texts(css(".names .team-yellow")) == ["Y", "Y"]
+}
+
+// Checks for the picture that she's asked about, the coach's words, and all that she answers with.
+fn expect_playable(tab: BrowserTab, screen: Screen) {
+  is_counting = tab.is_visible("Who scores, and how many?")
+  picture: Text = if is_counting { "#house" } else { ".board, .hook" }
+  words = ".coach :is(h2, .words > p, .advice, .summary)"
+  controls = ".coach :is(button, .hand)"
+  expect cut_off(tab, screen, [picture, words, controls]) == []
+
+  parts = tab.bounding_boxes(css("#house, .board, {words}, {controls}"))
+  for index, part in parts { expect not parts[..index].any(other => other.overlaps(part)) }
+
+  expect tab.bounding_box(css("#house .twelve-foot")).width >= 200.0
+  for button in tab.bounding_boxes(css("main button")) {
+    expect button.width >= 30.0 and button.height >= 30.0
+  }
+}
+
+// Gives a wrong answer with this cause, if the question in front of her has one.
+fn slip(edit drill: Drill, cause: Confusion) {
+  (house, board, score) = (copy drill.current.house, copy drill.board, drill.score())
+  if all_scores().first_where(one => diagnose_call(house, one) == cause) is some(call) {
+    drill.call(call)
+  }
+
+  hooks = Hook.all_on_board()
+  if hooks.first_where(one => diagnose_hook(board, score, one) == cause) is some(hook) {
+    drill.hang(hook)
+  }
+}
+
+// Each screen of this end, for someone who makes every mistake that it allows.
+fn screens_of_end(start: Drill) -> List<Drill> {
+  var drill = copy start, screens = List<Drill>()
+  while drill.stage != :posted {
+    screens.push(drill)
+
+    // After a first wrong answer, each explanation comes with the given answer.
+    drill.call(:scored(:yellow, 8))
+    drill.hang(:at(:yellow, 16))
+    for cause in Confusion.all {
+      slip(edit drill, cause)
+      if screens.last() != drill { screens.push(drill) }
+    }
+
+    if drill.stage == :counting { drill.call(drill.score()) } else { finish_end(edit drill) }
+  }
+
+  screens + [drill]
+}
+
+// An end with this lesson that follows a teammate's, so that the coach has the most to say.
+fn end_after_handover(lesson: Confusion) -> Drill {
+  var drill = play_until_mistake(lesson, 0)
+  while handover(drill) is none {
+    slip(edit drill, lesson)
+    drill.call(drill.score())
+    slip(edit drill, :hung_at_points)
+    finish_end(edit drill)
+    drill.advance(drill.end_number())
+  }
+
+  drill
+}
+
+// The last of eight blank ends, when the board is at its tallest.
+fn last_blank_end() -> Drill {
+  var drill = game_with_blank_start()
+  while drill.end_number() < 8 {
+    drill.call(:blank)
+    slip(edit drill, :misplaced_blank)
+    finish_end(edit drill)
+    drill.advance(drill.end_number())
+  }
+
+  drill
+}
+
+test "every screen can be played without scrolling, whatever mistakes she makes" {
+  set_time_limit(120s)
+  screen = each(upright, sideways)
+  tab = open_phone(screen)
+  var ends = Confusion.all.filter(one => one.step == :count).map(end_after_handover)
+  ends.extend([Drill(), last_blank_end()])
+  for drill in ends.flat_map(screens_of_end) {
+    tab.store(:local, "hang-the-score", json.encode(drill))
+    expect headline(tab) == advice.headline(drill)
+    expect_playable(tab, screen)
+  }
+}
+
+test "the notice of an unreadable save leaves room for the first question" {
+  screen = each(upright, sideways)
+  tab = open_phone(screen)
+  tab.store(:local, "hang-the-score", "damaged")
+  tab.reload()
+  expect cut_off(tab, screen, [".alert"]) == []
+  expect_playable(tab, screen)
+}
+
+test "if she has scrolled down, each move brings back all that she needs next" {
+  screen = each(upright, sideways)
+  tab = open_phone(screen)
+  for button in ["Red scores 3", "Red scores 2", "Yellow 10", "Red 2", "Next end"] {
+    tab.scroll_by(css(".coach h2"), 0.0, 60.0)
+    expect becomes_true(5s, () => tab.bounding_box(css("h1")).y < -40.0)
+    tab.click(button)
+    expect_playable(tab, screen)
+  }
 }
