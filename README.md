@@ -30,6 +30,11 @@ been tried only in Chromium.
 6. Help fades. After a mistake, one end has a guide drawn on it, one has a written reminder, and
    one has no help. Three right first answers clear a confusion, and showing it again starts it
    over. A mistake with some other cause earns nothing, but doesn't start it over.
+7. On a phone, at 375x667 or 667x375, the picture that she's asked about, the question, the coach's
+   words and all that she answers or goes on with are on the screen together. The header, the
+   skills, the other picture and the close-ups may lie off it, and if she scrolls to them, her next
+   move brings her back. The rings are at least 200 pixels across, hooks and answers are at least 30
+   each way, and the board's rows are named R and Y.
 
 Where the brief was silent, these were decided:
 
@@ -115,10 +120,12 @@ a page (app.stet).
 - **The words.** Each sentence of an explanation is compared with facts that the test works out for
   itself, for every wrong call in 729 houses and every wrong hook in 192 positions. A sentence that
   it doesn't know fails, so new wording has to be added to explain.tests with what makes it true.
-- **The picture.** test/picture.mjs takes screenshots of the built site at four window sizes. For
+- **The picture.** test/picture.mjs takes screenshots of the built site at six window sizes. For
   two houses with the least margins, it compares the rings, the ice, and each stone's place, size
   and color with the house's figures, to within 1.5 cm. It also looks at the arrows, the shade, the
   close-ups, a card, and the teams' colors on the buttons and the board.
+- **A phone.** phone.tests checks rule 7 in Chromium at both sizes, for each kind of explanation with
+  its given answer, after a teammate's end, at the end of a game and under the notice of a lost save.
 - **The rest of the page.** Page tests count the stones from the markup, play whole games, and read
   back the cards, totals, given answers, guides, skills and review. They also cover the hooks' places
   by their numbers, dragging, the keys, double clicks, reloads, two tabs, damaged saves and narrow

@@ -7,7 +7,7 @@ import { apart, boxAround, colorAt, findSheet, pointsOf } from "./eye.mjs";
 // An edge may be this many centimeters from its place, which is a quarter of the smallest margin.
 const blur = 1.5;
 
-const windows = [[320, 568], [768, 1024], [1280, 600], [1600, 1000]];
+const windows = [[320, 568], [375, 667], [667, 375], [768, 1024], [1280, 600], [1600, 1000]];
 
 const red = (distance, bearing) => ({ team: "red", distance, bearing });
 const yellow = (distance, bearing) => ({ team: "yellow", distance, bearing });

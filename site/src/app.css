@@ -25,8 +25,8 @@ main {
   gap: 1rem;
 }
 
-.house-area { grid-area: house }
-.board-area { grid-area: board }
+#house-area { grid-area: house }
+#board-area { grid-area: board }
 .skills-area { grid-area: skills; display: grid }
 
 /* The coach is as tall as the house, so the skills can't push its buttons off the screen. */
@@ -44,12 +44,40 @@ main {
   .coach-area { align-self: stretch; min-height: 0 }
 }
 
-/* A phone has room for one picture above the question, so it shows the one that she needs. */
-@media (width < 46rem) {
-  .page { padding-inline: 0.6rem }
+/* A phone has room for one picture with the question, so it shows the one that she needs. A house
+   under 17.5rem wide would leave a near miss too little white to see. */
+@media (width < 46rem) or ((width < 60rem) and (height < 30rem)) {
+  .page { padding: 0.25rem 0.5rem 1.25rem }
+  header { margin-bottom: 0.25rem }
+  header button { min-height: 2.25rem }
   h1 { font-size: 1.35rem }
   .label { position: absolute; width: 1px; overflow: hidden; clip-path: inset(50%) }
-  main { grid-template: "house" "coach" "board" "skills" / minmax(0, 1fr); gap: 0.6rem }
+  .alert { margin-bottom: 0.25rem; padding-block: 0.25rem }
+  main { grid-template: "house" "coach" "board" "skills" / minmax(0, 1fr); gap: 0.4rem }
   main.at-board { grid-template-areas: "board" "coach" "house" "skills" }
-  .house-area { width: min(100%, max(19rem, 44svh)); margin-inline: auto }
+  #house-area { width: min(100%, max(17.5rem, 42svh)); margin-inline: auto }
+  main > div { scroll-margin-top: 0.25rem }
+}
+
+/* Held sideways, the header goes over the picture, which leaves the coach the whole height. */
+@media (38rem <= width < 60rem) and (height < 30rem) {
+  .page {
+    display: grid;
+    grid-template:
+      "alert alert" "header coach" "house coach" 1fr "board skills"
+      / max(17.5rem, 76svh) minmax(0, 1fr);
+    column-gap: 0.5rem;
+  }
+  .page:has(.at-board) {
+    grid-template-areas: "alert alert" "header coach" "board coach" "house skills";
+  }
+  .alert { grid-area: alert }
+  header { grid-area: header }
+  h1 { font-size: 1.15rem }
+  main { display: contents }
+  main > div { margin-bottom: 0.5rem }
+  #house-area { width: 100% }
+
+  /* Scrolling back to a picture has to show the top of the coach too. */
+  #house-area, #board-area { align-self: start; scroll-margin-top: 3rem }
 }

@@ -13,6 +13,9 @@ import ./skills { Skills }
 // No handler starts the drill over unless she has just agreed to that.
 claim before session.start_over() { dialog.confirm returned true }
 
+// The windows that the styles lay out for a phone.
+const phone = "(width < 46rem) or ((width < 60rem) and (height < 30rem))"
+
 var shows_primer = false
 var listener = shortcuts.Listener()
 
@@ -40,6 +43,17 @@ action offer_fresh_start() {
   if is_sure { session.start_over() }
 }
 
+// On a phone she may have scrolled to a close-up or her skills, so every move takes her back to the
+// picture that she's asked about.
+task show_question {
+  restart on session.drill
+
+  if not Window.matches_media(phone) { return }
+  Window.scroll_into_view(
+    if session.drill.stage == :counting { "house-area" } else { "board-area" }
+  )
+}
+
 view Page() {
   <div class="page dark" on.keydown={call_by_key(event)}>
     <header>
@@ -57,11 +71,11 @@ view Page() {
       </p>
     }
     <main class.at-board={session.drill.stage != :counting}>
-      <div class="house-area">
+      <div id="house-area">
         <HousePicture house={session.drill.current.house} marks={house_marks(session.drill)}/>
       </div>
       <div class="coach-area"><Coach drill={session.drill}/></div>
-      <div class="board-area">
+      <div id="board-area">
         <Scoreboard display={@display} on.hang={session.hang(value)}/>
       </div>
       <div class="skills-area"><Skills learner={session.drill.learner}/></div>

@@ -48,3 +48,23 @@
     white-space: normal;
   }
 }
+
+/* A short screen has no room for a third row, or for buttons that grow with its width. */
+@media ((width < 46rem) and (height < 46rem)) or ((width < 60rem) and (height < 30rem)) {
+  .pad { gap: 0.35rem }
+
+  @container (width > 20.2rem) {
+    .calls { grid-template-columns: repeat(8, minmax(0, 1fr)); gap: 2px }
+    .name { display: none }
+    .points { border-width: 2px; font-size: 1.1rem }
+    .blank {
+      grid-area: 1 / 2 / 3;
+      width: 3.9rem;
+      height: auto;
+      padding: 0;
+      border-radius: 1rem;
+      font-size: 0.875rem;
+      white-space: normal;
+    }
+  }
+}

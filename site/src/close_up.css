@@ -16,6 +16,6 @@ svg {
   background: var(--ice);
 }
 
-@media (width < 46rem) {
+@media (width < 46rem) or ((width < 60rem) and (height < 30rem)) {
   svg { width: 3.6rem; height: 3.6rem }
 }

@@ -44,9 +44,15 @@ h3 {
 
 .giveaway { font-weight: 700 }
 
-@media (width < 46rem) {
-  .coach { gap: 0.5rem; padding: 0.7rem 0.8rem 0.8rem }
-  .words { gap: 0.5rem }
-  h2 { font-size: 1.35rem }
-  .advice { padding: 0.5rem 0.7rem; font-size: 0.92rem }
+@media (width < 46rem) or ((width < 60rem) and (height < 30rem)) {
+  .coach { gap: 0.35rem; padding: 0.5rem }
+  .step { padding-block: 0.1rem }
+  h2 { font-size: 1.2rem }
+  .advice { gap: 0.15rem; padding: 0.35rem 0.55rem; font-size: 0.875rem; line-height: 1.3 }
+  h3, .summary { font-size: 0.92rem }
+  .next { min-height: 2.75rem; font-size: 0.95rem }
+
+  /* What she can do without goes below her buttons, where it can't push them off the screen. */
+  .words { display: contents; font-size: 0.875rem; line-height: 1.3 }
+  .close-ups, .recap { order: 1; margin-top: 0.25rem }
 }

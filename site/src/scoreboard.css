@@ -14,6 +14,7 @@
 .board.open { box-shadow: 0 0 0 3px var(--hint), 0 0 26px #8fd0ff88 }
 
 .names, .half { display: grid; grid-template-rows: 3.35rem 2.4rem 3.35rem }
+.initials { display: none }
 .half > div { display: grid; grid-template-columns: repeat(8, minmax(0, 1fr)) }
 .band { background: linear-gradient(#0000, #0002) var(--team); color: var(--on-team) }
 .numbers { place-items: center; font: 700 1.55rem / 1 var(--font-sans) }
@@ -95,11 +96,13 @@
   .hook-mark { padding-inline: 0.3rem }
 }
 
-@media (width < 46rem) {
-  .board { grid-template-columns: minmax(0, 1fr); border-width: 6px }
-  .names { display: none }
-  .half { grid-template-rows: 2.8rem 1.7rem 2.8rem; border-bottom: 8px solid #8a592b }
-  .rail { min-height: 2.8rem; border-left: none }
+@media (width < 46rem) or ((width < 60rem) and (height < 30rem)) {
+  .board { grid-template-columns: 1.4rem minmax(0, 1fr); border-width: 6px }
+  .full { display: none }
+  .initials { display: grid; font-size: 0.9rem }
+  .initials, .half { grid-template-rows: 2.6rem 1.5rem 2.6rem; border-bottom: 6px solid #8a592b }
+  .hook-mark { padding-inline: 0.2rem }
+  .rail { grid-column: 1 / -1; min-height: 2.8rem; border-left: none }
   .rail .hook { --card-size: 1.1rem; align-items: center }
   .rail-name { width: auto; margin-right: 0.4rem }
   .rail .hook-mark { position: static }

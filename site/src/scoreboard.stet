@@ -19,12 +19,9 @@ pub view Scoreboard(display: Display, on.hang: Hook) {
     autofocus={display.is_open}
     on.keydown={move_focus(none, event)}
   >
-    <div class="names" aria-hidden="true">
-      <span class="band team-red">"Red"</span>
-      <span class="numbers"></span>
-      <span class="band team-yellow">"Yellow"</span>
-    </div>
+    <RowNames class="full" red="Red" yellow="Yellow"/>
     for first in [1, half + 1] {
+      <RowNames class="initials" red="R" yellow="Y"/>
       <div class="half">
         <Band display={display} team={:red} first={first} on.hang={on.hang(value)}/>
         <div class="numbers" aria-hidden="true">
@@ -35,6 +32,14 @@ pub view Scoreboard(display: Display, on.hang: Hook) {
     }
     <div class="rail"><HookButton display={display} hook={:blank} on.hang={on.hang(:blank)}/></div>
   </section>
+}
+
+view RowNames(red: Str, yellow: Str, ...div) {
+  <div class="names" aria-hidden="true" ...>
+    <span class="band team-red">{red}</span>
+    <span class="numbers"></span>
+    <span class="band team-yellow">{yellow}</span>
+  </div>
 }
 
 view Band(display: Display, team: Team, first: Int, on.hang: Hook) {
