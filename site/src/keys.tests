@@ -1,4 +1,4 @@
-import test_tabs { css, open_tab }
+import test_tabs { css, open_tab, wait }
 import ./player { cards }
 
 test "the arrows stay on the board, and reach the blank ends from either side" {
@@ -29,4 +29,20 @@ test "keys that are pressed in a dialog aren't answers" with test_tabs {
   tab.press("n")
   tab.click("Keep playing")
   expect tab.count(css(".tried")) == 0
+}
+
+test "the team that she chose last waits for its points" with test_tabs {
+  tab = open_tab("/")
+  for key in ["y", "r"] { tab.press(key) }
+  wait(10s)
+  tab.press("2")
+  expect tab.is_visible("Red scores 2. Where does card 1 hang?")
+  tab.click("Red 2")
+  expect tab.is_visible("Right the first time")
+}
+
+test "Escape takes back her choice of a team" with test_tabs {
+  tab = open_tab("/")
+  for key in ["r", "escape", "2"] { tab.press(key) }
+  expect tab.is_visible("Who scores, and how many?") and tab.count(css(".tried")) == 0
 }
