@@ -46,3 +46,56 @@ test "Escape takes back her choice of a team" with test_tabs {
   for key in ["r", "escape", "2"] { tab.press(key) }
   expect tab.is_visible("Who scores, and how many?") and tab.count(css(".tried")) == 0
 }
+
+// Things that she might do while she counts the opening end. None is the right call, Red 2.
+type Act = r | y | three | nine | n | escape | ctrl_r | think | click_call | primer | start_over
+
+test "a team stays chosen, and shows it, until Escape, a call or a dialog" (acts: [Act; 12])
+    with test_tabs {
+  set_time_limit(120s)
+  tab = open_tab("/")
+  var chosen: Text? = none, calls = Set<Text>()
+  for act in acts {
+    match act {
+      :r | :y | :n | :escape => tab.press(act.name)
+      :three => tab.press("3")
+      :nine => tab.press("9")
+      :ctrl_r => tab.press("ctrl+r")
+      :think => wait(1h)
+      :click_call => tab.click("Yellow scores 1")
+      :primer => for button in ["How it works", "Close"] { tab.click(button) }
+      :start_over => for button in ["Start over", "Keep playing"] { tab.click(button) }
+    }
+
+    if act == :three and chosen is some(team) { calls.add("{team} scores 3") }
+    if act == :n { calls.add("Nobody scores") }
+    if act == :click_call { calls.add("Yellow scores 1") }
+    chosen = match act {
+      :r => "Red"
+      :y => "Yellow"
+      :nine | :ctrl_r | :think => chosen
+      else => none
+    }
+
+    expect tab.count(css(".tried")) == calls.size
+    for call in calls {
+      expect (tab.attribute(call, "class") else "").contains("tried")
+    }
+
+    for team in ["Red", "Yellow"] {
+      expect tab.count(css(".chosen[aria-label={team}]")) == if chosen == team { 1 } else { 0 }
+    }
+  }
+}
+
+test "a team that's chosen for one question isn't kept for the next" with test_tabs {
+  (tab, other) = (open_tab("/"), open_tab("/"))
+  chosen_before = each("Red scores 2", "Red 2", "Next end")
+  for button in ["Red scores 2", "Red 2", "Next end"] {
+    if button == chosen_before { tab.press("r") }
+    other.click(button)
+  }
+
+  tab.press("8")
+  expect tab.is_visible("End 2 of 8") and tab.count(css(".tried, .chosen")) == 0
+}
