@@ -6,8 +6,11 @@ painted numbers are running totals and the cards are the ends.
 Look at the stones, and choose who scored and how many. Then drag the end's card to its hook, or
 just choose the hook. A wrong answer is read for one of eleven causes and explained, and you put it
 right before play goes on. The next ends are built to test that cause. A game has eight ends and
-closes with a review, and your browser keeps your progress. With the keys, press R or Y and at once
-the points, or N if nobody scores, and use the arrows and Enter on the board.
+closes with a review, and your browser keeps your progress.
+
+With the keys, press R or Y and then the points, or N if nobody scores. The team's buttons are lit
+while it waits, for as long as you like. The other letter changes the team, and Escape, any call or
+opening a dialog clears it. Use the arrows and Enter on the board.
 
 It's a web page with no server, written in Stet. Stet's pages are experimental, and this one has
 been tried only in Chromium.

@@ -173,6 +173,15 @@ await withPage(async (page) => {
     }
   });
 
+  await test("the team that's chosen with a key is lit, and the other isn't", async () => {
+    await show(page, crowd);
+    await page.look(".pad");
+    const press = { key: "Y", bubbles: true };
+    await page.run((key) => document.body.dispatchEvent(new KeyboardEvent("keydown", key)), press);
+    assert(shareOf(await page.look(".calls.team-yellow"), "blue") > 0.15, "Yellow isn't lit");
+    assert(shareOf(await page.look(".calls.team-red"), "blue") < 0.01, "Red is lit");
+  });
+
   await test("a card that's hung shows on its hook, with a dark number", async () => {
     await show(page, crowd, { stage: "hanging" });
     assert(shareOf(await page.look("#hook-yellow-1"), "white") < 0.01, "the hook isn't bare");

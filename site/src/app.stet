@@ -3,7 +3,7 @@ import widgets/dialog
 import widgets/shortcuts
 import ./coach { Coach }
 import ./house_picture { HousePicture }
-import ./keys { call_commands }
+import ./keys { counting_commands }
 import ./marks { hook_marks, house_marks }
 import ./primer { Primer }
 import ./scoreboard { Display, Scoreboard }
@@ -27,12 +27,22 @@ live display = Display {
 
 fn call_by_key(event: KeyEvent) {
   if session.drill.stage != :counting { return }
-  if @listener.press(event, call_commands()) is some(call) { session.call(call) }
+  key = @listener.press(event, counting_commands(session.chosen_team)) else return
+  match key {
+    :choose(team) => session.choose(team)
+    :call(call) => session.call(call)
+  }
+}
+
+fn open_primer() {
+  session.choose(none)
+  @shows_primer = true
 }
 
 action offer_fresh_start() {
   skip if running
 
+  session.choose(none)
   is_sure = await dialog.confirm(
     "Start over?",
     detail: "This empties the board and forgets every skill that you've cleared.",
@@ -58,7 +68,7 @@ view Page() {
   <div class="page dark" on.keydown={call_by_key(event)}>
     <header>
       <h1><img src="/stone.svg" alt=""/>"Hang the Score"</h1>
-      <button class="ghost" on.click={@shows_primer = true}>
+      <button class="ghost" on.click={open_primer()}>
         <Icon name={icons.book_open}/><span class="label">"How it works"</span>
       </button>
       <button class="ghost" on.click={offer_fresh_start()}>

@@ -9,6 +9,13 @@
 
 .name { font-weight: 700 }
 
+.chosen {
+  border-radius: 0.6rem;
+  outline: 4px solid var(--hint);
+  background: var(--hint);
+  color: var(--ink);
+}
+
 /* Each button is a little stone. */
 .points {
   display: grid;
@@ -49,7 +56,7 @@
   }
 }
 
-/* A short screen has no room for a third row, or for buttons that grow with its width. */
+/* A short screen has no room for a third row of buttons. */
 @media ((width < 46rem) and (height < 46rem)) or ((width < 60rem) and (height < 30rem)) {
   .pad { gap: 0.35rem }
 

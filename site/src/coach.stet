@@ -19,6 +19,7 @@ pub view Coach(drill: Drill) {
     match drill.stage {
       :counting => <CallPad
         tried={drill.current.wrong_calls.map(wrong => wrong.call)}
+        chosen={session.chosen_team}
         on.call={session.call(value)}
       />
       :hanging => <CardInHand end={drill.end_number()} on.hang={session.hang(value)}/>

@@ -3,15 +3,23 @@ import widgets/shortcuts { Command }
 import ./board { Hook, last_number }
 import ./score { Score, Team, stones_per_team }
 
-// R and then 2 calls two for Red, and so on. N says that nobody scores.
-pub fn call_commands() -> List<Command<Score>> {
-  var commands: List<Command<Score>> = [
-    Command { id: Score.blank, label: "Nobody scores", keys: "n" },
+pub type CountingKey = choose(Team?) | call(Score)
+
+// R or Y chooses a team, and then a digit calls its points. N says that nobody scores. Each key is
+// a command of its own, since a listener soon gives up on a sequence.
+pub fn counting_commands(chosen: Team?) -> List<Command<CountingKey>> {
+  var commands: List<Command<CountingKey>> = [
+    Command { id: :call(:blank), label: "Nobody scores", keys: "n" },
   ]
   for team in Team.all {
+    commands.push(Command { id: :choose(team), label: team.label, keys: "{team.name[..1]}" })
+  }
+
+  if chosen is some(team) {
+    commands.push(Command { id: :choose(none), label: "Neither team", keys: "escape" })
     for points in 1..=stones_per_team {
       call = Score.scored(team, points)
-      commands.push(Command { id: call, label: call.label(), keys: "{team.name[..1]} {points}" })
+      commands.push(Command { id: :call(call), label: call.label(), keys: "{points}" })
     }
   }
 

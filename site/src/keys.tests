@@ -41,9 +41,11 @@ test "the team that she chose last waits for its points" with test_tabs {
   expect tab.is_visible("Right the first time")
 }
 
-test "Escape takes back her choice of a team" with test_tabs {
+test "Escape takes back her choice of a team, and its own letter doesn't" with test_tabs {
   tab = open_tab("/")
-  for key in ["r", "escape", "2"] { tab.press(key) }
+  for key in ["r", "r"] { tab.press(key) }
+  expect tab.texts(css(".pad [role=status]")) == ["Red is chosen. Press its points."]
+  for key in ["escape", "2"] { tab.press(key) }
   expect tab.is_visible("Who scores, and how many?") and tab.count(css(".tried")) == 0
 }
 

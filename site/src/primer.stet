@@ -73,8 +73,9 @@ view Keys() {
     <h3>"Use the keys"</h3>
     <p>
       "To call an end, press " <KeyCaps keys="r"/> " or " <KeyCaps keys="y"/>
-      " and then the points, or " <KeyCaps keys="n"/> " if nobody scores. On the board, the "
-      "arrows choose a hook and " <KeyCaps keys="enter"/> " hangs the card."
+      " and then the points, or " <KeyCaps keys="n"/> " if nobody scores. "
+      <KeyCaps keys="escape"/> " takes back the team. On the board, the arrows choose a hook and "
+      <KeyCaps keys="enter"/> " hangs the card."
     </p>
   </section>
 }

@@ -2,9 +2,12 @@
 import storage
 import ./board { Hook }
 import ./drill { Drill }
-import ./score { Score }
+import ./score { Score, Team }
 
-live saved = storage.slot("hang-the-score", Drill())
+// The team that she has chosen with a key, and has yet to give its points. It isn't saved.
+pub var chosen_team: Team? = none
+
+live saved = storage.slot("hang-the-score", Drill(), on.outside_change: choose(none))
 pub live drill = @saved.value
 pub live is_save_unreadable = @saved.is_unreadable
 
@@ -15,7 +18,12 @@ fn play(move: pure fn(edit Drill)) {
   @saved.change(it => if it == shown { move(edit it) })
 }
 
-pub fn call(score: Score) { play(it => it.call(score)) }
+pub fn choose(team: Team?) { @chosen_team = team }
+
+pub fn call(score: Score) {
+  choose(none)
+  play(it => it.call(score))
+}
 
 pub fn hang(hook: Hook) { play(it => it.hang(hook)) }
 
