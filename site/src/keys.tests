@@ -101,3 +101,16 @@ test "a team that's chosen for one question isn't kept for the next" with test_t
   tab.press("8")
   expect tab.is_visible("End 2 of 8") and tab.count(css(".tried, .chosen")) == 0
 }
+
+test "the arrows work as soon as the primer closes" with test_tabs {
+  tab = open_tab("/")
+  for button in ["Red scores 2", "How it works", "Close"] { tab.click(button) }
+  for key in ["right", "right"] { tab.press(key) }
+  expect tab.is_focused("Red 2")
+}
+
+test "Alt+Left doesn't move her along the board" with test_tabs {
+  tab = open_tab("/")
+  for key in ["r", "2", "right", "right", "alt+left"] { tab.press(key) }
+  expect tab.is_focused("Red 2")
+}
