@@ -100,6 +100,12 @@ function showsGap(picture, team) {
 
 const shareOf = (picture, color) => pointsOf(picture, color).length / picture.width / picture.height;
 
+// Runs in the page, and returns whether the key was left to the browser.
+function press(key) {
+  const event = new KeyboardEvent("keydown", { ...key, bubbles: true, cancelable: true });
+  return document.activeElement.dispatchEvent(event);
+}
+
 async function test(title, body) {
   try {
     await body();
@@ -176,10 +182,22 @@ await withPage(async (page) => {
   await test("the team that's chosen with a key is lit, and the other isn't", async () => {
     await show(page, crowd);
     await page.look(".pad");
-    const press = { key: "Y", bubbles: true };
-    await page.run((key) => document.body.dispatchEvent(new KeyboardEvent("keydown", key)), press);
+    await page.run(press, { key: "Y" });
     assert(shareOf(await page.look(".calls.team-yellow"), "blue") > 0.15, "Yellow isn't lit");
     assert(shareOf(await page.look(".calls.team-red"), "blue") < 0.01, "Red is lit");
+  });
+
+  await test("the browser gets every arrow but a bare one at the board", async () => {
+    for (const stage of ["counting", "hanging"]) {
+      await show(page, crowd, { stage });
+      await page.look(".board");
+      for (const key of ["ArrowLeft", "ArrowRight", "ArrowUp", "ArrowDown"]) {
+        for (const modifier of ["altKey", "ctrlKey", "metaKey"]) {
+          assert(await page.run(press, { key, [modifier]: true }), `${modifier} ${key} is taken`);
+        }
+        assert.equal(await page.run(press, { key }), stage === "counting");
+      }
+    }
   });
 
   await test("a card that's hung shows on its hook, with a dark number", async () => {

@@ -114,3 +114,31 @@ test "Alt+Left doesn't move her along the board" with test_tabs {
   for key in ["r", "2", "right", "right", "alt+left"] { tab.press(key) }
   expect tab.is_focused("Red 2")
 }
+
+test "wherever the focus is, a bare arrow chooses a hook and a modified one doesn't"
+    with test_tabs {
+  set_time_limit(120s)
+  clicks: List<Text> = each(
+    [],
+    ["How it works", "Close"],
+    ["Start over", "Keep playing"],
+    [css(".coach h2")],
+    [css(".skills h2")],
+    ["Blank ends"],
+  )
+  arrow = each("left", "up", "down")
+  tab = open_tab("/")
+  tab.click("Red scores 2")
+  for target in clicks { tab.click(target) }
+
+  focused = tab.texts(css(".hook:focus"))
+  for modifier in ["alt", "ctrl", "meta"] {
+    for key in ["left", "right", "up", "down"] {
+      tab.press("{modifier}+{key}")
+      expect tab.texts(css(".hook:focus")) == focused
+    }
+  }
+
+  tab.press(arrow)
+  expect tab.count(css(".hook:focus")) == 1 and tab.texts(css(".hook:focus")) != focused
+}
