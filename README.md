@@ -10,7 +10,8 @@ closes with a review, and your browser keeps your progress.
 
 With the keys, press R or Y and then the points, or N if nobody scores. The team's buttons are lit
 while it waits, for as long as you like. The other letter changes the team, and Escape, any call or
-opening a dialog clears it. Use the arrows and Enter on the board.
+opening a dialog clears it. While there's a card to hang, the arrows choose a hook, wherever the
+focus is, and Enter hangs it. Arrows with Alt, Ctrl or Meta are left to the browser.
 
 It's a web page with no server, written in Stet. Stet's pages are experimental, and this one has
 been tried only in Chromium.
@@ -126,7 +127,8 @@ a page (app.stet).
 - **The picture.** test/picture.mjs takes screenshots of the built site at six window sizes. For
   two houses with the least margins, it compares the rings, the ice, and each stone's place, size
   and color with the house's figures, to within 1.5 cm. It also looks at the arrows, the shade, the
-  close-ups, a card, and the teams' colors on the buttons and the board.
+  close-ups, a card, the chosen team, and the teams' colors on the buttons and the board, and
+  checks which arrow keys the browser gets.
 - **A phone.** phone.tests checks rule 7 in Chromium at both sizes, for each kind of explanation with
   its given answer, after a teammate's end, at the end of a game and under the notice of a lost save.
 - **The rest of the page.** Page tests count the stones from the markup, play whole games, and read

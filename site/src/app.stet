@@ -6,7 +6,7 @@ import ./house_picture { HousePicture }
 import ./keys { counting_commands }
 import ./marks { hook_marks, house_marks }
 import ./primer { Primer }
-import ./scoreboard { Display, Scoreboard }
+import ./scoreboard { Display, Scoreboard, move_focus }
 import ./session
 import ./skills { Skills }
 
@@ -25,8 +25,16 @@ live display = Display {
   is_open: session.drill.stage == :hanging,
 }
 
+// The whole page listens, so that the keys work wherever a dialog or a click has left the focus.
+fn play_by_key(event: KeyEvent) {
+  match session.drill.stage {
+    :counting => call_by_key(event)
+    :hanging => move_focus(none, event)
+    :posted => return
+  }
+}
+
 fn call_by_key(event: KeyEvent) {
-  if session.drill.stage != :counting { return }
   key = @listener.press(event, counting_commands(session.chosen_team)) else return
   match key {
     :choose(team) => session.choose(team)
@@ -65,7 +73,7 @@ task show_question {
 }
 
 view Page() {
-  <div class="page dark" on.keydown={call_by_key(event)}>
+  <div class="page dark" on.keydown={play_by_key(event)}>
     <header>
       <h1><img src="/stone.svg" alt=""/>"Hang the Score"</h1>
       <button class="ghost" on.click={open_primer()}>

@@ -17,7 +17,6 @@ pub view Scoreboard(display: Display, on.hang: Hook) {
     aria-label="Scoreboard"
     tabindex="-1"
     autofocus={display.is_open}
-    on.keydown={move_focus(none, event)}
   >
     <RowNames class="full" red="Red" yellow="Yellow"/>
     for first in [1, half + 1] {
@@ -69,8 +68,10 @@ view HookButton(display: Display, hook: Hook, on.hang) {
   </button>
 }
 
-// Tab stops once in each row, and the arrows go on from there.
-fn move_focus(from: Hook?, event: KeyEvent) {
+// Tab stops once in each row, and the arrows go on from there. With Alt, Ctrl or Meta, they're the
+// browser's.
+pub fn move_focus(from: Hook?, event: KeyEvent) {
+  if event.alt or event.ctrl or event.meta { return }
   hook = hook_after_key(from, event.key) else return
   event.prevent_default()
   event.stop_propagation()
