@@ -129,8 +129,9 @@ a page (app.stet).
   and color with the house's figures, to within 1.5 cm. It also looks at the arrows, the shade, the
   close-ups, a card, the chosen team, and the teams' colors on the buttons and the board, and
   checks which arrow keys the browser gets.
-- **A phone.** phone.tests checks rule 7 in Chromium at both sizes, for each kind of explanation with
-  its given answer, after a teammate's end, at the end of a game and under the notice of a lost save.
+- **A phone.** phone.tests checks rule 7 in Chromium at both sizes, for each kind of explanation
+  with its given answer, after a teammate's end, at the end of a game, under the notice of a lost
+  save, and after she has scrolled.
 - **The rest of the page.** Page tests count the stones from the markup, play whole games, and read
   back the cards, totals, given answers, guides, skills and review. They also cover the hooks' places
   by their numbers, dragging, the keys, double clicks, reloads, two tabs, damaged saves and narrow

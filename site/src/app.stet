@@ -64,7 +64,7 @@ action offer_fresh_start() {
 // On a phone she may have scrolled to a close-up or her skills, so every move takes her back to the
 // picture that she's asked about.
 task show_question {
-  restart on session.drill
+  restart on session.drill, session.moves_made
 
   if not Window.matches_media(phone) { return }
   Window.scroll_into_view(

@@ -167,7 +167,7 @@ test "the notice of an unreadable save leaves room for the first question" {
 test "if she has scrolled down, each move brings back all that she needs next" {
   screen = each(upright, sideways)
   tab = open_phone(screen)
-  for button in ["Red scores 3", "Red scores 2", "Yellow 10", "Red 2", "Next end"] {
+  for button in ["Red scores 3", "Red scores 3", "Red scores 2", "Yellow 10", "Red 2", "Next end"] {
     tab.scroll_by(css(".coach h2"), 0.0, 60.0)
     expect becomes_true(5s, () => tab.bounding_box(css("h1")).y < -40.0)
     tab.click(button)

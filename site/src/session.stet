@@ -7,6 +7,9 @@ import ./score { Score, Team }
 // The team that she has chosen with a key, and has yet to give its points. It isn't saved.
 pub var chosen_team: Team? = none
 
+// This goes up even for a move that leaves the game as it was, such as the same wrong answer again.
+pub var moves_made = 0
+
 live saved = storage.slot("hang-the-score", Drill(), on.outside_change: choose(none))
 pub live drill = @saved.value
 pub live is_save_unreadable = @saved.is_unreadable
@@ -14,6 +17,7 @@ pub live is_save_unreadable = @saved.is_unreadable
 // A tab can miss another's saves. What she does there is about a question that has gone, so it only
 // brings the tab up to date.
 fn play(move: pure fn(edit Drill)) {
+  @moves_made += 1
   shown = copy @drill
   @saved.change(it => if it == shown { move(edit it) })
 }
