@@ -1,17 +1,23 @@
 # Hang the Score
 
-A drill that teaches new curlers to count an end and post it on a club scoreboard, where the
-painted numbers are running totals and the cards are the ends.
+A drill that teaches new curlers to count an end, post it on a club scoreboard and read that board,
+where the painted numbers are running totals and the cards are the ends.
 
 Look at the stones, and choose who scored and how many. Then drag the end's card to its hook, or
-just choose the hook. A wrong answer is read for one of eleven causes and explained, and you put it
-right before play goes on. The next ends are built to test that cause. A game has eight ends and
-closes with a review, and your browser keeps your progress.
+just choose the hook. Then answer one question about the board. A wrong answer is read for one of
+sixteen causes and explained, and you put it right before play goes on. The next ends are built to
+test that cause. A game has eight ends and closes with a review, and your browser keeps your
+progress.
 
 With the keys, press R or Y and then the points, or N if nobody scores. The team's buttons are lit
 while it waits, for as long as you like. The other letter changes the team, and Escape, any call or
 opening a dialog clears it. While there's a card to hang, the arrows choose a hook, wherever the
 focus is, and Enter hangs it. Arrows with Alt, Ctrl or Meta are left to the browser.
+
+To give a total, type its digits and press Enter, so 1 and Enter is 1, and 1, 2 and Enter is 12. The
+number is lit while it waits, for as long as you like. A digit that can't extend it starts a new
+one, and Escape, Backspace, Tab, any answer or opening a dialog clears it. An earlier end takes the
+count's keys, and R or Y alone says who has the hammer.
 
 It's a web page with no server, written in Stet. Stet's pages are experimental, and this one has
 been tried only in Chromium.
@@ -30,7 +36,8 @@ been tried only in Chromium.
    overlaps the rings or misses them by at least 6 cm.
 3. A wrong answer is explained and corrected before play continues.
 4. The board always carries the true total.
-5. Each end tests the latest mistake that hasn't been cleared.
+5. Each end tests the latest mistake that hasn't been cleared, from any of the three steps, and
+   across games too.
 6. Help fades. After a mistake, one end has a guide drawn on it, one has a written reminder, and
    one has no help. Three right first answers clear a confusion, and showing it again starts it
    over. A mistake with some other cause earns nothing, but doesn't start it over.
@@ -38,12 +45,33 @@ been tried only in Chromium.
    words and all that she answers or goes on with are on the screen together. The header, the
    skills, the other picture and the close-ups may lie off it, and if she scrolls to them, her next
    move brings her back. The rings are at least 200 pixels across, hooks and answers are at least 30
-   each way, and the board's rows are named R and Y.
+   each way, and the board's rows are named R and Y. A reading's picture is the board. At 1366x768,
+   only the list of skills may need scrolling.
+8. Every reading has one right answer, which follows from the cards alone, and nothing else on the
+   page states it before her first answer. She's told that her card is right, but the totals, the
+   sum behind the card, the final score, the review and the next end wait for her right reading.
+   Reading never moves a card.
+9. In every second game, a teammate has hung three ends. In the others, a teammate hangs the first
+   if an open mistake needs it. A teammate's ends earn no passes and stay out of her tally. Start
+   over gives a first game, and a save from before there was reading counts as one.
+
+A reading is one of three questions, and is skipped if none can be asked. The opening end asks for
+Red's total.
+
+| Question | A wrong answer that's | Opens | Which is tested on |
+|-|-|-|-|
+| A team's total | the number on its last card | Read the painted number | a team whose last card's number isn't its total |
+| | anything else | Find their last card | a team with two cards or more |
+| Who scored in an earlier end, and how many | the right team with wrong points | Points are the gap | a scored end, and a team's first card only if there's no other |
+| | anything else | The row says who scored | any earlier end |
+| Who has the hammer in the coming end, or after end 8, in end 8 | the other team | Follow the hammer | an end before which somebody scored |
+
+The hammer passes to the team that's scored on, and a blank leaves it where it was.
 
 Where the brief was silent, these were decided:
 
-- Each end has a lesson for the count and one for the board. Mistakes have first call on them, then
-  skills that haven't come up, and then the least practiced.
+- Each end has a lesson for each step. Mistakes have first call on them, then skills that haven't
+  come up, and then the least practiced.
 - If an answer fits several causes, it's put down to the first in a fixed order. That's a guess, and
   the end's lesson plays no part in it.
 - If she names the right team, with more points than it has stones in or touching the rings, the
@@ -55,8 +83,17 @@ Where the brief was silent, these were decided:
 - Cards for blank ends hang at the side of the board. Clubs differ on this. Hanging a scored end
   there counts as using the wrong row, so that it's practiced on scored ends.
 - An end scores at most 4, and never ties the game, since a tie would hide adding to the wrong total.
-- An empty board can't test a mistake about totals. If one is open when a game ends, a teammate
-  hangs the first end of the next.
+- A first end can't test "Hang at the total", "Add to their own total", "Find their last card" or
+  either skill about an earlier end, so those need a teammate's end. So does "Follow the hammer"
+  while it waits behind "Blanks go to the side". Otherwise seven blank ends could leave it as her
+  latest mistake in end 8, with no hammer to ask about.
+- Somebody scores in each of a teammate's ends, so three of them always have a gap to read.
+- She isn't asked about the same earlier end twice running, even with other questions between, if
+  another would test the skill. A team's first card doesn't count as another for "Points are the
+  gap", so a board with just one later card has that one asked about again.
+- The hammer has only one wrong answer, so its explanation gives the right one.
+- A reading's guide rings cards and lights hooks, and writes no number. The stones of the end that
+  she has just hung keep their numbers.
 
 ## Limits
 
