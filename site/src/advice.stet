@@ -56,11 +56,12 @@ pub fn advice_for(drill: Drill) -> Advice? {
   none
 }
 
-// Explains the card that's already up when a game has a head start.
+// Explains the cards that are already up when a game has a head start.
 pub fn handover(drill: Drill) -> Text? {
   previous = try drill.posted.last()
   if previous.is_players { return none }
-  "A teammate hung the first end. The board is yours from here."
+  ends = if drill.is_takeover { "three ends" } else { "end" }
+  "A teammate hung the first {ends}. The board is yours from here."
 }
 
 // The answer itself, for someone who is stuck.

@@ -75,7 +75,8 @@ test "through a whole game, the board carries the totals of the stones that were
   expect headline(tab)
     == "Final score: Red {red.last()?.1 else 0}, Yellow {yellow.last()?.1 else 0}."
   tab.click("Play another game")
-  expect tab.count(css(".board .end-card")) == 0 and tab.is_visible("End 1 of 8")
+  expect tab.texts(css(".board .end-card")).sorted() == ["1", "2", "3"]
+  expect tab.is_visible("End 4 of 8")
 }
 
 test "a double click on Next end doesn't answer the question that appears under the pointer" {

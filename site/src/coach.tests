@@ -1,6 +1,7 @@
-import test_tabs { css, open_tab }
+import json
+import test_tabs { BrowserTab, css, open_tab }
 import ./player { advice_shown, count_by_eye, hook, play_end, right_hook, total_on_board }
-import ./samples { game_with_blank_start, open_saved }
+import ./samples { finish_game, game_with_blank_start, open_saved }
 
 with test_tabs
 
@@ -106,10 +107,41 @@ test "the rule is repeated for two ends after a mistake, and then no more" {
   }
 }
 
+fn open_second_game() -> BrowserTab {
+  var drill = Drill()
+  finish_game(edit drill)
+  tab = open_saved(drill)
+  tab.click("Play another game")
+  tab
+}
+
+test "she's told that a teammate began her second game, whose ends stay out of her tally" {
+  tab = open_second_game()
+  tab.reload()
+  expect tab.texts(css(".words p")) == [
+    "A teammate hung the first three ends. The board is yours from here.",
+    "No hints on this one. Take your time.",
+  ]
+  for end in 4..=8 {
+    if end > 4 { tab.click("Next end") }
+    play_end(tab)
+  }
+
+  expect tab.is_visible("You got 5 of 5 ends right the first time.")
+  tab.click("Play another game")
+  expect tab.count(css(".board .end-card")) == 0 and tab.is_visible("End 1 of 8")
+}
+
+test "starting over in a second game gives a first one" {
+  tab = open_second_game()
+  for button in ["Start over", "Erase my progress"] { tab.click(button) }
+  expect tab.stored(:local, "hang-the-score") == json.encode(Drill())
+}
+
 test "after hanging the last end at its points, she takes over a game that has begun" {
   set_time_limit(120s)
-  tab = open_tab("/")
-  for _ in 1..=7 {
+  tab = open_second_game()
+  for _ in 4..=7 {
     play_end(tab)
     tab.click("Next end")
   }

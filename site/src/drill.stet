@@ -9,6 +9,8 @@ import ./learner { Help, Learner, is_one_miss, is_one_pass }
 import ./plan { is_ready_to_test }
 import ./score { Score, Team }
 
+const ends_before_takeover = 3
+
 pub type Stage = counting | hanging | posted
 
 pub type Drill {
@@ -18,6 +20,8 @@ pub type Drill {
   pub readonly posted: List<End>,
   pub readonly current: End,
   pub readonly stage: Stage,
+  // This is true of every second game, which she takes over partway through.
+  pub readonly is_takeover: Bool = false,
 }
   // Whatever the player answers, the board carries just what the stones really scored.
   claim @board.ends == @posted.map(end => end.house.score())
@@ -190,9 +194,13 @@ pub fn Drill.advance(edit self, seed: Int) {
   claim if old @stage == :posted { tests_latest_mistake(@current, @board, @learner) }
   claim if old @stage == :posted { has_score_for_lessons(@current, @board) }
 
-  // A new game keeps none of her cards, and has at most one of a teammate's.
-  claim if old @is_game_over() {
-    @posted.size <= 1 and every end in @posted { not end.is_players }
+  // A new game keeps none of her cards. Every second one has three of a teammate's, and the others
+  // have at most one.
+  spec is_new_game = old @stage == :posted and old @is_game_over()
+  claim @is_takeover == (old @is_takeover != is_new_game)
+  claim if is_new_game {
+    (if @is_takeover { @posted.size == 3 } else { @posted.size <= 1 })
+      and every end in @posted { not end.is_players }
   }
 
   if @stage != :posted { return }
@@ -200,15 +208,22 @@ pub fn Drill.advance(edit self, seed: Int) {
   if @is_game_over() {
     @board = Board()
     @posted = []
-
-    // Some mistakes can't be tested on an empty board, so a teammate hangs the first end for her.
-    if @learner.open.any(cause => not is_ready_to_test(cause, @board)) {
-      head_start = End { ..End.deal(@board, Learner(), edit rng), is_players: false }
-      @board.post(head_start.house.score())
-      @posted.push(head_start)
+    @is_takeover = not @is_takeover
+    for _ in 0..head_start(@is_takeover, @learner) {
+      end = End.deal_to_teammate(@board, edit rng)
+      @board.post(end.house.score())
+      @posted.push(end)
     }
   }
 
   @current = End.deal(@board, @learner, edit rng)
   @stage = :counting
+}
+
+// How many ends a teammate hangs before a game is hers.
+fn head_start(is_takeover: Bool, learner: Learner) -> Int {
+  if is_takeover { return ends_before_takeover }
+
+  // Some mistakes can't be tested on an empty board.
+  if learner.open.any(cause => not is_ready_to_test(cause, Board())) { 1 } else { 0 }
 }

@@ -1,4 +1,4 @@
-import ./samples { finish_end }
+import ./samples { finish_end, finish_game }
 
 test "a wrong answer holds up play until it's corrected, and earns no pass" {
   var drill = Drill()
@@ -49,14 +49,9 @@ test "hanging every card under Blank ends doesn't clear the mistake of doing so"
   }
 }
 
-test "a teammate starts the next game if the last mistake needs points on the board" {
+test "a teammate starts her third game if the last mistake needs points on the board" {
   var drill = Drill()
-  for seed in 0..7 {
-    finish_end(edit drill)
-    drill.advance(seed)
-  }
-
-  finish_end(edit drill)
+  for _ in 1..=2 { finish_game(edit drill) }
   cause = each(Confusion.hung_at_points, Confusion.wrong_total, Confusion.wrong_row)
   drill.learner.miss(cause)
   drill.advance(each(0..10))
@@ -65,14 +60,28 @@ test "a teammate starts the next game if the last mistake needs points on the bo
   expect drill.posted.all(end => not end.is_players)
 }
 
+test "every second game begins at end 4, after three fair ends that earn her nothing" (seed: u32) {
+  set_time_limit(120s)
+  var drill = Drill()
+  for first_end in [4, 1, 4] {
+    finish_game(edit drill)
+    before = copy drill.learner
+    drill.advance(seed)
+    expect drill.end_number() == first_end and drill.learner == before
+
+    var lead = 0
+    for end in drill.posted {
+      :scored(team, points) = end.house.score() else panic("a teammate's end is blank")
+      lead += if team == :red { points } else { -points }
+      expect not end.is_players and points <= 4 and lead != 0
+    }
+  }
+}
+
 test "a player who makes no mistakes has cleared everything in three games" {
   first_seed = each(0..10) * 100
   var drill = Drill()
-  for end in 0..24 {
-    finish_end(edit drill)
-    drill.advance(first_seed + end)
-  }
-
+  for game in 0..3 { finish_game(edit drill, first_seed: first_seed + 10 * game) }
   expect Confusion.all.all(confusion => drill.learner.has_cleared(confusion))
 }
 

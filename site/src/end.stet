@@ -5,7 +5,7 @@ import ./confusion { Confusion }
 import ./house { House, Stone }
 import ./layout
 import ./learner { Learner }
-import ./plan { can_test, is_ready_to_test, may_be_dealt, plan_end }
+import ./plan { Plan, can_test, is_ready_to_test, may_be_dealt, plan_end }
 import ./score { Score }
 
 pub data WrongCall { call: Score, cause: Confusion }
@@ -41,7 +41,25 @@ pub fn End.deal(board: Board, learner: Learner, edit rng: Rng) -> End {
   claim tests_latest_mistake(result, board, learner)
   claim has_score_for_lessons(result, board)
 
-  planned = plan_end(board, learner.priorities(edit rng), edit rng)
+  End.from_plan(plan_end(board, learner.priorities(edit rng), edit rng), edit rng)
+}
+
+// An end for a teammate to hang. Somebody scores in it, since a blank gives her nothing to add to.
+pub fn End.deal_to_teammate(board: Board, edit rng: Rng) -> End {
+  proved require not board.is_full()
+  claim board.has_room_for(result.house.score())
+  claim may_be_dealt(board, result.house.score())
+  claim not result.is_players
+
+  var lessons: List<Confusion> = Confusion.all
+  rng.shuffle(edit lessons)
+
+  // Any score but a blank tests the choice of a row.
+  lessons.insert(0, :wrong_row)
+  End { ..End.from_plan(plan_end(board, lessons, edit rng), edit rng), is_players: false }
+}
+
+fn End.from_plan(planned: Plan, edit rng: Rng) -> End {
   house = layout.lay_out(planned.score, planned.count_lesson, edit rng)
   if house.score() != planned.score { panic("a layout always has its planned score") }
   End { house, count_lesson: planned.count_lesson, hang_lesson: planned.hang_lesson }

@@ -33,6 +33,15 @@ pub fn finish_end(edit drill: Drill) {
   drill.hang(drill.board.hook_for(score))
 }
 
+// Plays without a fault to the end of this game, or of the next if this one is over.
+pub fn finish_game(edit drill: Drill, first_seed: Int = 0) {
+  loop {
+    drill.advance(first_seed + drill.end_number())
+    finish_end(edit drill)
+    if drill.is_game_over() { return }
+  }
+}
+
 // Plays without a fault until there's a chance to show this confusion, and stops on that mistake.
 pub fn play_until_mistake(confusion: Confusion, first_seed: Int) -> Drill {
   var drill = Drill()

@@ -33,9 +33,11 @@ test "three faultless games make her ready for league night" {
   set_time_limit(120s)
   tab = open_tab("/")
   expect tab.texts(css(".skills h2")) == ["0 of 11 skills cleared"]
-  for end in 1..=24 {
-    play_end(tab)
-    tab.click(if end % 8 == 0 { "Play another game" } else { "Next end" })
+  for first_end in [1, 4, 1] {
+    for end in first_end..=8 {
+      play_end(tab)
+      tab.click(if end == 8 { "Play another game" } else { "Next end" })
+    }
   }
 
   expect tab.texts(css(".skills h2")) == ["Ready for league night"]
