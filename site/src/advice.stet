@@ -1,8 +1,9 @@
 // What the coach has to say at each point of the drill.
-import ./board { total_of }
 import ./confusion { Confusion }
 import ./drill { Drill, wrong_answers }
-import ./explain { explain_call, explain_hook, explain_posting, rule_for }
+import ./explain {
+  ask, explain_call, explain_hook, explain_posting, explain_reading, rule_for, state_answer,
+}
 
 pub type Tone = hint | wrong | right
 pub data Advice { tone: Tone, title: Text, text: Text }
@@ -14,6 +15,7 @@ pub fn headline(drill: Drill) -> Text {
   match drill.stage {
     :counting => "Who scores, and how many?"
     :hanging => "{drill.score().label()}. Where does card {drill.end_number()} hang?"
+    :reading => ask(drill.question() else panic("she's reading"))
     :posted if drill.is_game_over() => "Final score: {totals}."
     :posted => "The board reads {totals}."
   }
@@ -31,6 +33,11 @@ pub fn advice_for(drill: Drill) -> Advice? {
 
   claim if drill.stage == :hanging and drill.current.wrong_hooks.last() is some(wrong) {
     result?.text == explain_hook(drill.board, drill.score(), wrong)
+  }
+
+  claim if drill.question() is some(question)
+      and drill.current.wrong_readings().last() is some(wrong) {
+    result?.text == explain_reading(drill.board, question, wrong.cause)
   }
 
   // The lesson's rule is repeated while help is due. After that, only the opening end has a hint.
@@ -64,6 +71,15 @@ pub fn handover(drill: Drill) -> Text? {
   "A teammate hung the first {ends}. The board is yours from here."
 }
 
+// Says that her card is right while she reads the board, and afterward repeats her right reading.
+pub fn confirmation(drill: Drill) -> Text? {
+  claim never panics
+
+  asked = try drill.current.reading
+  if drill.stage == :reading { return "Your card is right. Now read the board." }
+  state_answer(drill.board, asked.question)
+}
+
 // The answer itself, for someone who is stuck.
 pub fn giveaway(drill: Drill) -> Text? {
   claim never panics
@@ -71,6 +87,10 @@ pub fn giveaway(drill: Drill) -> Text? {
 
   if not drill.is_stuck() { return none }
   if drill.stage == :hanging { return posting(drill) }
+  if drill.question() is some(question) {
+    return "{state_answer(drill.board, question)} Choose that to go on."
+  }
+
   answer: Text = if drill.score() == :blank { "Nobody scores" } else { drill.score().label() }
   "{answer}. Choose that to go on."
 }
@@ -78,6 +98,10 @@ pub fn giveaway(drill: Drill) -> Text? {
 fn correction(drill: Drill) -> Text? {
   end = drill.current
   if drill.stage == :counting { return explain_call(end.house, try end.wrong_calls.last()) }
+  if drill.question() is some(question) {
+    return explain_reading(drill.board, question, (try end.wrong_readings().last()).cause)
+  }
+
   explain_hook(drill.board, drill.score(), try end.wrong_hooks.last())
 }
 
@@ -92,6 +116,11 @@ fn welcome(drill: Drill) -> Advice {
     return Advice { tone: :hint, title: "You've been left to hang the score", text }
   }
 
+  if drill.stage == :reading {
+    text = "Find the last card in the team's row. Their total is the painted number where it hangs."
+    return Advice { tone: :hint, title: "Someone asks for the score", text }
+  }
+
   text = "On a club board the painted numbers are running totals, and the cards are the ends. "
     + "Hang this one in the scoring team's row, at their total."
   Advice { tone: :hint, title: "Now for the backward part", text }
@@ -99,6 +128,6 @@ fn welcome(drill: Drill) -> Advice {
 
 fn posting(drill: Drill) -> Text {
   (score, end) = (drill.score(), drill.end_number())
-  had = if score is :scored(team, _) { total_of(drill.board.ends[..end - 1], team) } else { 0 }
+  had = if score is :scored(team, _) { drill.board.total_before(team, end) } else { 0 }
   explain_posting(score, had, end)
 }

@@ -1,5 +1,5 @@
-import ./marks { HouseMarks, hook_marks, house_marks }
-import ./samples { finish_end, play_until_mistake }
+import ./marks { HouseMarks, hook_marks, house_marks, reading_marks }
+import ./samples { finish_end, hang_card, play_until_mistake }
 
 test "every confusion gets a drawn guide, then a reminder, then no help, and is then cleared" {
   (confusion, first_seed) = (each(Confusion.all), each(0..10) * 100)
@@ -11,9 +11,11 @@ test "every confusion gets a drawn guide, then a reminder, then no help, and is 
     expect drill.learner.open == [confusion]
     drill.advance(first_seed + 50 + passes)
     if confusion.step == :hang { drill.call(drill.score()) }
+    if confusion.step == :read { hang_card(edit drill) }
     has_guide = match confusion.step {
       :count => house_marks(drill) != HouseMarks {}
       :hang => hook_marks(drill).size > 0
+      :read => reading_marks(drill).cards.size > 0
     }
 
     expect drill.lesson() == confusion and giveaway(drill) is none

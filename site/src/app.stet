@@ -4,7 +4,7 @@ import widgets/shortcuts
 import ./coach { Coach }
 import ./house_picture { HousePicture }
 import ./keys { counting_commands }
-import ./marks { hook_marks, house_marks }
+import ./marks { hook_marks, house_marks, reading_marks }
 import ./primer { Primer }
 import ./scoreboard { Display, Scoreboard, move_focus }
 import ./session
@@ -22,6 +22,7 @@ var listener = shortcuts.Listener()
 live display = Display {
   board: session.drill.board,
   marks: hook_marks(session.drill),
+  guide: reading_marks(session.drill),
   is_open: session.drill.stage == :hanging,
 }
 
@@ -30,7 +31,7 @@ fn play_by_key(event: KeyEvent) {
   match session.drill.stage {
     :counting => call_by_key(event)
     :hanging => move_focus(none, event)
-    :posted => return
+    :reading | :posted => return
   }
 }
 

@@ -42,7 +42,7 @@ test "the card can be hung only after the count, and stays only on the right hoo
   tab.click("Red scores 2")
   tab.click("Yellow 2")
   expect tab.count(css(".board .end-card")) == 0 and not tab.is_visible("Next end")
-  tab.click("Red 2")
+  for button in ["Red 2", "2"] { tab.click(button) }
   expect cards(tab, "Red") == [("1", 2)] and tab.is_visible("Next end")
   expect headline(tab) == "The board reads Red 2, Yellow 0."
 }

@@ -38,6 +38,8 @@ pub fn Board.new() -> Board { Board { ends: [] } }
 
 pub fn Board.total(self, team: Team) -> Int { total_of(@ends, team) }
 
+pub fn Board.total_before(self, team: Team, end: Int) -> Int { total_of(@ends[..end - 1], team) }
+
 // The number on the next card.
 pub fn Board.next_end(self) -> Int { @ends.size + 1 }
 
@@ -75,6 +77,15 @@ pub fn Board.post(edit self, score: Score) {
   @ends.push(score)
 }
 
+// The board as it will be once this score is posted.
+pub fn Board.after(self, score: Score) -> Board {
+  proved require @has_room_for(score)
+
+  var next = copy self
+  next.post(score)
+  next
+}
+
 // Where the card of an end that's been posted hangs.
 pub fn Board.hook_of(self, end: Int) -> Hook {
   require 1 <= end <= @ends.size
@@ -90,4 +101,13 @@ pub fn Board.cards_on(self, hook: Hook) -> List<Int> {
   }
 
   List.filled_by(@ends.size, index => index + 1).filter(end => @hook_of(end) == hook)
+}
+
+// The number on the team's latest card, if it has any.
+pub fn Board.last_card(self, team: Team) -> Int? {
+  (try @ends.find_last_where(score => score.points_for(team) > 0)) + 1
+}
+
+pub fn Board.card_count(self, team: Team) -> Int {
+  @ends.count(score => score.points_for(team) > 0)
 }

@@ -16,8 +16,10 @@
   color: var(--ink);
 }
 
-/* Each button is a little stone. */
-.points {
+.totals { display: grid; grid-template-columns: repeat(9, minmax(0, 3.4rem)); gap: 0.3rem }
+
+/* Each button for points is a little stone. */
+.points, .total {
   display: grid;
   place-content: center;
   width: 100%;
@@ -33,16 +35,20 @@
   transition: scale 120ms;
 }
 
+/* Each for a total is a painted number. */
+.total { border-color: var(--team); border-radius: 0.5rem; background: #f6eed9; color: var(--ink) }
+
 .blank { min-height: 2.75rem; border: 1px solid #6584ab; border-radius: 2rem; background: #1f3b5e }
 .tried { opacity: 0.35; text-decoration: line-through }
 
 @media (hover: hover) {
-  .points:not(.tried):hover { scale: 1.12 }
+  :is(.points, .total):not(.tried):hover { scale: 1.12 }
   .blank:hover { background: var(--panel-edge) }
 }
 
 @container (width < 24rem) {
   .calls { grid-template-columns: repeat(8, minmax(0, 1fr)); gap: 0.2rem }
+  .totals { gap: 2px }
   .name { display: none }
 }
 

@@ -1,4 +1,6 @@
-// The buttons with which the player says who scored and how many.
+// The buttons with which the player answers.
+import ./board { last_number }
+import ./reading { Answer, Question }
 import ./score { Score, Team, stones_per_team }
 
 pub view CallPad(tried: List<Score>, chosen: Team?, on.call: Score) {
@@ -30,5 +32,32 @@ pub view CallPad(tried: List<Score>, chosen: Team?, on.call: Score) {
     <p class="sr-only" role="status">
       if chosen is some(team) { "{team.label} is chosen. Press its points." }
     </p>
+  </div>
+}
+
+pub view ReadingPad(question: Question, tried: List<Answer>, on.answer: Answer) {
+  match question {
+    :total(team) => <TotalPad team={team} tried={tried} on.answer={on.answer(value)}/>
+    :past_end(_) => <CallPad
+      tried={tried.filter_map(answer => if answer is :score(call) { call } else { none })}
+      chosen={none}
+      on.call={on.answer(:score(value))}
+    />
+  }
+}
+
+view TotalPad(team: Team, tried: List<Answer>, on.answer: Answer) {
+  <div class="pad">
+    <div class="totals team-{team.name}" role="group" aria-label="{team.label}'s total">
+      for total in 0..=last_number {
+        <button
+          class="plain total"
+          class.tried={tried.has(:total(total))}
+          on.click={on.answer(:total(total))}
+        >
+          "{total}"
+        </button>
+      }
+    </div>
   </div>
 }

@@ -15,6 +15,8 @@
   animation: swing 800ms ease-out;
 }
 
+.ringed { outline: 3px solid #a21cdb }
+
 @keyframes swing {
   0% { rotate: 16deg }
   30% { rotate: -10deg }

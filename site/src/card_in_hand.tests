@@ -10,7 +10,7 @@ test "the card can be dragged to a hook, and is judged where it's dropped" {
   for (target, verdict) in [
     (css("#house"), "Now for the backward part"),
     (css("#hook-yellow-2"), "Not quite. Try again"),
-    (css("#hook-red-2"), "That's it"),
+    (css("#hook-red-2"), "Your card is right. Now read the board."),
   ] {
     expect cards(tab, "Red").is_empty()
     tab.hover(css("#card-in-hand"))
@@ -38,5 +38,6 @@ test "a drag that's interrupted isn't an answer, and the card can be picked up a
   tab.finger_down(css("#card-in-hand"), 30.0, 35.0)
   tab.finger_move("Red 2", 25.0, 25.0)
   tab.finger_up()
+  tab.tap("2")
   expect cards(tab, "Red") == [("1", 2)] and tab.is_visible("Right the first time")
 }

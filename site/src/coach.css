@@ -10,6 +10,8 @@
 .words { display: flex; flex: 1; flex-direction: column; gap: 0.8rem; font-size: 1rem }
 h2 { font-size: 1.8rem; line-height: 1.15 }
 
+.confirmation { color: var(--right) }
+
 .close-ups { display: flex; gap: 1rem }
 .close-ups:empty { display: none }
 

@@ -1,8 +1,8 @@
 // The panel that asks each question and responds to the answer.
 import icons { Icon }
-import ./advice { Advice, advice_for, giveaway, handover, headline }
+import ./advice { Advice, advice_for, confirmation, giveaway, handover, headline }
 import ./board { ends_per_game }
-import ./call_pad { CallPad }
+import ./call_pad { CallPad, ReadingPad }
 import ./card_in_hand { CardInHand }
 import ./close_up { CloseUp }
 import ./drill { Drill }
@@ -13,7 +13,7 @@ import ./session
 import ./skills { SkillList }
 
 pub view Coach(drill: Drill) {
-  <section class="coach panel" aria-label="Coach" tabindex="-1">
+  <section class="coach panel" aria-label="Coach" tabindex="-1" autofocus={drill.stage == :reading}>
     <Progress drill={drill}/>
     <Words drill={drill}/>
     match drill.stage {
@@ -23,6 +23,13 @@ pub view Coach(drill: Drill) {
         on.call={session.call(value)}
       />
       :hanging => <CardInHand end={drill.end_number()} on.hang={session.hang(value)}/>
+      :reading => if drill.question() is some(question) {
+        <ReadingPad
+          question={question}
+          tried={drill.current.wrong_readings().map(wrong => wrong.answer)}
+          on.answer={session.read(value)}
+        />
+      }
       :posted if drill.is_game_over() => <GameOver drill={drill}/>
       :posted => <NextButton label="Next end"/>
     }
@@ -35,8 +42,15 @@ view Progress(drill: Drill) {
     <span class="step" class.now={drill.stage == :counting} class.done={drill.stage != :counting}>
       "Count"
     </span>
-    <span class="step" class.now={drill.stage == :hanging} class.done={drill.stage == :posted}>
+    <span class="step" class.now={drill.stage == :hanging} class.done={drill.stage.has_card_up()}>
       "Hang"
+    </span>
+    <span
+      class="step"
+      class.now={drill.stage == :reading}
+      class.done={drill.stage == :posted and drill.current.reading is not none}
+    >
+      "Read"
     </span>
   </div>
 }
@@ -45,6 +59,7 @@ view Words(drill: Drill) {
   <div class="words" aria-live="polite">
     <h2>{headline(drill)}</h2>
     if handover(drill) is some(text) { <p>{text}</p> }
+    if confirmation(drill) is some(text) { <p class="confirmation">{text}</p> }
     if advice_for(drill) is some(note) {
       <AdviceNote advice={note} answer={giveaway(drill)}/>
     } else {

@@ -1,6 +1,8 @@
 import json
 import test_tabs { BrowserTab, css, open_tab }
-import ./player { advice_shown, count_by_eye, hook, play_end, right_hook, total_on_board }
+import ./player {
+  advice_shown, count_by_eye, hook, play_end, read_board, right_hook, total_on_board,
+}
 import ./samples { finish_game, game_with_blank_start, open_saved }
 
 with test_tabs
@@ -40,7 +42,7 @@ test "a wrong hook is explained, and a second one is given the answer" {
   expect advice_shown(tab).contains("The card already says that it's end 1.")
   tab.click("Blank ends")
   expect tab.texts(css(".giveaway")) == [answer]
-  tab.click("Red 2")
+  for button in ["Red 2", "2"] { tab.click(button) }
   expect advice_shown(tab) == answer and tab.is_visible("That's it")
 }
 
@@ -82,18 +84,23 @@ test "someone who is stuck on every question of a game is given each true answer
 
     expect tab.texts(css(".giveaway")) == [answer]
     tab.click(right_hook(tab, count))
+    read_board(tab)
     expect advice_shown(tab) == answer and tab.is_visible("That's it")
   }
 
   expect if is_blank { scorers.has("Nobody") } else { scorers.has("Red") and scorers.has("Yellow") }
 }
 
-test "the recap lists the end's two lessons, and any other confusion that she showed" {
+test "the recap lists the end's three lessons, and any other confusion that she showed" {
   tab = open_tab("/")
   tab.click("Yellow scores 1")
   play_end(tab)
-  expect tab.texts(css(".recap .skill"))
-    == ["Nearest stone wins", "Stop at the opponent", "The card is the end"]
+  expect tab.texts(css(".recap .skill")) == [
+    "Nearest stone wins",
+    "Stop at the opponent",
+    "The card is the end",
+    "Read the painted number",
+  ]
 }
 
 test "the rule is repeated for two ends after a mistake, and then no more" {
@@ -150,6 +157,7 @@ test "after hanging the last end at its points, she takes over a game that has b
   tab.click(count.button())
   tab.click(hook(count.team, count.points))
   tab.click(right_hook(tab, count))
+  read_board(tab)
   tab.click("Play another game")
   notice = "A teammate hung the first end. The board is yours from here."
   expect tab.is_visible(notice) and tab.is_visible("End 2 of 8")

@@ -1,10 +1,11 @@
 // The ways that new curlers go wrong, and how a wrong answer is read for its cause.
 import ./board { Board, Hook }
 import ./house { House }
+import ./reading { Answer, Question }
 import ./score { Score, Team }
 
-// Every end asks two questions.
-pub type Step = count | hang
+// An end asks up to three questions.
+pub type Step = count | hang | read
 
 pub table Confusion | step: Step | skill: Str {
   wrong_scorer      | :count     | "Nearest stone wins"
@@ -18,6 +19,10 @@ pub table Confusion | step: Step | skill: Str {
   wrong_total       | :hang      | "Add to their own total"
   miscounted_hooks  | :hang      | "One point, one hook"
   misplaced_blank   | :hang      | "Blanks go to the side"
+  read_card_number  | :read      | "Read the painted number"
+  missed_last_card  | :read      | "Find their last card"
+  misread_gap       | :read      | "Points are the gap"
+  misread_row       | :read      | "The row says who scored"
 }
 
 // What has to be so of a house and a call for this cause's explanation to be true.
@@ -119,4 +124,22 @@ pub fn diagnose_hook(board: Board, score: Score, hook: Hook) -> Confusion? {
   if number == board.next_end() { return :hung_at_end }
   if number == board.total(team.other()) + points { return :wrong_total }
   :miscounted_hooks
+}
+
+// Why someone would read the board this way, or none if it's right.
+pub fn diagnose_reading(board: Board, question: Question, answer: Answer) -> Confusion? {
+  require question.can_be_asked(board)
+  claim (result is none) == (answer == question.answer(board))
+  claim if result is some(cause) { cause.step == :read }
+
+  if answer == question.answer(board) { return none }
+  match question {
+    :total(team) if answer is :total(number) and board.last_card(team) == number =>
+      :read_card_number
+    :total(_) => :missed_last_card
+    :past_end(end)
+      if answer is :score(:scored(team, _)) and board.ends[end - 1].points_for(team) > 0 =>
+        :misread_gap
+    :past_end(_) => :misread_row
+  }
 }

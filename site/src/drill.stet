@@ -1,17 +1,23 @@
-// The course of play: count an end, hang its card, and go on to the next.
+// The course of play: count an end, hang its card, read the board, and go on to the next.
 import json { Json }
 import random
 import ./board { Board, Hook }
-import ./confusion { Confusion, diagnose_call, diagnose_hook, fits_call, fits_hook }
+import ./confusion {
+  Confusion, diagnose_call, diagnose_hook, diagnose_reading, fits_call, fits_hook,
+}
 import ./end { End, WrongCall, WrongHook, has_score_for_lessons, tests_latest_mistake }
 import ./house { House, counts_by_the_book }
 import ./learner { Help, Learner, is_one_miss, is_one_pass }
 import ./plan { is_ready_to_test }
+import ./quiz { Reading, WrongAnswer, choose_reading, is_test_of }
+import ./reading { Answer, Question }
 import ./score { Score, Team }
 
 const ends_before_takeover = 3
 
-pub type Stage = counting | hanging | posted
+pub type Stage = counting | hanging | reading | posted
+
+pub fn Stage.has_card_up(self) -> Bool { self is :reading | :posted }
 
 pub type Drill {
   pub readonly learner: Learner,
@@ -25,16 +31,25 @@ pub type Drill {
 }
   // Whatever the player answers, the board carries just what the stones really scored.
   claim @board.ends == @posted.map(end => end.house.score())
-  // Once the current end is posted, its card is the last one up.
-  claim if @stage == :posted { @posted.last() == @current }
+  // Once the current end's card is up, it's the last one.
+  claim if @stage.has_card_up() { @posted.last() == @current }
   // She's never asked to hang a card that has no hook.
-  claim @stage == :posted or @board.has_room_for(@current.house.score())
+  claim @stage.has_card_up() or @board.has_room_for(@current.house.score())
   // A pass goes only to a skill that its question can test.
   claim @current.count_lesson.step == :count and @current.hang_lesson.step == :hang
   // Each answer that's on record as wrong is wrong, and for a cause that fits the facts.
   claim every wrong in @current.wrong_calls { fits_call(wrong.cause, @current.house, wrong.call) }
-  claim @stage == :posted or every wrong in @current.wrong_hooks {
+  claim @stage.has_card_up() or every wrong in @current.wrong_hooks {
     @stage == :hanging and fits_hook(wrong.cause, @board, @current.house.score(), wrong.hook)
+  }
+  // A reading is of the board with her card on it, and tests its lesson.
+  claim @stage != :reading or @current.reading is not none
+  claim if @current.reading is some(asked) {
+    @stage.has_card_up()
+      and is_test_of(asked.lesson, @board, asked.question)
+      and every wrong in asked.wrong_answers {
+        diagnose_reading(@board, asked.question, wrong.answer) == wrong.cause
+      }
   }
 
 pub Drill is Json
@@ -57,14 +72,20 @@ pub fn Drill.new() -> Drill {
 pub fn Drill.score(self) -> Score { @current.house.score() }
 
 pub fn Drill.end_number(self) -> Int {
-  if @stage == :posted { @posted.size } else { @board.next_end() }
+  if @stage.has_card_up() { @posted.size } else { @board.next_end() }
 }
 
-pub fn Drill.is_game_over(self) -> Bool { @board.is_full() }
+pub fn Drill.is_game_over(self) -> Bool { @stage == :posted and @board.is_full() }
 
 // The confusion that the question in front of her was built to test.
 pub fn Drill.lesson(self) -> Confusion {
+  if @current.reading is some(asked) { return asked.lesson }
   if @stage == :counting { @current.count_lesson } else { @current.hang_lesson }
+}
+
+// What she's being asked about the board, if she's reading it.
+pub fn Drill.question(self) -> Question? {
+  if @stage == :reading { @current.reading?.question } else { none }
 }
 
 pub fn Drill.help(self) -> Help { @learner.help_for(@lesson()) }
@@ -74,6 +95,7 @@ pub spec fn wrong_answers(drill: Drill) -> Int {
   match drill.stage {
     :counting => drill.current.wrong_calls.size
     :hanging => drill.current.wrong_hooks.size
+    :reading => drill.current.wrong_readings().size
     :posted => 0
   }
 }
@@ -83,6 +105,7 @@ pub fn Drill.is_stuck(self) -> Bool {
   match @stage {
     :counting => @current.wrong_calls.size > 1
     :hanging => @current.wrong_hooks.size > 1
+    :reading => @current.wrong_readings().size > 1
     :posted => false
   }
 }
@@ -136,10 +159,16 @@ pub fn Drill.call(edit self, call: Score) {
 // Hangs the end's card, which stays only on the right hook.
 pub fn Drill.hang(edit self, hook: Hook) {
   spec is_right = old @stage == :hanging and hook == (old @board).hook_for(old @score())
-  claim identical(@current, End { ..old @current, wrong_hooks: @current.wrong_hooks })
+  claim identical(@current, End {
+    ..old @current,
+    wrong_hooks: @current.wrong_hooks,
+    reading: @current.reading,
+  })
+
   claim if old @stage != :hanging { identical(self, old self) }
   claim if is_right {
-    @stage == :posted and @board.ends == old @board.ends + [@score()]
+    @board.ends == old @board.ends + [@score()]
+      and @stage == if @current.reading is none { Stage.posted } else { Stage.reading }
   }
 
   claim if not is_right { @stage == old @stage and identical(@board, old @board) }
@@ -159,7 +188,7 @@ pub fn Drill.hang(edit self, hook: Hook) {
 
   // The right hook earns a pass in the board's lesson if it's her first, however the count went.
   claim if is_right {
-    identical(@current, old @current)
+    identical(@current, End { ..old @current, reading: @current.reading })
       and if @current.wrong_hooks.is_empty() {
         is_one_pass(old @learner, @learner, @current.hang_lesson)
       } else {
@@ -176,9 +205,62 @@ pub fn Drill.hang(edit self, hook: Hook) {
     return
   }
 
-  if @current.wrong_hooks.is_empty() { @learner.pass(@current.hang_lesson) }
+  // The stones were dealt at random, so they'll do for a seed.
+  var rng = random.new(@current.house.stones.sum(stone => Int(stone.bearing)))
   @board.post(score)
+  @current.reading =
+    choose_reading(@board, @learner.priorities(edit rng), last_look_back(@posted), edit rng)
+  if @current.wrong_hooks.is_empty() { @learner.pass(@current.hang_lesson) }
   @posted.push(@current)
+  @stage = if @current.reading is none { :posted } else { :reading }
+}
+
+// The latest question about a past end that these ends were asked.
+fn last_look_back(ends: [End]) -> Question? {
+  ends.filter_map(end => end.reading?.question).last_where(question => question is :past_end(_))
+}
+
+// Answers the question about the board.
+pub fn Drill.read(edit self, answer: Answer) {
+  // Reading never moves a card.
+  claim identical(@board, old @board)
+  claim identical(@current, End { ..old @current, reading: @current.reading })
+  claim @current.reading?.question == (old @current).reading?.question
+    and @lesson() == old @lesson()
+  claim if old @stage != :reading { identical(self, old self) }
+
+  // A wrong answer holds up play, is on record once, and starts just its own cause over.
+  spec others = (old @current).wrong_readings().filter(wrong => wrong.answer != answer)
+  claim if (old self).question() is some(question)
+      and diagnose_reading(@board, question, answer) is some(cause) {
+    @stage == :reading
+      and @current.wrong_readings() == others + [WrongAnswer { answer, cause }]
+      and is_one_miss(old @learner, @learner, cause)
+  }
+
+  // The right answer moves play on, and earns a pass in the reading's lesson if it's her first.
+  claim if (old self).question() is some(question) and answer == question.answer(@board) {
+    @stage == :posted
+      and identical(@current, old @current)
+      and if @current.wrong_readings().is_empty() {
+        is_one_pass(old @learner, @learner, @lesson())
+      } else {
+        identical(@learner, old @learner)
+      }
+  }
+
+  if @stage != :reading { return }
+  var asked = @current.reading else panic("she's reading")
+  if diagnose_reading(@board, asked.question, answer) is some(cause) {
+    asked.wrong_answers.retain(wrong => wrong.answer != answer)
+    asked.wrong_answers.push(WrongAnswer { answer, cause })
+    @current.reading = asked
+    @posted[@posted.size - 1] = @current
+    @learner.miss(cause)
+    return
+  }
+
+  if asked.wrong_answers.is_empty() { @learner.pass(asked.lesson) }
   @stage = :posted
 }
 
@@ -196,9 +278,8 @@ pub fn Drill.advance(edit self, seed: Int) {
 
   // A new game keeps none of her cards. Every second one has three of a teammate's, and the others
   // have at most one.
-  spec is_new_game = old @stage == :posted and old @is_game_over()
-  claim @is_takeover == (old @is_takeover != is_new_game)
-  claim if is_new_game {
+  claim @is_takeover == (old @is_takeover != old @is_game_over())
+  claim if old @is_game_over() {
     (if @is_takeover { @posted.size == 3 } else { @posted.size <= 1 })
       and every end in @posted { not end.is_players }
   }

@@ -18,12 +18,15 @@ test "a wrong answer holds up play until it's corrected, and earns no pass" {
 }
 
 test "each question earns its own pass, however the other went" {
-  (miscounts, mishangs) = (each(false, true), each(false, true))
+  (miscounts, mishangs, misreads) = (each(false, true), each(false, true), each(false, true))
   var drill = Drill()
   if miscounts { drill.call(:scored(:yellow, 1)) }
   drill.call(:scored(:red, 2))
   if mishangs { drill.hang(:at(:yellow, 2)) }
   drill.hang(:at(:red, 2))
+  if misreads { drill.read(:total(5)) }
+  drill.read(:total(2))
+  expect drill.learner.streak(:read_card_number) == if misreads { 0 } else { 1 }
   expect drill.learner.streak(:past_opponent) == if miscounts { 0 } else { 1 }
   expect drill.learner.streak(:hung_at_end) == if mishangs { 0 } else { 1 }
 }
@@ -34,7 +37,9 @@ test "an answer that's given twice counts once" {
   for _ in 0..2 { drill.call(:scored(:red, 2)) }
   for _ in 0..2 { drill.hang(:blank) }
   for _ in 0..2 { drill.hang(:at(:red, 2)) }
-  expect drill.current.mistakes() == [:wrong_scorer, :wrong_row]
+  for _ in 0..2 { drill.read(:total(1)) }
+  for _ in 0..2 { drill.read(:total(2)) }
+  expect drill.current.mistakes() == [:wrong_scorer, :wrong_row, :read_card_number]
   expect drill.board.total(:red) == 2
 }
 
@@ -146,5 +151,19 @@ test "every end tests the latest mistake that hasn't been cleared" (turns: [Turn
     drill.advance(turn.seed)
     latest = uncleared.last() else continue
     expect latest == drill.current.count_lesson or latest == drill.current.hang_lesson
+  }
+}
+
+test "practicing the row through a whole game never asks about one end twice running" {
+  first_seed = each(0..20) * 10
+  var drill = Drill()
+  finish_end(edit drill)
+  for end in 2..=8 {
+    before = drill.current.reading?.question
+    drill.learner.miss(:misread_row)
+    drill.advance(first_seed + end)
+    finish_end(edit drill)
+    expect drill.current.reading?.question is some(:past_end(_))
+      and drill.current.reading?.question != before
   }
 }

@@ -6,6 +6,7 @@ import ./house { House, Stone }
 import ./layout
 import ./learner { Learner }
 import ./plan { Plan, can_test, is_ready_to_test, may_be_dealt, plan_end }
+import ./quiz { Reading, WrongAnswer }
 import ./score { Score }
 
 pub data WrongCall { call: Score, cause: Confusion }
@@ -17,14 +18,19 @@ pub data End {
   hang_lesson: Confusion,
   wrong_calls: List<WrongCall> = [],
   wrong_hooks: List<WrongHook> = [],
+  // This is none until her card is up, and stays so if there's nothing to ask about the board.
+  reading: Reading? = none,
   // This is false for an end that a teammate hung before the player took over the board.
   is_players: Bool = true,
 }
 
-// Her latest open mistake is one of the end's lessons, if any end on this board could test it.
+// Her latest open mistake is one of the end's lessons, or can be its reading's, if any end on this
+// board could test it.
 pub spec fn tests_latest_mistake(end: End, board: Board, learner: Learner) -> Bool {
   latest = learner.open.last() else return true
-  latest == end.count_lesson or latest == end.hang_lesson or not is_ready_to_test(latest, board)
+  if not is_ready_to_test(latest, board) { return true }
+  if latest.step == :read { return can_test(latest, board, end.house.score()) }
+  latest == end.count_lesson or latest == end.hang_lesson
 }
 
 // What the stones really score may be dealt, and suits both of the end's lessons.
@@ -82,13 +88,19 @@ pub fn End.opening() -> End {
 
 pub fn End.is_opening(self) -> Bool { @house == End.opening().house }
 
+pub fn End.wrong_readings(self) -> List<WrongAnswer> { @reading?.wrong_answers else [] }
+
 // The causes of its wrong answers, in the order that each was last given.
 pub fn End.mistakes(self) -> List<Confusion> {
-  @wrong_calls.map(wrong => wrong.cause) + @wrong_hooks.map(wrong => wrong.cause)
+  @wrong_calls.map(wrong => wrong.cause)
+    + @wrong_hooks.map(wrong => wrong.cause)
+    + @wrong_readings().map(wrong => wrong.cause)
 }
 
 // The confusions that it was built to test, and any others that she showed on it.
 pub fn End.confusions_met(self) -> List<Confusion> {
   shown = @mistakes()
-  Confusion.all.filter(one => one == @count_lesson or one == @hang_lesson or shown.has(one))
+  Confusion.all.filter(
+    one => one == @count_lesson or one == @hang_lesson or one == @reading?.lesson or shown.has(one)
+  )
 }

@@ -3,6 +3,7 @@ import ./board { Board }
 import ./confusion { Confusion }
 import ./end { WrongCall, WrongHook }
 import ./house { House }
+import ./reading { Question }
 import ./score { Score, Team }
 
 // The rule that clears up a confusion, in words that fit any end.
@@ -18,6 +19,10 @@ pub table rule_for(confusion: Confusion) -> Str {
   :wrong_total       => "Count on from the scoring team's own total, and ignore the other row."
   :miscounted_hooks  => "Move one hook for each point, beginning with the hook after the old total."
   :misplaced_blank   => "A card goes under Blank ends only when nobody scores."
+  :read_card_number  => "A card's own number is an end. The total is the painted number where it hangs."
+  :missed_last_card  => "Only a team's last card gives its total. It's the furthest along their row."
+  :misread_gap       => "An end's points are the gap from that team's card before it, or from the start."
+  :misread_row       => "Find the end's card. Its row says who scored, and at the side, nobody did."
 }
 
 pub fn explain_call(house: House, wrong: WrongCall) -> Text {
@@ -84,4 +89,58 @@ pub fn explain_posting(score: Score, had: Int, end: Int) -> Text {
     :scored(team, points) => "{team.label} had {had} and scored {points}, so card {end} hangs at "
       + "{had + points} in {team.label}'s row."
   }
+}
+
+pub fn ask(question: Question) -> Text {
+  match question {
+    :total(team) => "What's {team.label}'s total?"
+    :past_end(end) => "Who scored in end {end}, and how many?"
+  }
+}
+
+// The right answer, as a sentence.
+pub fn state_answer(board: Board, question: Question) -> Text {
+  require question.can_be_asked(board)
+
+  match question {
+    :total(team) => "{team.label}'s total is {board.total(team)}."
+    :past_end(end) => match board.ends[end - 1] {
+      :blank => "Nobody scored in end {end}."
+      :scored(team, points) => "{team.label} scored {points} in end {end}."
+    }
+  }
+}
+
+pub fn explain_reading(board: Board, question: Question, cause: Confusion) -> Text {
+  require question.can_be_asked(board)
+
+  match question {
+    :total(team) => explain_total(board, team, cause)
+    :past_end(end) => explain_past_end(board, end, cause)
+  }
+}
+
+fn explain_total(board: Board, team: Team, cause: Confusion) -> Text {
+  card = board.last_card(team) else panic("only a team with a card is asked about")
+  mistake = if cause == :read_card_number {
+    "The {card} on {team.label}'s last card says which end it was."
+  } else {
+    "{team.label}'s last card is card {card}, the furthest along their row."
+  }
+
+  "{mistake} Their total is the painted number where it hangs."
+}
+
+fn explain_past_end(board: Board, end: Int, cause: Confusion) -> Text {
+  :scored(team, points) =
+    board.ends[end - 1] else return "Card {end} hangs under Blank ends. It's in neither team's row."
+
+  (scorer, had) = (team.label, board.total_before(team, end))
+  if cause == :misread_row {
+    return "Card {end} hangs in {scorer}'s row. Only the team that scores gets a card."
+  }
+
+  gap = if had == 0 { "the start" } else { "their card before" }
+  "{scorer} did score, but the points are the gap from {gap}. "
+    + "With card {end}, {scorer} went from {had} to {had + points}."
 }

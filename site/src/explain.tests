@@ -66,6 +66,14 @@ test "each confusion's rule is the one that clears it up" {
     "Add to their own total: Count on from the scoring team's own total, and ignore the other row.",
     "One point, one hook: Move one hook for each point, beginning with the hook after the old total.",
     "Blanks go to the side: A card goes under Blank ends only when nobody scores.",
+    "Read the painted number: A card's own number is an end. "
+      + "The total is the painted number where it hangs.",
+    "Find their last card: Only a team's last card gives its total. "
+      + "It's the furthest along their row.",
+    "Points are the gap: An end's points are the gap from that team's card before it, "
+      + "or from the start.",
+    "The row says who scored: Find the end's card. Its row says who scored, "
+      + "and at the side, nobody did.",
   ]
 }
 

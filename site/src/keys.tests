@@ -19,6 +19,7 @@ test "an end can be played with the keys alone" with test_tabs {
   expect tab.is_focused("Red 2")
   tab.press("enter")
   expect cards(tab, "Red") == [("1", 2)]
+  for key in ["tab", "tab", "tab", "enter"] { tab.press(key) }
   tab.press("enter")
   expect tab.is_visible("End 2 of 8")
 }
@@ -37,7 +38,7 @@ test "the team that she chose last waits for its points" with test_tabs {
   wait(10s)
   tab.press("2")
   expect tab.is_visible("Red scores 2. Where does card 1 hang?")
-  tab.click("Red 2")
+  for button in ["Red 2", "2"] { tab.click(button) }
   expect tab.is_visible("Right the first time")
 }
 
@@ -92,8 +93,8 @@ test "a team stays chosen, and shows it, until Escape, a call or a dialog" (acts
 
 test "a team that's chosen for one question isn't kept for the next" with test_tabs {
   (tab, other) = (open_tab("/"), open_tab("/"))
-  chosen_before = each("Red scores 2", "Red 2", "Next end")
-  for button in ["Red scores 2", "Red 2", "Next end"] {
+  chosen_before = each("Red scores 2", "Red 2", "2", "Next end")
+  for button in ["Red scores 2", "Red 2", "2", "Next end"] {
     if button == chosen_before { tab.press("r") }
     other.click(button)
   }

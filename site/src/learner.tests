@@ -28,5 +28,5 @@ test "the latest mistake comes first, and what's been practiced most comes last"
 
   order = learner.priorities(edit rng)
   expect order[..3] == [:wrong_row, :missed_biter, :past_opponent]
-  expect order[9..] == [:hung_at_end, :wrong_scorer]
+  expect order[order.size - 2..] == [:hung_at_end, :wrong_scorer]
 }

@@ -1,5 +1,5 @@
 // What the coach draws on the house and the board, as a guide or to explain a mistake.
-import ./board { Hook }
+import ./board { Board, Hook }
 import ./confusion { Confusion }
 import ./drill { Drill, wrong_answers }
 import ./house { House, Stone }
@@ -106,4 +106,37 @@ pub fn hook_marks(drill: Drill) -> Map<Hook, Text> {
   }
 
   marks
+}
+
+// The cards to ring and the hooks to light. They carry no words, so she still does the reading.
+pub data ReadingMarks { cards: List<Int> = [], hooks: List<Hook> = [] }
+
+pub fn reading_marks(drill: Drill) -> ReadingMarks {
+  claim never panics
+
+  // Once the guide has faded, her first reading is of a bare board.
+  claim if drill.stage != :reading or (wrong_answers(drill) == 0 and drill.help() != :guide) {
+    result == ReadingMarks {}
+  }
+
+  question = drill.question() else return ReadingMarks {}
+  if drill.help() != :guide and drill.current.wrong_readings().is_empty() { return ReadingMarks {} }
+  match question {
+    :total(team) => mark_card(drill.board, drill.board.last_card(team) else panic("it has a card"))
+    :past_end(end) => mark_gap(drill.board, end)
+  }
+}
+
+fn mark_card(board: Board, end: Int) -> ReadingMarks {
+  ReadingMarks { cards: [end], hooks: [board.hook_of(end)] }
+}
+
+// Marks an end's card, its team's card before that, and a hook for each point between them.
+fn mark_gap(board: Board, end: Int) -> ReadingMarks {
+  :scored(team, points) = board.ends[end - 1] else return mark_card(board, end)
+  had = board.total_before(team, end)
+  ReadingMarks {
+    cards: board.cards_on(:at(team, had)) + [end],
+    hooks: List.filled_by(points, index => Hook.at(team, had + index + 1)),
+  }
 }

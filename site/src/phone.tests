@@ -6,7 +6,11 @@ import ./board { Hook }
 import ./confusion { Confusion, diagnose_call, diagnose_hook }
 import ./drill { Drill }
 import ./player { Count, count_by_eye, headline, play_end }
-import ./samples { all_scores, finish_end, game_with_blank_start, play_until_mistake }
+import ./reading { Answer, Question }
+import ./samples {
+  all_answers, all_scores, finish_end, game_with_blank_start, hang_card, misreading,
+  play_until_mistake,
+}
 
 with test_tabs
 
@@ -93,6 +97,13 @@ fn slip(edit drill: Drill, cause: Confusion) {
   if hooks.first_where(one => diagnose_hook(board, score, one) == cause) is some(hook) {
     drill.hang(hook)
   }
+
+  if misreading(drill, cause) is some(answer) { drill.read(answer) }
+}
+
+fn last_wrong_answer(drill: Drill, question: Question) -> Answer {
+  all_answers(question).last_where(one => one != question.answer(drill.board))
+    else panic("all are right")
 }
 
 // Each screen of this end, for someone who makes every mistake that it allows.
@@ -104,12 +115,17 @@ fn screens_of_end(start: Drill) -> List<Drill> {
     // After a first wrong answer, each explanation comes with the given answer.
     drill.call(:scored(:yellow, 8))
     drill.hang(:at(:yellow, 16))
+    if drill.question() is some(question) { drill.read(last_wrong_answer(drill, question)) }
     for cause in Confusion.all {
       slip(edit drill, cause)
       if screens.last() != drill { screens.push(drill) }
     }
 
-    if drill.stage == :counting { drill.call(drill.score()) } else { finish_end(edit drill) }
+    match drill.stage {
+      :counting => drill.call(drill.score())
+      :hanging => hang_card(edit drill)
+      else => finish_end(edit drill)
+    }
   }
 
   screens + [drill]
@@ -167,7 +183,9 @@ test "the notice of an unreadable save leaves room for the first question" {
 test "if she has scrolled down, each move brings back all that she needs next" {
   screen = each(upright, sideways)
   tab = open_phone(screen)
-  for button in ["Red scores 3", "Red scores 3", "Red scores 2", "Yellow 10", "Red 2", "Next end"] {
+  for button in [
+    "Red scores 3", "Red scores 3", "Red scores 2", "Yellow 10", "Red 2", "1", "2", "Next end",
+  ] {
     tab.scroll_by(css(".coach h2"), 0.0, 60.0)
     expect becomes_true(5s, () => tab.bounding_box(css("h1")).y < -40.0)
     tab.click(button)

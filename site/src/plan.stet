@@ -2,6 +2,7 @@
 import random { Rng }
 import ./board { Board, ends_per_game, last_number }
 import ./confusion { Confusion, Step, diagnose_hook }
+import ./quiz { can_quiz }
 import ./score { Points, Score, Team }
 
 pub data Plan { score: Score, count_lesson: Confusion, hang_lesson: Confusion }
@@ -16,15 +17,20 @@ pub spec fn may_be_dealt(board: Board, score: Score) -> Bool {
   points <= 4 and total <= last_number and total != board.total(team.other())
 }
 
-// Gives each of the two questions the most urgent confusion that it can test. The more urgent of
-// the two chooses first, so the other has to make do with the scores that are left.
+// Gives each step the most urgent confusion that it can test. The most urgent of all chooses first,
+// so the others have to make do with the scores that are left. A reading has its say in the score,
+// but is itself chosen only once the card is up.
 pub fn plan_end(board: Board, priorities: [Confusion], edit rng: Rng) -> Plan {
   proved require not board.is_full()
   claim may_be_dealt(board, result.score)
   claim result.count_lesson.step == :count and can_test(result.count_lesson, board, result.score)
   claim result.hang_lesson.step == :hang and can_test(result.hang_lesson, board, result.score)
   claim if priorities.first() is some(urgent) and is_ready_to_test(urgent, board) {
-    urgent == result.count_lesson or urgent == result.hang_lesson
+    if urgent.step == :read {
+      can_test(urgent, board, result.score)
+    } else {
+      urgent == result.count_lesson or urgent == result.hang_lesson
+    }
   }
 
   var scores = possible_scores(board), lessons = Map<Step, Confusion>()
@@ -99,6 +105,10 @@ fn shows_early_start(board: Board, score: Score) -> Bool {
 
 // Whether someone with this confusion could give themselves away on an end with this score.
 pub fn can_test(confusion: Confusion, board: Board, score: Score) -> Bool {
+  if confusion.step == :read {
+    return board.has_room_for(score) and can_quiz(confusion, board.after(score))
+  }
+
   :scored(team, points) = score else return confusion is :counted_outside | :misplaced_blank
 
   match confusion {
@@ -110,7 +120,7 @@ pub fn can_test(confusion: Confusion, board: Board, score: Score) -> Bool {
     :hung_at_points | :hung_at_end | :wrong_total =>
       has_telling_hook(confusion, board, team, points)
     :miscounted_hooks => points >= 2
-    :misplaced_blank => false
+    else => false
   }
 }
 

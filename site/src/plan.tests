@@ -22,14 +22,14 @@ fn reachable_boards() -> List<Board> {
   boards
 }
 
-test "the most urgent confusion is tested next, on every board that a game can reach" {
+test "the most urgent way to count or hang is tested next, on every board that a game can reach" {
   set_time_limit(120s)
   boards = reachable_boards()
   expect boards.size > 500
   var rng = random.new(1)
   for board in boards {
     has_points = board.total(:red) + board.total(:yellow) > 0
-    for urgent in Confusion.all {
+    for urgent in Confusion.all.filter(one => one.step != :read) {
       plan = plan_end(board, led_by([urgent]), edit rng)
       is_tested = urgent == plan.count_lesson or urgent == plan.hang_lesson
       expect is_tested == (has_points or urgent is not :hung_at_points | :wrong_total)

@@ -54,10 +54,44 @@ pub fn right_hook(tab: BrowserTab, count: Count) -> Text {
 }
 
 // Counts the end and hangs its card, with no mistakes.
-pub fn play_end(tab: BrowserTab) -> ignorable Count {
+pub fn count_and_hang(tab: BrowserTab) -> ignorable Count {
   count = count_by_eye(tab)
   tab.click(count.button())
   tab.click(right_hook(tab, count))
+  count
+}
+
+// What a card says that its end came to.
+fn score_on_board(tab: BrowserTab, end: Str) -> Count {
+  for team in ["Red", "Yellow"] {
+    var had = 0
+    for (card, total) in cards(tab, team) {
+      if card == end { return Count { team, points: total - had } }
+      had = total
+    }
+  }
+
+  Count { team: "Nobody", points: 0 }
+}
+
+// The button that answers the question about the board, if she's being asked one.
+pub fn right_reading(tab: BrowserTab) -> Text? {
+  if headline(tab).strip_prefix("Who scored in end ") is some(rest) {
+    return score_on_board(tab, rest[..1]).button()
+  }
+
+  team = try headline(tab).strip_prefix("What's ")?.strip_suffix("'s total?")
+  "{total_on_board(tab, team)}"
+}
+
+pub fn read_board(tab: BrowserTab) {
+  if right_reading(tab) is some(button) { tab.click(button) }
+}
+
+// Plays a whole end, with no mistakes.
+pub fn play_end(tab: BrowserTab) -> ignorable Count {
+  count = count_and_hang(tab)
+  read_board(tab)
   count
 }
 

@@ -2,9 +2,10 @@
 import json
 import test_tabs { BrowserTab, open_tab }
 import ./board { Board, Hook }
-import ./confusion { Confusion, diagnose_call, diagnose_hook }
+import ./confusion { Confusion, diagnose_call, diagnose_hook, diagnose_reading }
 import ./drill { Drill }
 import ./house { Distance, House, Stone }
+import ./reading { Answer, Question }
 import ./score { Score, Team }
 
 pub fn red(distance: Distance) -> Stone { Stone { team: :red, distance, bearing: 90 } }
@@ -18,6 +19,11 @@ pub fn board_of(ends: [Score]) -> Board {
   board
 }
 
+// Red has card 1 at 2 and card 3 at 6, Yellow has card 2 at 1 and card 5 at 4, and end 4 was blank.
+pub fn five_ends() -> Board {
+  board_of([:scored(:red, 2), :scored(:yellow, 1), :scored(:red, 4), :blank, :scored(:yellow, 3)])
+}
+
 pub fn all_scores() -> List<Score> {
   var scores: List<Score> = [:blank]
   for team in Team.all {
@@ -27,10 +33,28 @@ pub fn all_scores() -> List<Score> {
   scores
 }
 
-pub fn finish_end(edit drill: Drill) {
+pub fn all_answers(question: Question) -> List<Answer> {
+  match question {
+    :total(_) => List.filled_by(17, total => Answer.total(total))
+    :past_end(_) => all_scores().map(score => Answer.score(score))
+  }
+}
+
+// A wrong answer with this cause, if she's reading and the question has one.
+pub fn misreading(drill: Drill, cause: Confusion) -> Answer? {
+  question = try drill.question()
+  all_answers(question).first_where(one => diagnose_reading(drill.board, question, one) == cause)
+}
+
+pub fn hang_card(edit drill: Drill) {
   score = drill.score()
   drill.call(score)
   drill.hang(drill.board.hook_for(score))
+}
+
+pub fn finish_end(edit drill: Drill) {
+  hang_card(edit drill)
+  if drill.question() is some(question) { drill.read(question.answer(drill.board)) }
 }
 
 // Plays without a fault to the end of this game, or of the next if this one is over.
@@ -56,6 +80,12 @@ pub fn play_until_mistake(confusion: Confusion, first_seed: Int) -> Drill {
     hooks = Hook.all_on_board()
     if hooks.first_where(one => diagnose_hook(board, score, one) == confusion) is some(hook) {
       drill.hang(hook)
+      return drill
+    }
+
+    hang_card(edit drill)
+    if misreading(drill, confusion) is some(answer) {
+      drill.read(answer)
       return drill
     }
 

@@ -42,6 +42,7 @@
 
 .hook:disabled { cursor: default }
 .hook:focus-visible { outline: 3px solid var(--ink); outline-offset: -3px; background: #fff6 }
+.hook.lit { background: var(--hint); box-shadow: inset 0 -4px var(--team, transparent) }
 .band .hook { border-right: 1px solid #0002 }
 
 /* The brass peg. */

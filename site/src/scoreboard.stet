@@ -2,13 +2,14 @@
 import ./board { Board, Hook, last_number }
 import ./card { Card }
 import ./keys { hook_after_key }
+import ./marks { ReadingMarks }
 import ./score { Team }
 
 // The board is drawn in two halves, so that a phone can put one below the other.
 const half = last_number / 2
 
 // What every hook needs to know in order to draw itself.
-pub data Display { board: Board, marks: Map<Hook, Text>, is_open: Bool }
+pub data Display { board: Board, marks: Map<Hook, Text>, guide: ReadingMarks, is_open: Bool }
 
 pub view Scoreboard(display: Display, on.hang: Hook) {
   <section
@@ -56,14 +57,17 @@ view HookButton(display: Display, hook: Hook, on.hang) {
   <button
     id="hook-{slug(hook)}"
     class="plain hook"
-    aria-label={describe(hook, cards)}
+    class.lit={display.guide.hooks.has(hook)}
+    aria-label={describe(hook, cards, display.guide.cards)}
     disabled={not display.is_open}
     tabindex={if hook is :blank | :at(_, 1) { 0 } else { -1 }}
     on.keydown={move_focus(hook, event)}
     on.click={on.hang()}
   >
     if hook == :blank { <span class="rail-name">"Blank ends"</span> }
-    for end in cards { <Card end={end}/> }
+    for end in cards {
+      <Card end={end} is_ringed={display.guide.cards.has(end)}/>
+    }
     if display.marks.get(hook) is some(mark) { <span class="hook-mark">{mark}</span> }
   </button>
 }
@@ -85,12 +89,15 @@ pub fn slug(hook: Hook) -> Text {
   }
 }
 
-fn describe(hook: Hook, cards: [Int]) -> Text {
+fn describe(hook: Hook, cards: [Int], ringed: [Int]) -> Text {
   var words: Text = match hook {
     :blank => "Blank ends"
     :at(team, number) => "{team.label} {number}"
   }
 
-  for end in cards { words.add(", has card {end}") }
+  for end in cards {
+    words.add(if ringed.has(end) { ", has marked card {end}" } else { ", has card {end}" })
+  }
+
   words
 }

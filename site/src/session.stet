@@ -2,6 +2,7 @@
 import storage
 import ./board { Hook }
 import ./drill { Drill }
+import ./reading { Answer }
 import ./score { Score, Team }
 
 // The team that she has chosen with a key, and has yet to give its points. It isn't saved.
@@ -30,6 +31,8 @@ pub fn call(score: Score) {
 }
 
 pub fn hang(hook: Hook) { play(it => it.hang(hook)) }
+
+pub fn read(answer: Answer) { play(it => it.read(answer)) }
 
 pub fn advance() {
   seed = Random.below(1 << 32)

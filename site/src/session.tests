@@ -2,9 +2,9 @@ import json
 import test_tabs { BrowserTab, css, open_tab }
 import ./advice
 import ./player {
-  advice_shown, cards, count_by_eye, drawn_distances, headline, play_end, right_hook,
+  advice_shown, cards, count_by_eye, drawn_distances, headline, play_end, right_hook, right_reading,
 }
-import ./samples { open_saved }
+import ./samples { finish_end, open_saved }
 
 with test_tabs
 
@@ -41,7 +41,7 @@ test "a tab that missed the other's answers can't hang the card again, or skip a
 
   // The second tab's storage changes without its hearing, as a frozen tab's would.
   for tab in [first, second] { tab.click("Red scores 2") }
-  for button in ["Red 2", "Next end"] {
+  for button in ["Red 2", "2", "Next end"] {
     first.click(button)
     text = first.stored(:local, "hang-the-score") else panic("nothing was saved")
     second.store(:local, "hang-the-score", text, is_heard: false)
@@ -63,13 +63,14 @@ test "the right call in a tab that's behind isn't held against her" {
   expect second.texts(css(".skills .practicing")) == [] and second.is_visible("End 3 of 8")
 }
 
-// A faultless player's game after this many calls, hooks and presses of Next end.
+// A faultless player's game after this many calls, hooks, readings and presses of Next end.
 fn game_after(steps: Int) -> Drill {
   var game = Drill()
   for step in 0..steps {
     match game.stage {
       :counting => game.call(game.score())
       :hanging => game.hang(game.board.hook_for(game.score()))
+      :reading => finish_end(edit game)
       :posted => game.advance(step)
     }
   }
@@ -79,13 +80,14 @@ fn game_after(steps: Int) -> Drill {
 
 test "whatever a tab shows and however far it's behind, a press there only catches it up" {
   set_time_limit(120s)
-  steps = each(0, 1, 2, 21, 22, 23)
-  (shown, newest) = (game_after(steps), game_after(steps + each(1, 2, 3, 24)))
+  steps = each(0, 1, 2, 3, 28, 29, 30, 31)
+  (shown, newest) = (game_after(steps), game_after(steps + each(1, 2, 3, 4, 32)))
   tab = open_saved(shown)
   tab.store(:local, "hang-the-score", json.encode(newest), is_heard: false)
   tab.click(match shown.stage {
     :counting => count_by_eye(tab).button()
     :hanging => right_hook(tab, count_by_eye(tab))
+    :reading => right_reading(tab) else panic("nothing is asked")
     :posted => css(".primary.next")
   })
 
@@ -150,9 +152,72 @@ test "a save that blames a guard opens in the middle of its correction" {
   expect headline(tab) == "Red scores 2. Where does card 1 hang?"
 }
 
+// The page wrote these before there was reading, after Red 3 and Red 2 on the opening end, and then
+// once its card was up.
+const unread_end = `{"house":{"stones":[{"team":"yellow","distance":238,"bearing":190},`
+  + `{"team":"red","distance":78,"bearing":235},{"team":"yellow","distance":112,"bearing":120},`
+  + `{"team":"red","distance":240,"bearing":150},{"team":"red","distance":156,"bearing":315},`
+  + `{"team":"yellow","distance":128,"bearing":40},{"team":"red","distance":28,"bearing":50}]},`
+  + `"count_lesson":"past_opponent","hang_lesson":"hung_at_end",`
+  + `"wrong_calls":[{"call":{"scored":["red",3]},"cause":"past_opponent"}],`
+  + `"wrong_hooks":[],"is_players":true}`
+
+const card_in_hand_save = `{"learner":{"open":["past_opponent"],"streaks":[["past_opponent",0]]},`
+  + `"board":{"ends":[]},"posted":[],"current":`
+  + unread_end
+  + `,"stage":"hanging"}`
+
+const card_up_save = `{"learner":{"open":["past_opponent"],`
+  + `"streaks":[["past_opponent",0],["hung_at_end",1]]},"board":{"ends":[{"scored":["red",2]}]},`
+  + `"posted":[`
+  + unread_end
+  + `],"current":`
+  + unread_end
+  + `,"stage":"posted"}`
+
+test "a save from before reading opens with its card in hand, which then gets a reading" {
+  tab = open_tab("/")
+  tab.store(:local, "hang-the-score", card_in_hand_save)
+  tab.reload()
+  expect not tab.is_visible(lost_notice) and tab.texts(css("#card-in-hand")) == ["1"]
+  expect tab.texts(css(".skills .practicing")) == ["Stop at the opponent"]
+  expect tab.is_visible("0 of 15 skills cleared")
+  tab.click("Red 2")
+  expect headline(tab) == "What's Red's total?"
+}
+
+test "an end that was posted before there was reading gets none, and is of a first game" {
+  tab = open_tab("/")
+  tab.store(:local, "hang-the-score", card_up_save)
+  tab.reload()
+  expect not tab.is_visible(lost_notice) and headline(tab) == "The board reads Red 2, Yellow 0."
+  for end in 2..=8 {
+    tab.click("Next end")
+    expect tab.is_visible("End {end} of 8")
+    play_end(tab)
+  }
+
+  tab.click("Play another game")
+  expect tab.is_visible("End 4 of 8")
+}
+
+test "a save whose reading would make the page say something false isn't played from" {
+  (from, to) = each(
+    (`{"total":"red"}`, `{"total":"yellow"}`),
+    (`{"total":1}`, `{"total":2}`),
+    (`"cause":"read_card_number"`, `"cause":"missed_last_card"`),
+    (`"lesson":"read_card_number"`, `"lesson":"wrong_row"`),
+    (`"stage":"reading"`, `"stage":"hanging"`),
+  )
+  tab = open_tab("/")
+  for button in ["Red scores 2", "Red 2", "1"] { tab.click(button) }
+  reload_with_edit(tab, from, to)
+  expect tab.is_visible(lost_notice)
+}
+
 test "whatever is cut from a save, she has her game or is told why not" {
   set_time_limit(120s)
-  (tab, text) = (open_tab("/"), json.encode(game_after(4)))
+  (tab, text) = (open_tab("/"), json.encode(game_after(5)))
   for start in 0..text.size by 37 {
     rest = text[min(start + 1 + start % 5, text.size)..]
     tab.store(:local, "hang-the-score", text[..start] + rest)
@@ -185,7 +250,7 @@ test "starting over asks first, and then forgets the game and the skills" {
   play_end(tab)
   tab.click("Start over")
   tab.click("Keep playing")
-  expect cards(tab, "Red") == [("1", 2)] and tab.count(css(".skills .lit")) == 2
+  expect cards(tab, "Red") == [("1", 2)] and tab.count(css(".skills .lit")) == 3
 
   tab.click("Start over")
   tab.click("Erase my progress")

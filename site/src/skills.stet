@@ -18,7 +18,11 @@ pub view Skills(learner: Learner) {
     for step in Step.all {
       <div class="group">
         <h3 class="eyebrow">
-          if step == :count { "On the ice" } else { "At the board" }
+          match step {
+            :count => "On the ice"
+            :hang => "At the board"
+            :read => "Reading the board"
+          }
         </h3>
         <SkillList learner={learner} confusions={Confusion.all.filter(one => one.step == step)}/>
       </div>

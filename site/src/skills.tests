@@ -1,5 +1,5 @@
 import test_tabs { css, in_row, open_tab, role }
-import ./player { count_by_eye, hook, play_end, right_hook, total_on_board }
+import ./player { count_by_eye, hook, play_end, read_board, right_hook, total_on_board }
 
 with test_tabs
 
@@ -11,6 +11,7 @@ test "hanging at the points is tested on the next three ends, with less help eac
   tab.click(missed.button())
   tab.click(hook(missed.team, missed.points))
   tab.click(right_hook(tab, missed))
+  read_board(tab)
   expect tab.texts(css(".coach .practicing")) == ["Hang at the total"]
 
   for passes in 0..3 {
@@ -23,16 +24,17 @@ test "hanging at the points is tested on the next three ends, with less help eac
     expect tab.is_visible(css(".hook-mark")) == (passes == 0)
     expect tab.is_visible("Practice: Hang at the total") == (passes < 2)
     tab.click(right_hook(tab, count))
+    read_board(tab)
   }
 
   expect tab.texts(css(".skills .cleared")) == ["Hang at the total"]
-  expect tab.texts(css(".skills h2")) == ["1 of 11 skills cleared"]
+  expect tab.texts(css(".skills h2")) == ["1 of 15 skills cleared"]
 }
 
 test "three faultless games make her ready for league night" {
   set_time_limit(120s)
   tab = open_tab("/")
-  expect tab.texts(css(".skills h2")) == ["0 of 11 skills cleared"]
+  expect tab.texts(css(".skills h2")) == ["0 of 15 skills cleared"]
   for first_end in [1, 4, 1] {
     for end in first_end..=8 {
       play_end(tab)

@@ -1,0 +1,62 @@
+// Chooses the question to ask about a board.
+import random { Rng }
+import ./board { Board }
+import ./confusion { Confusion }
+import ./reading { Answer, Question }
+import ./score { Team }
+
+pub data WrongAnswer { answer: Answer, cause: Confusion }
+
+pub data Reading { lesson: Confusion, question: Question, wrong_answers: List<WrongAnswer> = [] }
+
+// Whether someone with this confusion could give themselves away on this question.
+pub fn is_test_of(confusion: Confusion, board: Board, question: Question) -> Bool {
+  if not question.can_be_asked(board) { return false }
+  match (confusion, question) {
+    (:read_card_number, :total(team)) => board.last_card(team) != board.total(team)
+    (:missed_last_card, :total(team)) => board.card_count(team) >= 2
+    (:misread_gap, :past_end(end)) => board.ends[end - 1] != :blank
+    (:misread_row, :past_end(_)) => true
+    else => false
+  }
+}
+
+fn tests_of(confusion: Confusion, board: Board) -> List<Question> {
+  totals = Team.all.map(team => Question.total(team))
+  past_ends = List.filled_by(board.ends.size, index => Question.past_end(index + 1))
+  (totals + past_ends).filter(question => is_test_of(confusion, board, question))
+}
+
+pub fn can_quiz(confusion: Confusion, board: Board) -> Bool {
+  not tests_of(confusion, board).is_empty()
+}
+
+// Tests the most urgent confusion that this board can, if there's any. `stale` is the question to
+// avoid if another will do.
+pub fn choose_reading(
+  board: Board,
+  priorities: [Confusion],
+  stale: Question?,
+  edit rng: Rng,
+) -> Reading? {
+  lesson = try priorities.first_where(confusion => can_quiz(confusion, board))
+  var questions = tests_of(lesson, board)
+  if lesson == :misread_gap {
+    prefer(edit questions, question => follows_a_card(board, question))
+  }
+
+  prefer(edit questions, question => question != stale)
+  Reading { lesson, question: rng.choice(questions) else panic("the lesson has a question") }
+}
+
+// Keeps just the better questions, if there are any.
+fn prefer(edit questions: List<Question>, is_better: pure fn(Question) -> Bool) {
+  if questions.any(is_better) { questions.retain(is_better) }
+}
+
+// A team's first card hangs at its own points, so it can be read without knowing about gaps.
+fn follows_a_card(board: Board, question: Question) -> Bool {
+  question is :past_end(end)
+    and board.ends[end - 1] is :scored(team, _)
+    and board.total_before(team, end) > 0
+}

@@ -1,0 +1,27 @@
+import ./samples { board_of, five_ends }
+
+// The past ends that a test of this lesson may ask about.
+fn ends_asked(lesson: Confusion, board: Board, stale: Question? = none) -> List<Int> {
+  var rng = random.new(1), ends = List<Int>()
+  for _ in 0..100 {
+    some(:past_end(end)) = choose_reading(board, [lesson], stale, edit rng)?.question else continue
+    if not ends.has(end) { ends.push(end) }
+  }
+
+  ends.sorted()
+}
+
+test "the gap is tested on a scored end, and on a first card only if there's no other" {
+  expect ends_asked(:misread_gap, five_ends()) == [3]
+  expect ends_asked(:misread_gap, five_ends(), stale: :past_end(3)) == [3]
+  first_cards = board_of([:scored(:red, 2), :blank, :scored(:yellow, 1), :scored(:red, 1)])
+  expect ends_asked(:misread_gap, first_cards) == [1, 3]
+  expect ends_asked(:misread_gap, first_cards, stale: :past_end(3)) == [1]
+  expect ends_asked(:misread_gap, board_of([:blank, :scored(:red, 2)])) == []
+}
+
+test "the row is tested on any end but the one just hung, or the one just asked about" {
+  expect ends_asked(:misread_row, five_ends()) == [1, 2, 3, 4]
+  expect ends_asked(:misread_row, five_ends(), stale: :past_end(2)) == [1, 3, 4]
+  expect ends_asked(:misread_row, board_of([:scored(:red, 2)])) == []
+}

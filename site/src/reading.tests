@@ -1,0 +1,119 @@
+import test_tabs { css, open_tab }
+import ./confusion { Confusion, diagnose_reading }
+import ./drill { Drill }
+import ./player {
+  advice_shown, cards, count_and_hang, headline, play_end, read_board, right_reading,
+}
+import ./samples { all_scores, finish_end, five_ends, hang_card, open_saved }
+
+fn skill_opened(question: Question, answer: Answer) -> Text {
+  diagnose_reading(five_ends(), question, answer)?.skill else "right"
+}
+
+test skill_opened {
+  :total(:red), :total(6)    => "right"
+  :total(:red), :total(3)    => "Read the painted number"
+  :total(:red), :total(0)    => "Find their last card"
+  :total(:red), :total(2)    => "Find their last card"
+  :total(:red), :total(4)    => "Find their last card"
+  :total(:red), :total(8)    => "Find their last card"
+  :total(:yellow), :total(4) => "right"
+  :total(:yellow), :total(5) => "Read the painted number"
+}
+
+test "the right team with wrong points is the gap, and any other wrong score is the row" {
+  for score in all_scores() {
+    expect skill_opened(:past_end(3), :score(score)) == match score {
+      :scored(:red, 4) => "right"
+      :scored(:red, _) => "Points are the gap"
+      else => "The row says who scored"
+    }
+
+    expect skill_opened(:past_end(4), :score(score))
+      == if score == :blank { "right" } else { "The row says who scored" }
+  }
+}
+
+test "the opening end asks for Red's total, and no words give it" with test_tabs {
+  tab = open_tab("/")
+  count_and_hang(tab)
+  expect headline(tab) == "What's Red's total?" and tab.texts(css(".step.now")) == ["Read"]
+  expect tab.is_visible("Your card is right. Now read the board.")
+  expect not tab.has_text(css(".words"), "2") and tab.count(css(".hook.lit, .ringed")) == 0
+  expect tab.texts(css(".coach button")) == List.filled_by(17, total => "{total}")
+  expect tab.count(css(".hook:disabled")) == 33
+}
+
+test "wrong totals are explained and corrected, and the next end tests the latest" with test_tabs {
+  tab = open_tab("/")
+  count_and_hang(tab)
+  tab.click("1")
+  expect tab.texts(css(".skills .practicing")) == ["Read the painted number"]
+  expect advice_shown(tab).starts_with("The 1 on Red's last card says which end it was.")
+  expect tab.count(css(".giveaway")) == 0
+
+  tab.click("5")
+  expect tab.texts(css(".skills .practicing"))
+    == ["Read the painted number", "Find their last card"]
+  expect tab.texts(css(".giveaway")) == ["Red's total is 2. Choose that to go on."]
+  before = tab.screen()
+  tab.reload()
+  expect tab.screen() == before and tab.texts(css(".tried")) == ["1", "5"]
+
+  tab.click("2")
+  expect headline(tab) == "The board reads Red 2, Yellow 0." and tab.is_visible("That's it")
+  expect cards(tab, "Red") == [("1", 2)]
+
+  tab.click("Next end")
+  count = count_and_hang(tab)
+  expect count.team == "Red" and headline(tab) == "What's Red's total?"
+  expect tab.is_visible("Practice: Find their last card") and tab.texts(css(".ringed")) == ["2"]
+  expect tab.name_of(css(".hook.lit")) == "Red {2 + count.points}, has marked card 2"
+}
+
+// A faultless first game, up to a last reading that tests the gap.
+fn game_ending_on_a_gap() -> Drill {
+  for game in 0..100 {
+    var drill = Drill()
+    for end in 1..8 {
+      finish_end(edit drill)
+      drill.advance(game * 10 + end)
+    }
+
+    hang_card(edit drill)
+    if drill.lesson() == :misread_gap { return drill }
+  }
+
+  panic("no game ended that way")
+}
+
+test "a slip in the last reading is reviewed, and cleared in the game that she takes over"
+    with test_tabs {
+  set_time_limit(120s)
+  tab = open_saved(game_ending_on_a_gap())
+  right = right_reading(tab) else panic("nothing is asked")
+  tab.click("{right.cut(' ').0} scores 8")
+  for words in ["Final score", "Review the game", "Play another game"] {
+    expect not tab.has_text(css("body"), words)
+  }
+
+  tab.click(right)
+  expect headline(tab).starts_with("Final score")
+  expect tab.is_visible("You got 7 of 8 ends right the first time.")
+  tab.click("Review the game")
+  expect tab.texts(css("tbody .warning")) == ["Remember: Points are the gap."]
+  for button in ["Close", "Play another game"] { tab.click(button) }
+  expect tab.texts(css(".board .end-card")).sorted() == ["1", "2", "3"]
+
+  for end in 4..=8 {
+    if end > 4 { tab.click("Next end") }
+    count_and_hang(tab)
+    expect end > 6 or headline(tab).starts_with("Who scored in end ")
+    expect tab.count(css(".ringed")) == if end == 4 { 2 } else { 0 }
+    expect tab.is_visible("Practice: Points are the gap") == (end <= 5)
+    read_board(tab)
+    expect tab.texts(css(".skills .cleared")).has("Points are the gap") == (end >= 6)
+  }
+
+  expect tab.is_visible("You got 5 of 5 ends right the first time.")
+}
