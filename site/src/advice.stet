@@ -15,7 +15,7 @@ pub fn headline(drill: Drill) -> Text {
   match drill.stage {
     :counting => "Who scores, and how many?"
     :hanging => "{drill.score().label()}. Where does card {drill.end_number()} hang?"
-    :reading => ask(drill.question() else panic("she's reading"))
+    :reading => ask(drill.board, drill.question() else panic("she's reading"))
     :posted if drill.is_game_over() => "Final score: {totals}."
     :posted => "The board reads {totals}."
   }

@@ -38,6 +38,20 @@
 /* Each for a total is a painted number. */
 .total { border-color: var(--team); border-radius: 0.5rem; background: #f6eed9; color: var(--ink) }
 
+.teams { grid-template-columns: 1fr 1fr }
+
+.teams button {
+  justify-content: center;
+  min-height: 3rem;
+  border: 3px solid #c3cad3;
+  border-radius: 2rem;
+  background: var(--team);
+  color: var(--on-team);
+  font-size: 1.2rem;
+  font-weight: 800;
+  text-align: center;
+}
+
 .blank { min-height: 2.75rem; border: 1px solid #6584ab; border-radius: 2rem; background: #1f3b5e }
 .tried { opacity: 0.35; text-decoration: line-through }
 

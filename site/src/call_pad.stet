@@ -43,6 +43,7 @@ pub view ReadingPad(question: Question, tried: List<Answer>, on.answer: Answer) 
       chosen={none}
       on.call={on.answer(:score(value))}
     />
+    :hammer(_) => <HammerPad tried={tried} on.answer={on.answer(value)}/>
   }
 }
 
@@ -59,5 +60,19 @@ view TotalPad(team: Team, tried: List<Answer>, on.answer: Answer) {
         </button>
       }
     </div>
+  </div>
+}
+
+view HammerPad(tried: List<Answer>, on.answer: Answer) {
+  <div class="pad teams">
+    for team in Team.all {
+      <button
+        class="plain team-{team.name}"
+        class.tried={tried.has(:hammer(team))}
+        on.click={on.answer(:hammer(team))}
+      >
+        {team.label}
+      </button>
+    }
   </div>
 }

@@ -23,6 +23,7 @@ pub table Confusion | step: Step | skill: Str {
   missed_last_card  | :read      | "Find their last card"
   misread_gap       | :read      | "Points are the gap"
   misread_row       | :read      | "The row says who scored"
+  lost_hammer       | :read      | "Follow the hammer"
 }
 
 // What has to be so of a house and a call for this cause's explanation to be true.
@@ -141,5 +142,6 @@ pub fn diagnose_reading(board: Board, question: Question, answer: Answer) -> Con
       if answer is :score(:scored(team, _)) and board.ends[end - 1].points_for(team) > 0 =>
         :misread_gap
     :past_end(_) => :misread_row
+    :hammer(_) => :lost_hammer
   }
 }

@@ -306,5 +306,9 @@ fn head_start(is_takeover: Bool, learner: Learner) -> Int {
   if is_takeover { return ends_before_takeover }
 
   // Some mistakes can't be tested on an empty board.
-  if learner.open.any(cause => not is_ready_to_test(cause, Board())) { 1 } else { 0 }
+  if learner.open.any(cause => not is_ready_to_test(cause, Board())) { return 1 }
+
+  // Nor can the hammer in end 8, if a later mistake with blanks has kept the board empty till then.
+  waiting = learner.open.filter(cause => cause is :lost_hammer | :misplaced_blank)
+  if waiting == [:lost_hammer, :misplaced_blank] { 1 } else { 0 }
 }

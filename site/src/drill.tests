@@ -1,4 +1,4 @@
-import ./samples { finish_end, finish_game }
+import ./samples { finish_end, finish_game, hang_card }
 
 test "a wrong answer holds up play until it's corrected, and earns no pass" {
   var drill = Drill()
@@ -54,15 +54,18 @@ test "hanging every card under Blank ends doesn't clear the mistake of doing so"
   }
 }
 
-test "a teammate starts her third game if the last mistake needs points on the board" {
+test "a teammate starts her third game if the last mistake needs a card on the board" {
   var drill = Drill()
   for _ in 1..=2 { finish_game(edit drill) }
-  cause = each(Confusion.hung_at_points, Confusion.wrong_total, Confusion.wrong_row)
+  cause = each(Confusion.all)
   drill.learner.miss(cause)
   drill.advance(each(0..10))
-  expect drill.current.hang_lesson == cause
-  expect drill.end_number() == if cause == :wrong_row { 1 } else { 2 }
+  needs_card =
+    cause is :hung_at_points | :wrong_total | :missed_last_card | :misread_gap | :misread_row
+  expect drill.end_number() == if needs_card { 2 } else { 1 }
   expect drill.posted.all(end => not end.is_players)
+  hang_card(edit drill)
+  expect drill.current.confusions_met().has(cause)
 }
 
 test "every second game begins at end 4, after three fair ends that earn her nothing" (seed: u32) {
@@ -166,4 +169,21 @@ test "practicing the row through a whole game never asks about one end twice run
     expect drill.current.reading?.question is some(:past_end(_))
       and drill.current.reading?.question != before
   }
+}
+
+test "practicing blanks for seven ends doesn't leave a mistake with the hammer untested" {
+  var drill = Drill()
+  for _ in 1..=2 { finish_game(edit drill) }
+  drill.learner.miss(:lost_hammer)
+  drill.learner.miss(:misplaced_blank)
+  drill.advance(0)
+  while drill.end_number() < 8 {
+    expect drill.score() == :blank
+    drill.call(:blank)
+    if drill.end_number() <= 4 { drill.hang(:at(:red, 16)) }
+    finish_end(edit drill)
+    drill.advance(drill.end_number())
+  }
+
+  expect drill.learner.has_cleared(:lost_hammer)
 }

@@ -3,7 +3,7 @@ import ./board { Board }
 import ./confusion { Confusion }
 import ./end { WrongCall, WrongHook }
 import ./house { House }
-import ./reading { Question }
+import ./reading { Question, hammer_in, last_score_before }
 import ./score { Score, Team }
 
 // The rule that clears up a confusion, in words that fit any end.
@@ -23,6 +23,7 @@ pub table rule_for(confusion: Confusion) -> Str {
   :missed_last_card  => "Only a team's last card gives its total. It's the furthest along their row."
   :misread_gap       => "An end's points are the gap from that team's card before it, or from the start."
   :misread_row       => "Find the end's card. Its row says who scored, and at the side, nobody did."
+  :lost_hammer       => "The hammer, or last stone, goes to the team that's scored on. A blank doesn't move it."
 }
 
 pub fn explain_call(house: House, wrong: WrongCall) -> Text {
@@ -91,11 +92,17 @@ pub fn explain_posting(score: Score, had: Int, end: Int) -> Text {
   }
 }
 
-pub fn ask(question: Question) -> Text {
+pub fn ask(board: Board, question: Question) -> Text {
   match question {
     :total(team) => "What's {team.label}'s total?"
     :past_end(end) => "Who scored in end {end}, and how many?"
+    :hammer(end) => "Who {holds_hammer(board, end)}?"
   }
+}
+
+fn holds_hammer(board: Board, end: Int) -> Text {
+  verb = if end == board.next_end() { "has" } else { "had" }
+  "{verb} the hammer in end {end}"
 }
 
 // The right answer, as a sentence.
@@ -108,6 +115,7 @@ pub fn state_answer(board: Board, question: Question) -> Text {
       :blank => "Nobody scored in end {end}."
       :scored(team, points) => "{team.label} scored {points} in end {end}."
     }
+    :hammer(end) => "{hammer_in(board, end).label} {holds_hammer(board, end)}."
   }
 }
 
@@ -117,6 +125,7 @@ pub fn explain_reading(board: Board, question: Question, cause: Confusion) -> Te
   match question {
     :total(team) => explain_total(board, team, cause)
     :past_end(end) => explain_past_end(board, end, cause)
+    :hammer(end) => explain_hammer(board, end)
   }
 }
 
@@ -143,4 +152,14 @@ fn explain_past_end(board: Board, end: Int, cause: Confusion) -> Text {
   gap = if had == 0 { "the start" } else { "their card before" }
   "{scorer} did score, but the points are the gap from {gap}. "
     + "With card {end}, {scorer} went from {had} to {had + points}."
+}
+
+// There can't be a second wrong answer to bring the right one, so this gives it.
+fn explain_hammer(board: Board, end: Int) -> Text {
+  last = last_score_before(board, end) else panic("it's asked only after a score")
+  scorer = last.team.label
+  reason =
+    "Card {last.end} is in {scorer}'s row, so {scorer} was the last to score before end {end}. "
+      + "The hammer went to the team that was scored on, {last.team.other().label}."
+  if last.end == end - 1 { reason } else { "{reason} A blank leaves it where it was." }
 }

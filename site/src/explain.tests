@@ -74,6 +74,8 @@ test "each confusion's rule is the one that clears it up" {
       + "or from the start.",
     "The row says who scored: Find the end's card. Its row says who scored, "
       + "and at the side, nobody did.",
+    "Follow the hammer: The hammer, or last stone, goes to the team that's scored on. "
+      + "A blank doesn't move it.",
   ]
 }
 

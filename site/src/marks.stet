@@ -3,6 +3,7 @@ import ./board { Board, Hook }
 import ./confusion { Confusion }
 import ./drill { Drill, wrong_answers }
 import ./house { House, Stone }
+import ./reading { last_score_before }
 
 pub data HouseMarks {
   // The stones to look at.
@@ -124,6 +125,7 @@ pub fn reading_marks(drill: Drill) -> ReadingMarks {
   match question {
     :total(team) => mark_card(drill.board, drill.board.last_card(team) else panic("it has a card"))
     :past_end(end) => mark_gap(drill.board, end)
+    :hammer(end) => mark_hammer(drill.board, end)
   }
 }
 
@@ -138,5 +140,14 @@ fn mark_gap(board: Board, end: Int) -> ReadingMarks {
   ReadingMarks {
     cards: board.cards_on(:at(team, had)) + [end],
     hooks: List.filled_by(points, index => Hook.at(team, had + index + 1)),
+  }
+}
+
+// Marks the last card that moved the hammer before this end, and any blanks since.
+fn mark_hammer(board: Board, end: Int) -> ReadingMarks {
+  last = last_score_before(board, end) else panic("it's asked only after a score")
+  ReadingMarks {
+    cards: List.filled_by(end - last.end, index => last.end + index),
+    hooks: [board.hook_of(last.end)],
   }
 }

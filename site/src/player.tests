@@ -80,6 +80,12 @@ pub fn right_reading(tab: BrowserTab) -> Text? {
     return score_on_board(tab, rest[..1]).button()
   }
 
+  if headline(tab).cut_text(" the hammer in end ").1 is some(rest) {
+    scorers =
+      List.filled_by((try rest[..1].to_int()) - 1, index => score_on_board(tab, "{index + 1}").team)
+    return if scorers.last_where(scorer => scorer != "Nobody") == "Red" { "Yellow" } else { "Red" }
+  }
+
   team = try headline(tab).strip_prefix("What's ")?.strip_suffix("'s total?")
   "{total_on_board(tab, team)}"
 }

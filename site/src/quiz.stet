@@ -16,7 +16,7 @@ pub fn is_test_of(confusion: Confusion, board: Board, question: Question) -> Boo
     (:read_card_number, :total(team)) => board.last_card(team) != board.total(team)
     (:missed_last_card, :total(team)) => board.card_count(team) >= 2
     (:misread_gap, :past_end(end)) => board.ends[end - 1] != :blank
-    (:misread_row, :past_end(_)) => true
+    (:misread_row, :past_end(_)) | (:lost_hammer, :hammer(_)) => true
     else => false
   }
 }
@@ -24,7 +24,9 @@ pub fn is_test_of(confusion: Confusion, board: Board, question: Question) -> Boo
 fn tests_of(confusion: Confusion, board: Board) -> List<Question> {
   totals = Team.all.map(team => Question.total(team))
   past_ends = List.filled_by(board.ends.size, index => Question.past_end(index + 1))
-  (totals + past_ends).filter(question => is_test_of(confusion, board, question))
+  (totals + past_ends + [Question.about_hammer(board)]).filter(
+    question => is_test_of(confusion, board, question)
+  )
 }
 
 pub fn can_quiz(confusion: Confusion, board: Board) -> Bool {

@@ -25,3 +25,17 @@ test "the row is tested on any end but the one just hung, or the one just asked 
   expect ends_asked(:misread_row, five_ends(), stale: :past_end(2)) == [1, 3, 4]
   expect ends_asked(:misread_row, board_of([:scored(:red, 2)])) == []
 }
+
+test "after a first end of Red 1, only the hammer can be asked about" {
+  var rng = random.new(1)
+  board = board_of([:scored(:red, 1)])
+  expect Confusion.all.filter(confusion => can_quiz(confusion, board)) == [:lost_hammer]
+  expect choose_reading(board, Confusion.all, none, edit rng)?.question == :hammer(2)
+  expect Question.hammer(2).answer(board) == :hammer(:yellow)
+}
+
+test "the hammer isn't asked about until somebody has scored before its end" {
+  blanks = List.filled(7, score.Score.blank)
+  expect not can_quiz(:lost_hammer, board_of(blanks))
+  expect not can_quiz(:lost_hammer, board_of(blanks + [score.Score.scored(:red, 2)]))
+}

@@ -4,7 +4,10 @@ import ./drill { Drill }
 import ./player {
   advice_shown, cards, count_and_hang, headline, play_end, read_board, right_reading,
 }
-import ./samples { all_scores, finish_end, five_ends, hang_card, open_saved }
+import ./samples {
+  all_scores, board_of, finish_end, five_ends, game_with_blank_start, hang_card, open_saved,
+  play_until_mistake,
+}
 
 fn skill_opened(question: Question, answer: Answer) -> Text {
   diagnose_reading(five_ends(), question, answer)?.skill else "right"
@@ -32,6 +35,17 @@ test "the right team with wrong points is the gap, and any other wrong score is 
     expect skill_opened(:past_end(4), :score(score))
       == if score == :blank { "right" } else { "The row says who scored" }
   }
+}
+
+test "the hammer passes to the team that's scored on, and stays through a blank" {
+  var board = five_ends()
+  expect Question.about_hammer(board) == :hammer(6) and hammer_in(board, 6) == :red
+  expect skill_opened(:hammer(6), :hammer(:yellow)) == "Follow the hammer"
+  expect Question.hammer(5).answer(board_of(board.ends[..4])) == :hammer(:yellow)
+
+  for score in [Score.scored(:red, 1), Score.blank, Score.scored(:yellow, 2)] { board.post(score) }
+  expect Question.about_hammer(board) == :hammer(8)
+  expect Question.hammer(8).answer(board) == :hammer(:yellow)
 }
 
 test "the opening end asks for Red's total, and no words give it" with test_tabs {
@@ -69,6 +83,23 @@ test "wrong totals are explained and corrected, and the next end tests the lates
   expect count.team == "Red" and headline(tab) == "What's Red's total?"
   expect tab.is_visible("Practice: Find their last card") and tab.texts(css(".ringed")) == ["2"]
   expect tab.name_of(css(".hook.lit")) == "Red {2 + count.points}, has marked card 2"
+}
+
+test "after a blank first end, there's no reading" with test_tabs {
+  tab = open_saved(game_with_blank_start())
+  count_and_hang(tab)
+  expect headline(tab) == "The board reads Red 0, Yellow 0." and tab.is_visible("Next end")
+}
+
+test "the wrong team for the hammer is struck out, and she's told the right one" with test_tabs {
+  tab = open_saved(play_until_mistake(:lost_hammer, 0))
+  right = right_reading(tab) else panic("nothing is asked")
+  expect tab.texts(css(".coach button")) == ["Red", "Yellow"]
+  expect tab.texts(css(".coach button:not(.tried)")) == [right]
+  expect advice_shown(tab).contains("the team that was scored on, {right}.")
+  answer = headline(tab).replace("Who", right).replace("?", ".")
+  tab.click(right)
+  expect tab.is_visible(answer) and tab.is_visible("That's it")
 }
 
 // A faultless first game, up to a last reading that tests the gap.

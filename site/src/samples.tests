@@ -37,6 +37,7 @@ pub fn all_answers(question: Question) -> List<Answer> {
   match question {
     :total(_) => List.filled_by(17, total => Answer.total(total))
     :past_end(_) => all_scores().map(score => Answer.score(score))
+    :hammer(_) => [:hammer(:red), :hammer(:yellow)]
   }
 }
 

@@ -181,7 +181,7 @@ test "a save from before reading opens with its card in hand, which then gets a 
   tab.reload()
   expect not tab.is_visible(lost_notice) and tab.texts(css("#card-in-hand")) == ["1"]
   expect tab.texts(css(".skills .practicing")) == ["Stop at the opponent"]
-  expect tab.is_visible("0 of 15 skills cleared")
+  expect tab.is_visible("0 of 16 skills cleared")
   tab.click("Red 2")
   expect headline(tab) == "What's Red's total?"
 }

@@ -28,13 +28,13 @@ test "hanging at the points is tested on the next three ends, with less help eac
   }
 
   expect tab.texts(css(".skills .cleared")) == ["Hang at the total"]
-  expect tab.texts(css(".skills h2")) == ["1 of 15 skills cleared"]
+  expect tab.texts(css(".skills h2")) == ["1 of 16 skills cleared"]
 }
 
 test "three faultless games make her ready for league night" {
   set_time_limit(120s)
   tab = open_tab("/")
-  expect tab.texts(css(".skills h2")) == ["0 of 15 skills cleared"]
+  expect tab.texts(css(".skills h2")) == ["0 of 16 skills cleared"]
   for first_end in [1, 4, 1] {
     for end in first_end..=8 {
       play_end(tab)
