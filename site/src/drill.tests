@@ -1,4 +1,4 @@
-import ./samples { finish_end, finish_game, hang_card }
+import ./samples { all_answers, finish_end, finish_game, hang_card }
 
 test "a wrong answer holds up play until it's corrected, and earns no pass" {
   var drill = Drill()
@@ -137,9 +137,15 @@ test "a save that would make the page say something false isn't read" {
 type Number = Int where 1 <= it <= 16
 
 // The guesses that a player makes on one end before she gets it right.
-data Turn { call: Score?, hook: (Team, Number)?, tries_blank_rail: Bool, seed: u32 }
+data Turn {
+  call: Score?,
+  hook: (Team, Number)?,
+  tries_blank_rail: Bool,
+  readings: [u8?; 2],
+  seed: u32,
+}
 
-test "every end tests the latest mistake that hasn't been cleared" (turns: [Turn; 20]) {
+test "every end tests the latest mistake that hasn't been cleared" (turns: [Turn; 24]) {
   set_time_limit(120s)
   var drill = Drill(), uncleared = List<Confusion>()
   for turn in turns {
@@ -147,13 +153,24 @@ test "every end tests the latest mistake that hasn't been cleared" (turns: [Turn
     drill.call(drill.score())
     if turn.tries_blank_rail { drill.hang(:blank) }
     if turn.hook is some((team, number)) { drill.hang(:at(team, number)) }
+    hang_card(edit drill)
+    if uncleared.last() is some(latest) {
+      end = drill.current
+      expect latest == end.count_lesson
+        or latest == end.hang_lesson
+        or latest == end.reading?.lesson
+    }
+
+    for guess in turn.readings {
+      answers = all_answers(drill.question() else break)
+      if guess is some(index) { drill.read(answers[index % answers.size]) }
+    }
+
     finish_end(edit drill)
     uncleared.append(drill.current.mistakes())
     uncleared.retain(cause => not drill.learner.has_cleared(cause))
 
     drill.advance(turn.seed)
-    latest = uncleared.last() else continue
-    expect latest == drill.current.count_lesson or latest == drill.current.hang_lesson
   }
 }
 

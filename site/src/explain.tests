@@ -1,7 +1,8 @@
 import ./board { Hook }
-import ./confusion { diagnose_call, diagnose_hook }
+import ./confusion { diagnose_call, diagnose_hook, diagnose_reading }
 import ./house { Stone }
-import ./samples { all_scores, board_of, house_of, red, yellow }
+import ./reading { Answer }
+import ./samples { all_answers, all_scores, board_of, five_ends, house_of, red, yellow }
 
 fn reply_to_call(house: House, call: Score) -> Text {
   cause = diagnose_call(house, call) else panic("the call is right")
@@ -205,4 +206,125 @@ test explain_posting {
   :blank, 0, 6              => "Nobody scored, so card 6 hangs under Blank ends."
   :scored(:red, 2), 0, 1    => "Red had 0 and scored 2, so card 1 hangs at 2 in Red's row."
   :scored(:yellow, 3), 4, 5 => "Yellow had 4 and scored 3, so card 5 hangs at 7 in Yellow's row."
+}
+
+test "a misread gap is explained by where the team went from and to" {
+  expect explain_reading(five_ends(), :past_end(3), :misread_gap)
+    == "Red did score, but the points are the gap from their card before. "
+      + "With card 3, Red went from 2 to 6."
+}
+
+// A card in a team's row, and the total that the team had before it.
+data RowCard { end: Int, team: Team, had: Int, at: Int }
+
+fn cards_in_rows(ends: [Score]) -> List<RowCard> {
+  var cards = List<RowCard>()
+  for index, score in ends {
+    :scored(team, points) = score else continue
+    had = cards.last_where(card => card.team == team)?.at else 0
+    cards.push(RowCard { end: index + 1, team, had, at: had + points })
+  }
+
+  cards
+}
+
+// The right answer to a question, how it's put, and what might be said about the answer she gave.
+data ReadingFacts { right: Answer, stated: Text, facts: List<(Text, Bool)> }
+
+fn facts_of_total(cards: [RowCard], team: Team, given: Answer) -> ReadingFacts? {
+  last = try cards.filter(card => card.team == team).max_by(card => card.at)
+  name = names(team).0
+  ReadingFacts {
+    right: :total(last.at),
+    stated: "{name}'s total is {last.at}.",
+    facts: [
+      ("The {last.end} on {name}'s last card says which end it was", given == :total(last.end)),
+      (
+        "{name}'s last card is card {last.end}, the furthest along their row",
+        given != :total(last.end),
+      ),
+      ("Their total is the painted number where it hangs", true),
+    ],
+  }
+}
+
+fn facts_of_past_end(cards: [RowCard], end: Int, given: Answer) -> ReadingFacts {
+  card = cards.first_where(one => one.end == end) else return ReadingFacts {
+    right: :score(:blank),
+    stated: "Nobody scored in end {end}.",
+    facts: [("Card {end} hangs under Blank ends", true), ("It's in neither team's row", true)],
+  }
+
+  name = names(card.team).0
+  has_team = given is :score(:scored(team, _)) and team == card.team
+  ReadingFacts {
+    right: :score(:scored(card.team, card.at - card.had)),
+    stated: "{name} scored {card.at - card.had} in end {end}.",
+    facts: [
+      ("Card {end} hangs in {name}'s row", not has_team),
+      ("Only the team that scores gets a card", not has_team),
+      ("{name} did score, but the points are the gap from the start", has_team and card.had == 0),
+      (
+        "{name} did score, but the points are the gap from their card before",
+        has_team and card.had > 0,
+      ),
+      ("With card {end}, {name} went from {card.had} to {card.at}", true),
+    ],
+  }
+}
+
+fn facts_of_hammer(cards: [RowCard], end: Int, verb: Str) -> ReadingFacts? {
+  last = try cards.last_where(card => card.end < end)
+  (scorer, rival) = names(last.team)
+  ReadingFacts {
+    right: :hammer(if rival == "Red" { :red } else { :yellow }),
+    stated: "{rival} {verb} the hammer in end {end}.",
+    facts: [
+      (
+        "Card {last.end} is in {scorer}'s row, so {scorer} was the last to score before end {end}",
+        true,
+      ),
+      ("The hammer went to the team that was scored on, {rival}", true),
+      ("A blank leaves it where it was", last.end < end - 1),
+    ],
+  }
+}
+
+// Returns none for a question that mustn't be asked.
+fn facts_of_reading(ends: [Score], question: Question, given: Answer) -> ReadingFacts? {
+  cards = cards_in_rows(ends)
+  match question {
+    :total(team) => facts_of_total(cards, team, given)
+    :past_end(end) if end < ends.size => facts_of_past_end(cards, end, given)
+    :hammer(8) if ends.size == 8 => facts_of_hammer(cards, 8, "had")
+    :hammer(end) if end == ends.size + 1 and end <= 8 => facts_of_hammer(cards, end, "has")
+    else => none
+  }
+}
+
+test "every reading has the cards' answer, and every sentence about a wrong one is true" (
+  scores: [Score; 8],
+) {
+  set_time_limit(120s)
+  var board = Board(), questions: List<Question> = [:total(:red), :total(:yellow)]
+  for end in 1..=9 {
+    questions.extend([Question.past_end(end), Question.hammer(end)])
+  }
+
+  for score in scores {
+    board.post(if board.has_room_for(score) { score } else { :blank })
+    for question in questions {
+      for given in all_answers(question) {
+        expected = facts_of_reading(board.ends, question, given)
+        expect question.can_be_asked(board) == (expected is not none)
+        ReadingFacts { right, stated, facts } = expected else break
+        expect state_answer(board, question) == stated
+
+        cause = diagnose_reading(board, question, given)
+        expect (cause is none) == (given == right)
+        reply = explain_reading(board, question, cause else continue)
+        expect sentences(reply).size >= 2 and false_sentences(reply, facts) == []
+      }
+    }
+  }
 }

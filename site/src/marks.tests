@@ -1,7 +1,8 @@
 import test_tabs { css, open_tab }
 import ./player { Count, count_by_eye, drawn_distances, hook, play_end, total_on_board }
 import ./samples {
-  finish_end, game_with_blank_start, house_of, open_saved, play_until_mistake, red, yellow,
+  board_of, finish_end, five_ends, game_with_blank_start, house_of, open_saved, play_until_mistake,
+  red, yellow,
 }
 
 test "each confusion points to the stones that clear it up" {
@@ -38,6 +39,23 @@ test "on a blank end, the marks show a gap and then the Blank ends rail" {
   drill.hang(:at(:red, 2))
   marks = hook_marks(drill)
   expect marks.size == 2 and marks.get(:blank) == "Here" and marks.get(:at(:red, 2)) == "✕"
+}
+
+test "a past end's guide marks its card, the team's card before, and the hooks between" {
+  board = five_ends()
+  expect mark_gap(board, 3) == ReadingMarks {
+    cards: [1, 3],
+    hooks: [:at(:red, 3), :at(:red, 4), :at(:red, 5), :at(:red, 6)],
+  }
+
+  expect mark_gap(board, 2) == ReadingMarks { cards: [2], hooks: [:at(:yellow, 1)] }
+  expect mark_gap(board, 4) == ReadingMarks { cards: [4], hooks: [:blank] }
+}
+
+test "the hammer's guide marks the last card that moved it, and the blanks since" {
+  expect mark_hammer(five_ends(), 6) == ReadingMarks { cards: [5], hooks: [:at(:yellow, 4)] }
+  expect mark_hammer(board_of(five_ends().ends[..4]), 5)
+    == ReadingMarks { cards: [3, 4], hooks: [:at(:red, 6)] }
 }
 
 test "the cutoff is drawn for the mistake and the next end, and then no more" with test_tabs {

@@ -1,18 +1,30 @@
 import ./board { Hook }
+import ./quiz { choose_reading }
 import ./samples { board_of }
 
 fn led_by(urgent: [Confusion]) -> List<Confusion> { urgent + Confusion.all[..] }
 
-// One board for each end and pair of totals that a game can reach before its last end.
+// All about a team's row that bears on what can be tested.
+data Row { total: Int, cards_up_to_two: Int, is_card_at_own_number: Bool }
+
+fn row_of(board: Board, team: Team) -> Row {
+  Row {
+    total: board.total(team),
+    cards_up_to_two: min(board.card_count(team), 2),
+    is_card_at_own_number: board.last_card(team) == board.total(team),
+  }
+}
+
+// One board for each end and pair of rows that a game can reach before its last end.
 fn reachable_boards() -> List<Board> {
-  var boards: List<Board> = [Board()], seen = Set<(Int, Int, Int)>(), visited = 0
+  var boards: List<Board> = [Board()], seen = Set<(Int, Row, Row)>(), visited = 0
   while visited < boards.size {
     board = copy boards[visited]
     visited += 1
     for score in possible_scores(board) {
       var next = copy board
       next.post(score)
-      position = (next.next_end(), next.total(:red), next.total(:yellow))
+      position = (next.next_end(), row_of(next, :red), row_of(next, :yellow))
       if next.is_full() or seen.has(position) { continue }
       seen.add(position)
       boards.push(next)
@@ -35,6 +47,28 @@ test "the most urgent way to count or hang is tested next, on every board that a
       expect is_tested == (has_points or urgent is not :hung_at_points | :wrong_total)
       expect is_tested == is_ready_to_test(urgent, board)
       expect board.has_room_for(plan.score)
+    }
+  }
+}
+
+test "the most urgent way to read is tested next, on every board that a game can reach" {
+  set_time_limit(120s)
+  var rng = random.new(1)
+  for board in reachable_boards() {
+    has_points = board.total(:red) + board.total(:yellow) > 0
+    for urgent in Confusion.all.filter(one => one.step == :read) {
+      priorities = led_by([urgent])
+      hung = board.after(plan_end(board, priorities, edit rng).score)
+      is_tested = choose_reading(hung, priorities, none, edit rng)?.lesson == urgent
+      needs_no_points = match urgent {
+        :read_card_number => true
+        :misread_row => board.ends.size > 0
+        :lost_hammer => board.ends.size < 7
+        else => false
+      }
+
+      expect is_tested == (has_points or needs_no_points)
+      expect is_tested == is_ready_to_test(urgent, board)
     }
   }
 }

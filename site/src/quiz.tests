@@ -1,4 +1,5 @@
 import ./samples { board_of, five_ends }
+import ./score { Score }
 
 // The past ends that a test of this lesson may ask about.
 fn ends_asked(lesson: Confusion, board: Board, stale: Question? = none) -> List<Int> {
@@ -35,7 +36,7 @@ test "after a first end of Red 1, only the hammer can be asked about" {
 }
 
 test "the hammer isn't asked about until somebody has scored before its end" {
-  blanks = List.filled(7, score.Score.blank)
+  blanks = List.filled(7, Score.blank)
   expect not can_quiz(:lost_hammer, board_of(blanks))
-  expect not can_quiz(:lost_hammer, board_of(blanks + [score.Score.scored(:red, 2)]))
+  expect not can_quiz(:lost_hammer, board_of(blanks + [Score.scored(:red, 2)]))
 }
