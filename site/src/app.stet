@@ -1,9 +1,9 @@
 import icons { Icon }
 import widgets/dialog
-import widgets/shortcuts
+import widgets/shortcuts { Command }
 import ./coach { Coach }
 import ./house_picture { HousePicture }
-import ./keys { counting_commands }
+import ./keys { Key, counting_commands, reading_commands }
 import ./marks { hook_marks, house_marks, reading_marks }
 import ./primer { Primer }
 import ./scoreboard { Display, Scoreboard, move_focus }
@@ -29,29 +29,39 @@ live display = Display {
 // The whole page listens, so that the keys work wherever a dialog or a click has left the focus.
 fn play_by_key(event: KeyEvent) {
   match session.drill.stage {
-    :counting => call_by_key(event)
+    :counting => run_command(event, counting_commands(session.chosen_team))
     :hanging => move_focus(none, event)
-    :reading | :posted => return
+    :reading => read_by_key(event)
+    :posted => return
   }
 }
 
-fn call_by_key(event: KeyEvent) {
-  key = @listener.press(event, counting_commands(session.chosen_team)) else return
+fn read_by_key(event: KeyEvent) {
+  // Once she tabs to a button, Enter is that button's.
+  if event.key == "Tab" { session.type_total(none) }
+  question = session.drill.question() else return
+  run_command(event, reading_commands(question, session.chosen_team, session.typed_total))
+}
+
+fn run_command(event: KeyEvent, commands: [Command<Key>]) {
+  key = @listener.press(event, commands) else return
   match key {
     :choose(team) => session.choose(team)
     :call(call) => session.call(call)
+    :type_total(total) => session.type_total(total)
+    :read(answer) => session.read(answer)
   }
 }
 
 fn open_primer() {
-  session.choose(none)
+  session.forget_keys()
   @shows_primer = true
 }
 
 action offer_fresh_start() {
   skip if running
 
-  session.choose(none)
+  session.forget_keys()
   is_sure = await dialog.confirm(
     "Start over?",
     detail: "This empties the board and forgets every skill that you've cleared.",

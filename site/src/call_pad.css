@@ -37,6 +37,7 @@
 
 /* Each for a total is a painted number. */
 .total { border-color: var(--team); border-radius: 0.5rem; background: #f6eed9; color: var(--ink) }
+.typed { outline: 3px solid var(--hint); background: var(--hint) }
 
 .teams { grid-template-columns: 1fr 1fr }
 
@@ -54,6 +55,7 @@
 
 .blank { min-height: 2.75rem; border: 1px solid #6584ab; border-radius: 2rem; background: #1f3b5e }
 .tried { opacity: 0.35; text-decoration: line-through }
+.tried.typed { opacity: 1 }
 
 @media (hover: hover) {
   :is(.points, .total):not(.tried):hover { scale: 1.12 }

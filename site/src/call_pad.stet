@@ -1,6 +1,6 @@
 // The buttons with which the player answers.
 import ./board { last_number }
-import ./reading { Answer, Question }
+import ./reading { Answer, Question, Total }
 import ./score { Score, Team, stones_per_team }
 
 pub view CallPad(tried: List<Score>, chosen: Team?, on.call: Score) {
@@ -35,24 +35,25 @@ pub view CallPad(tried: List<Score>, chosen: Team?, on.call: Score) {
   </div>
 }
 
-pub view ReadingPad(question: Question, tried: List<Answer>, on.answer: Answer) {
+pub view ReadingPad(question: Question, tried: List<Answer>, chosen: Team?, typed: Total?, on.answer: Answer) {
   match question {
-    :total(team) => <TotalPad team={team} tried={tried} on.answer={on.answer(value)}/>
+    :total(team) => <TotalPad team={team} tried={tried} typed={typed} on.answer={on.answer(value)}/>
     :past_end(_) => <CallPad
       tried={tried.filter_map(answer => if answer is :score(call) { call } else { none })}
-      chosen={none}
+      chosen={chosen}
       on.call={on.answer(:score(value))}
     />
     :hammer(_) => <HammerPad tried={tried} on.answer={on.answer(value)}/>
   }
 }
 
-view TotalPad(team: Team, tried: List<Answer>, on.answer: Answer) {
+view TotalPad(team: Team, tried: List<Answer>, typed: Total?, on.answer: Answer) {
   <div class="pad">
     <div class="totals team-{team.name}" role="group" aria-label="{team.label}'s total">
       for total in 0..=last_number {
         <button
           class="plain total"
+          class.typed={typed == total}
           class.tried={tried.has(:total(total))}
           on.click={on.answer(:total(total))}
         >
@@ -60,6 +61,9 @@ view TotalPad(team: Team, tried: List<Answer>, on.answer: Answer) {
         </button>
       }
     </div>
+    <p class="sr-only" role="status">
+      if typed is some(total) { "{total} is typed. Press Enter to give it." }
+    </p>
   </div>
 }
 

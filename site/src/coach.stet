@@ -27,6 +27,8 @@ pub view Coach(drill: Drill) {
         <ReadingPad
           question={question}
           tried={drill.current.wrong_readings().map(wrong => wrong.answer)}
+          chosen={session.chosen_team}
+          typed={session.typed_total}
           on.answer={session.read(value)}
         />
       }

@@ -1,14 +1,15 @@
 // Playing from the keyboard.
 import widgets/shortcuts { Command }
 import ./board { Hook, last_number }
+import ./reading { Answer, Question, Total }
 import ./score { Score, Team, stones_per_team }
 
-pub type CountingKey = choose(Team?) | call(Score)
+pub type Key = choose(Team?) | call(Score) | type_total(Total?) | read(Answer)
 
 // R or Y chooses a team, and then a digit calls its points. N says that nobody scores. Each key is
 // a command of its own, since a listener soon gives up on a sequence.
-pub fn counting_commands(chosen: Team?) -> List<Command<CountingKey>> {
-  var commands: List<Command<CountingKey>> = [
+pub fn counting_commands(chosen: Team?) -> List<Command<Key>> {
+  var commands: List<Command<Key>> = [
     Command { id: :call(:blank), label: "Nobody scores", keys: "n" },
   ]
   for team in Team.all {
@@ -21,6 +22,41 @@ pub fn counting_commands(chosen: Team?) -> List<Command<CountingKey>> {
       call = Score.scored(team, points)
       commands.push(Command { id: :call(call), label: call.label(), keys: "{points}" })
     }
+  }
+
+  commands
+}
+
+pub fn reading_commands(question: Question, chosen: Team?, typed: Total?) -> List<Command<Key>> {
+  match question {
+    :total(_) => total_commands(typed)
+    :past_end(_) => counting_commands(chosen).map(as_reading)
+    :hammer(_) => Team.all.map(team => Command {
+      id: Key.read(:hammer(team)),
+      label: team.label,
+      keys: "{team.name[..1]}",
+    })
+  }
+}
+
+fn as_reading(command: Command<Key>) -> Command<Key> {
+  :call(score) = command.id else return command
+  Command { ..command, id: Key.read(:score(score)) }
+}
+
+// Digits spell a total and Enter gives it, since a 1 may be the start of a 12. A digit that would
+// run off the board starts a new number.
+fn total_commands(typed: Total?) -> List<Command<Key>> {
+  var commands = List<Command<Key>>()
+  for digit in 0..=9 {
+    total = Total.of((typed else 0) * 10 + digit) else digit
+    commands.push(Command { id: :type_total(total), label: "{total}", keys: "{digit}" })
+  }
+
+  if typed is some(total) {
+    commands.push(Command { id: :read(:total(total)), label: "Answer", keys: "enter" })
+    commands.push(Command { id: :type_total(none), label: "Clear", keys: "escape" })
+    commands.push(Command { id: :type_total(none), label: "Clear", keys: "backspace" })
   }
 
   commands

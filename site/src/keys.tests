@@ -1,5 +1,6 @@
 import test_tabs { css, open_tab, wait }
-import ./player { cards }
+import ./player { cards, count_and_hang, right_reading }
+import ./samples { open_saved, play_until_mistake }
 
 test "the arrows stay on the board, and reach the blank ends from either side" {
   expect hook_after_key(:at(:yellow, 16), "ArrowRight") == :blank
@@ -19,7 +20,7 @@ test "an end can be played with the keys alone" with test_tabs {
   expect tab.is_focused("Red 2")
   tab.press("enter")
   expect cards(tab, "Red") == [("1", 2)]
-  for key in ["tab", "tab", "tab", "enter"] { tab.press(key) }
+  for key in ["2", "enter"] { tab.press(key) }
   tab.press("enter")
   expect tab.is_visible("End 2 of 8")
 }
@@ -142,4 +143,69 @@ test "wherever the focus is, a bare arrow chooses a hook and a modified one does
 
   tab.press(arrow)
   expect tab.count(css(".hook:focus")) == 1 and tab.texts(css(".hook:focus")) != focused
+}
+
+test "a typed total waits for Enter, so 12 isn't taken for 1" with test_tabs {
+  tab = open_tab("/")
+
+  // Only Chromium has reduced motion, so this tries the keys in both browsers.
+  if each(false, true) { tab.set_reduced_motion(true) }
+  for key in ["r", "2", "right", "right", "enter", "enter", "1"] { tab.press(key) }
+  wait(10s)
+  expect tab.texts(css(".typed")) == ["1"] and tab.count(css(".tried")) == 0
+  tab.press("2")
+  expect tab.texts(css(".pad [role=status]")) == ["12 is typed. Press Enter to give it."]
+  tab.press("enter")
+  expect tab.texts(css(".tried")) == ["12"]
+  for key in ["1", "enter"] { tab.press(key) }
+  expect tab.texts(css(".tried")) == ["1", "12"]
+  for key in ["2", "enter"] { tab.press(key) }
+  expect tab.is_visible("The board reads Red 2, Yellow 0.") and tab.is_focused("Next end")
+}
+
+test "every total can be typed, and a digit that can't extend one starts another" with test_tabs {
+  tab = open_tab("/")
+  count_and_hang(tab)
+  for number in 0..=29 {
+    tab.press("escape")
+    for digit in "{number}".chars { tab.press("{digit}") }
+    expect tab.texts(css(".typed")) == ["{if number <= 16 { number } else { number % 10 }}"]
+  }
+}
+
+test "Escape, Backspace, Tab, an answer or a dialog clears a typed total" with test_tabs {
+  tab = open_tab("/")
+  count_and_hang(tab)
+  tab.press("7")
+  way = each("escape", "backspace", "tab", "5", "How it works", "Start over")
+  if way is "escape" | "backspace" | "tab" { tab.press(way) } else { tab.click(way) }
+  expect tab.count(css(".typed")) == 0
+}
+
+test "Enter gives the typed total, and doesn't press the button that has the focus" with test_tabs {
+  tab = open_tab("/")
+  tab.set_reduced_motion(true)
+  count_and_hang(tab)
+  for button in ["How it works", "Close"] { tab.click(button) }
+  for key in ["7", "enter"] { tab.press(key) }
+  expect tab.texts(css(".tried")) == ["7"] and tab.count(css(".little-board")) == 0
+}
+
+test "a past end is read with the count's keys" with test_tabs {
+  tab = open_saved(play_until_mistake(:misread_gap, 0))
+  right = right_reading(tab) else panic("nothing is asked")
+  for key in ["n", right[..1].lower_ascii()] { tab.press(key) }
+  wait(10s)
+  expect tab.count(css(".blank.tried")) == 1 and tab.count(css(".chosen")) == 1
+  tab.press(right[right.size - 1..])
+  expect tab.is_focused("Next end")
+}
+
+test "R or Y says who has the hammer" with test_tabs {
+  tab = open_saved(play_until_mistake(:lost_hammer, 0))
+  (right, wrong) = if right_reading(tab) == "Red" { ("r", "y") } else { ("y", "r") }
+  tab.press(wrong)
+  expect tab.is_visible("Not quite. Try again")
+  tab.press(right)
+  expect tab.is_focused("Next end")
 }
