@@ -97,6 +97,8 @@ test "the primer shows its example board, and leaves the question as it was" {
   expect tab.has_text(css("dialog"), "Here Red scores 2.")
   expect tab.name_of(css("dialog .thumbnail")) == tab.attribute(css("#house"), "aria-label")
   expect tab.has_text(css("dialog"), "So card 3 hangs at 5, and Red leads 5 to 1.")
+  expect tab.has_text(css("dialog"), "total is the painted number where its last card hangs.")
+  expect tab.has_text(css("dialog"), "It passes to the team that's scored on")
   tab.press("escape")
   expect tab.count(css(".little-board")) == 0 and tab.is_enabled("Red 2")
 }

@@ -15,6 +15,8 @@ pub view Primer(on.close) {
     <div class="topics">
       <Counting/>
       <Hanging/>
+      <Reading/>
+      <Hammer/>
       <Practicing/>
       <Keys/>
     </div>
@@ -57,6 +59,28 @@ view ExampleRow(team: Team, cards: List<Int?>) {
   }
 }
 
+view Reading() {
+  <section>
+    <h3>"Read the board"</h3>
+    <p>
+      "A team's total is the painted number where its last card hangs. To read an earlier end, find "
+      "its card. The row says who scored, and the points are the gap from that team's card before "
+      "it, or from the start. A card at the side is a blank end."
+    </p>
+  </section>
+}
+
+view Hammer() {
+  <section>
+    <h3>"Follow the hammer"</h3>
+    <p>
+      "The hammer is the last stone of an end. It passes to the team that's scored on, and a blank "
+      "leaves it where it was. So find the latest card in either row, and the other team has the "
+      "hammer for the end after it."
+    </p>
+  </section>
+}
+
 view Practicing() {
   <section>
     <h3>"Learn from a slip"</h3>
@@ -76,6 +100,10 @@ view Keys() {
       " and then the points, or " <KeyCaps keys="n"/> " if nobody scores. "
       <KeyCaps keys="escape"/> " takes back the team. On the board, the arrows choose a hook and "
       <KeyCaps keys="enter"/> " hangs the card."
+    </p>
+    <p>
+      "To give a total, type it and press " <KeyCaps keys="enter"/> ". An earlier end takes the same "
+      "keys as a call, and " <KeyCaps keys="r"/> " or " <KeyCaps keys="y"/> " says who has the hammer."
     </p>
   </section>
 }
