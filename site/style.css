@@ -53,7 +53,7 @@ h2 { font-family: var(--font-heading); letter-spacing: 0 }
   text-transform: uppercase;
 }
 
-dialog.roomy { width: min(52rem, 100vw - 1rem); max-width: none }
+dialog.roomy { width: min(72rem, 100vw - 1rem); max-width: none }
 
 dialog.roomy > header {
   display: flex;
@@ -63,6 +63,14 @@ dialog.roomy > header {
 }
 
 dialog.roomy h2 { font-size: 1.6rem }
+
+dialog.review .warning { white-space: normal }
+
+/* A small laptop shows all eight ends of a review at once. */
+@media (width >= 72rem) and (height < 56rem) {
+  dialog.review { --thumbnail-width: 4rem }
+  dialog.review tbody :is(th, td) { padding-block: 2px }
+}
 
 @media (prefers-reduced-motion: reduce) {
   * { animation: none !important; transition: none !important }

@@ -17,7 +17,9 @@ h1 img { width: 1.2em; height: 1.2em }
 
 /* The house takes the height that the board leaves, so that a whole end fits in the window. */
 main {
-  --house-width: clamp(22rem, 100dvh - 16.5rem, min(40vw, 35rem));
+  --room: calc(100dvh - 16.5rem);
+  --house-width: clamp(22rem, var(--room), min(40vw, 35rem));
+  --house-height: calc(var(--house-width) * 490 / 474);
   display: grid;
   grid-template:
     "board board board"
@@ -27,14 +29,26 @@ main {
 
 #house-area { grid-area: house }
 #board-area { grid-area: board }
-.skills-area { grid-area: skills; display: grid }
+
+/* The skills scroll by themselves, so that looking through them leaves the board in view. */
+.skills-area {
+  grid-area: skills;
+  display: grid;
+  max-height: max(var(--house-height), var(--room) + 1rem);
+}
+
+.alert + main { --room: calc(100dvh - 20.5rem) }
 
 /* The coach is as tall as the house, so the skills can't push its buttons off the screen. */
 .coach-area {
   grid-area: coach;
   display: grid;
   align-self: start;
-  min-height: calc(var(--house-width) * 490 / 474);
+  min-height: var(--house-height);
+}
+
+@media (width >= 72rem) and (height < 56rem) {
+  .page { padding-bottom: 0.25rem }
 }
 
 @media (width < 72rem) {
@@ -42,6 +56,7 @@ main {
     grid-template: "board board" "house coach" "skills skills" / minmax(0, 1fr) minmax(0, 1fr);
   }
   .coach-area { align-self: stretch; min-height: 0 }
+  .skills-area { max-height: none }
 }
 
 /* A phone has room for one picture with the question, so it shows the one that she needs. A house

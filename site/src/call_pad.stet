@@ -35,7 +35,13 @@ pub view CallPad(tried: List<Score>, chosen: Team?, on.call: Score) {
   </div>
 }
 
-pub view ReadingPad(question: Question, tried: List<Answer>, chosen: Team?, typed: Total?, on.answer: Answer) {
+pub view ReadingPad(
+  question: Question,
+  tried: List<Answer>,
+  chosen: Team?,
+  typed: Total?,
+  on.answer: Answer,
+) {
   match question {
     :total(team) => <TotalPad team={team} tried={tried} typed={typed} on.answer={on.answer(value)}/>
     :past_end(_) => <CallPad

@@ -15,7 +15,7 @@ h2 { font-size: 1.8rem; line-height: 1.15 }
 .close-ups { display: flex; gap: 1rem }
 .close-ups:empty { display: none }
 
-.recap { display: grid; gap: 0.35rem }
+.recap { display: grid; gap: 0.35rem; font-size: 0.875rem }
 .next { min-height: 3rem; border-radius: 2rem; font-size: 1.05rem; font-weight: 700 }
 .summary { font-size: 1.1rem; font-weight: 700 }
 .choices { display: flex; flex-wrap: wrap; gap: 0.5rem }
@@ -45,6 +45,15 @@ h3 {
 }
 
 .giveaway { font-weight: 700 }
+
+/* On a small laptop, the most that the coach says has to fit beside the house. */
+@media (width >= 72rem) and (height < 56rem) {
+  .coach { gap: 0.5rem; padding: 0.75rem 1rem }
+  .words { gap: 0.45rem }
+  h2 { font-size: 1.55rem }
+  .advice { gap: 0.15rem; padding: 0.5rem 0.75rem; line-height: 1.3 }
+  .recap { font-size: 0.8rem }
+}
 
 @media (width < 46rem) or ((width < 60rem) and (height < 30rem)) {
   .coach { gap: 0.35rem; padding: 0.5rem }

@@ -1,11 +1,11 @@
-// What she can see on a phone without scrolling.
+// What she can see on a phone, or a small laptop, without scrolling.
 import json
 import test_tabs { BrowserTab, becomes_true, css, open_blank_tab }
 import ./advice { handover }
 import ./board { Hook }
-import ./confusion { Confusion, diagnose_call, diagnose_hook }
+import ./confusion { Confusion, Step, diagnose_call, diagnose_hook }
 import ./drill { Drill }
-import ./player { Count, count_by_eye, headline, play_end }
+import ./player { Count, count_and_hang, count_by_eye, headline, play_end }
 import ./reading { Answer, Question }
 import ./samples {
   all_answers, all_scores, finish_end, game_with_blank_start, hang_card, misreading,
@@ -18,6 +18,7 @@ data Screen { width: Int, height: Int }
 
 const upright = Screen { width: 375, height: 667 }
 const sideways = Screen { width: 667, height: 375 }
+const laptop = Screen { width: 1366, height: 768 }
 
 fn open_phone(screen: Screen) -> BrowserTab {
   tab = open_blank_tab()
@@ -61,6 +62,15 @@ test "held upright, two wrong calls and their close-ups push no answer off the s
   tab.click(Count { ..count, points: count.points - 1 }.button())
   expect tab.is_visible(css(".close-up")) and tab.texts(css(".pad button")).size == 17
   expect cut_off(tab, upright, ["#house", ".reason", ".giveaway", ".pad button"]) == []
+}
+
+test "two wrong totals leave the board, the words and every answer on the screen" {
+  screen = each(upright, sideways)
+  tab = open_phone(screen)
+  count_and_hang(tab)
+  for total in ["1", "5"] { tab.click(total) }
+  expect tab.texts(css(".pad button")).size == 17
+  expect cut_off(tab, screen, [".board", ".coach h2", ".reason", ".giveaway", ".pad button"]) == []
 }
 
 test "the rows of both halves of the board are named" {
@@ -158,16 +168,75 @@ fn last_blank_end() -> Drill {
   drill
 }
 
+// The last end of a game in which she keeps making this mistake.
+fn last_end_practicing(lesson: Confusion) -> Drill {
+  var drill = play_until_mistake(lesson, 0)
+  loop {
+    slip(edit drill, lesson)
+    finish_end(edit drill)
+    drill.advance(drill.end_number())
+    if drill.end_number() == 8 { return drill }
+    hang_card(edit drill)
+  }
+}
+
+// An end whose reading follows the hammer through a blank, which takes the most explaining.
+fn hammer_through_blank() -> Drill {
+  var drill = play_until_mistake(:lost_hammer, 0)
+  for seed in 0..100 {
+    slip(edit drill, :lost_hammer)
+    finish_end(edit drill)
+    drill.advance(seed)
+    if drill.score() == :blank and drill.end_number() < 8 { return drill }
+    hang_card(edit drill)
+  }
+
+  panic("no end was blank")
+}
+
+// The ends on which the coach has the most to say about this step.
+fn wordiest_ends(step: Step) -> List<Drill> {
+  lessons = Confusion.all.filter(one => one.step == step)
+  match step {
+    :count => lessons.map(end_after_handover)
+    :hang => [Drill(), last_blank_end()]
+    :read => lessons.map(last_end_practicing) + [hammer_through_blank()]
+  }
+}
+
 test "every screen can be played without scrolling, whatever mistakes she makes" {
   set_time_limit(120s)
   screen = each(upright, sideways)
   tab = open_phone(screen)
-  var ends = Confusion.all.filter(one => one.step == :count).map(end_after_handover)
-  ends.extend([Drill(), last_blank_end()])
-  for drill in ends.flat_map(screens_of_end) {
+  for drill in wordiest_ends(each(Step.all)).flat_map(screens_of_end) {
     tab.store(:local, "hang-the-score", json.encode(drill))
     expect headline(tab) == advice.headline(drill)
     expect_playable(tab, screen)
+  }
+}
+
+test "on a small laptop, nothing but the list of skills needs scrolling" {
+  set_time_limit(120s)
+  tab = open_phone(laptop)
+  parts: List<Text> = ["header", ".board", "#house", ".coach", ".skills"]
+  tab.store(:local, "hang-the-score", "damaged")
+  tab.reload()
+  expect cut_off(tab, laptop, parts + [".alert"]) == []
+  for drill in wordiest_ends(each(Step.all)).flat_map(screens_of_end) {
+    tab.store(:local, "hang-the-score", json.encode(drill))
+    expect headline(tab) == advice.headline(drill) and cut_off(tab, laptop, parts) == []
+  }
+}
+
+test "on a small laptop, the primer and the review need no scrolling" {
+  drill = screens_of_end(last_end_practicing(:misread_gap)).last() else panic("it has screens")
+  tab = open_phone(laptop)
+  tab.store(:local, "hang-the-score", json.encode(drill))
+  tab.click(each("How it works", "Review the game"))
+  frame = tab.bounding_box(css("dialog"))
+  for part in tab.bounding_boxes(css("dialog :is(header, section, tr)")) {
+    expect frame.y < part.y and part.y + part.height < frame.y + frame.height
+    expect part.x + part.width < frame.x + frame.width
   }
 }
 

@@ -102,8 +102,14 @@ view Keys() {
       <KeyCaps keys="enter"/> " hangs the card."
     </p>
     <p>
-      "To give a total, type it and press " <KeyCaps keys="enter"/> ". An earlier end takes the same "
-      "keys as a call, and " <KeyCaps keys="r"/> " or " <KeyCaps keys="y"/> " says who has the hammer."
+      "To give a total, type it and press "
+      <KeyCaps keys="enter"/>
+      ". An earlier end takes the same "
+      "keys as a call, and "
+      <KeyCaps keys="r"/>
+      " or "
+      <KeyCaps keys="y"/>
+      " says who has the hammer."
     </p>
   </section>
 }

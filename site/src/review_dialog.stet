@@ -15,7 +15,7 @@ pub view ReviewDialog(drill: Drill, on.close) {
   ]
   live table = data_table.table(review.lines(drill), line => "{line.end}", @columns)
 
-  <dialog.Dialog class="roomy" aria-label="The game, end by end" on.close={on.close()}>
+  <dialog.Dialog class="roomy review" aria-label="The game, end by end" on.close={on.close()}>
     <header>
       <h2>"The game, end by end"</h2>
       <button on.click={on.close()}>"Close"</button>

@@ -4,6 +4,8 @@
   align-content: start;
   gap: 0.9rem 1.5rem;
   padding: 1.1rem 1rem;
+  overflow-y: auto;
+  scrollbar-width: thin;
 }
 
 .group { flex: 1 1 13rem }
@@ -13,7 +15,14 @@ h2.ready { color: var(--right) }
 h3 { margin-bottom: 0.35rem }
 p { width: 100%; color: var(--soft-text); font-size: 0.8rem }
 
-ul { display: grid; gap: 2px; margin: 0 -0.4rem; padding: 0; list-style: none }
+ul {
+  display: grid;
+  grid-template-columns: repeat(auto-fill, minmax(min(14rem, 100%), 1fr));
+  gap: 2px 0.75rem;
+  margin: 0 -0.4rem;
+  padding: 0;
+  list-style: none;
+}
 
 li {
   display: flex;
