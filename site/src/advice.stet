@@ -10,6 +10,7 @@ pub data Advice { tone: Tone, title: Text, text: Text }
 
 pub fn headline(drill: Drill) -> Text {
   claim never panics
+  claim if drill.question() is some(question) { result == ask(drill.board, question) }
 
   totals = "Red {drill.board.total(:red)}, Yellow {drill.board.total(:yellow)}"
   match drill.stage {

@@ -105,6 +105,14 @@ pub fn Board.cards_on(self, hook: Hook) -> List<Int> {
 
 // The number on the team's latest card, if it has any.
 pub fn Board.last_card(self, team: Team) -> Int? {
+  claim if result is some(end) {
+    1 <= end <= @ends.size and @hook_of(end) is :at(row, _) and row == team
+  }
+
+  claim every later in (result else 0) + 1..=@ends.size {
+    if @hook_of(later) is :at(row, _) { row != team }
+  }
+
   (try @ends.find_last_where(score => score.points_for(team) > 0)) + 1
 }
 

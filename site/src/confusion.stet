@@ -133,6 +133,18 @@ pub fn diagnose_reading(board: Board, question: Question, answer: Answer) -> Con
   claim (result is none) == (answer == question.answer(board))
   claim if result is some(cause) { cause.step == :read }
 
+  // She's told that she gave a card's own number, or that she had the right team, just if she did.
+  claim (result == :read_card_number)
+    == (question is :total(team)
+      and answer is :total(number)
+      and board.last_card(team) == number
+      and board.total(team) != number)
+  claim (result == :misread_gap)
+    == (answer is :score(:scored(team, points))
+      and question.answer(board) is :score(:scored(scorer, scored))
+      and team == scorer
+      and points != scored)
+
   if answer == question.answer(board) { return none }
   match question {
     :total(team) if answer is :total(number) and board.last_card(team) == number =>

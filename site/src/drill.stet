@@ -9,7 +9,7 @@ import ./end { End, WrongCall, WrongHook, has_score_for_lessons, tests_latest_mi
 import ./house { House, counts_by_the_book }
 import ./learner { Help, Learner, is_one_miss, is_one_pass }
 import ./plan { is_ready_to_test }
-import ./quiz { Reading, WrongAnswer, choose_reading, is_test_of }
+import ./quiz { Reading, WrongAnswer, can_quiz, choose_reading, is_test_of }
 import ./reading { Answer, Question }
 import ./score { Score, Team }
 
@@ -194,6 +194,17 @@ pub fn Drill.hang(edit self, hook: Hook) {
       } else {
         identical(@learner, old @learner)
       }
+  }
+
+  // The reading is skipped only if nothing can be asked.
+  claim if is_right and @current.reading is none {
+    every confusion: Confusion { not can_quiz(confusion, @board) }
+  }
+
+  // It tests the latest of her open mistakes that this board can.
+  claim if is_right
+      and (old @learner).open.last_where(cause => can_quiz(cause, @board)) is some(latest) {
+    @current.reading?.lesson == latest
   }
 
   if @stage != :hanging { return }

@@ -89,6 +89,7 @@ pub fn Learner.pass(edit self, confusion: Confusion) {
 // Then come those that she hasn't met, in teaching order, and then the least practiced.
 pub fn Learner.priorities(self, edit rng: Rng) -> List<Confusion> {
   claim if @open.last() is some(latest) { result.first() == latest }
+  claim every back in 0..@open.size { result[back] == @open[@open.size - 1 - back] }
   claim every confusion: Confusion { result.has(confusion) }
 
   others = Confusion.all.filter(confusion => not @open.has(confusion))

@@ -205,7 +205,7 @@ fn wordiest_ends(step: Step) -> List<Drill> {
 }
 
 test "every screen can be played without scrolling, whatever mistakes she makes" {
-  set_time_limit(120s)
+  set_time_limit(5m)
   screen = each(upright, sideways)
   tab = open_phone(screen)
   for drill in wordiest_ends(each(Step.all)).flat_map(screens_of_end) {

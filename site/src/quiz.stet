@@ -22,11 +22,35 @@ pub fn is_test_of(confusion: Confusion, board: Board, question: Question) -> Boo
 }
 
 fn tests_of(confusion: Confusion, board: Board) -> List<Question> {
+  claim every question in result { is_test_of(confusion, board, question) }
+  claim every question: Question {
+    if is_test_of(confusion, board, question) { result.has(question) }
+  }
+
   totals = Team.all.map(team => Question.total(team))
   past_ends = List.filled_by(board.ends.size, index => Question.past_end(index + 1))
-  (totals + past_ends + [Question.about_hammer(board)]).filter(
-    question => is_test_of(confusion, board, question)
-  )
+  prove every team: Team { totals.has(:total(team)) }
+  prove every end in 1..board.ends.size {
+    past_ends[end - 1] == :past_end(end) and past_ends.has(:past_end(end))
+  }
+
+  prove every one: Question {
+    if one is :total(team) { totals.has(:total(team)) and totals.has(one) }
+  }
+
+  prove every one: Question {
+    if one is :past_end(end) and one.can_be_asked(board) {
+      past_ends[end - 1] == one and past_ends.has(one)
+    }
+  }
+
+  questions = totals + past_ends + [Question.about_hammer(board)]
+  prove questions.has(Question.about_hammer(board))
+  prove every one: Question {
+    if one.can_be_asked(board) { questions.has(one) }
+  }
+
+  questions.filter(question => is_test_of(confusion, board, question))
 }
 
 pub fn can_quiz(confusion: Confusion, board: Board) -> Bool {
@@ -41,6 +65,11 @@ pub fn choose_reading(
   stale: Question?,
   edit rng: Rng,
 ) -> Reading? {
+  claim result?.lesson == priorities.first_where(confusion => can_quiz(confusion, board))
+  claim if result is some(asked) {
+    is_test_of(asked.lesson, board, asked.question) and asked.wrong_answers.is_empty()
+  }
+
   lesson = try priorities.first_where(confusion => can_quiz(confusion, board))
   var questions = tests_of(lesson, board)
   if lesson == :misread_gap {
@@ -53,6 +82,8 @@ pub fn choose_reading(
 
 // Keeps just the better questions, if there are any.
 fn prefer(edit questions: List<Question>, is_better: pure fn(Question) -> Bool) {
+  claim every question in questions { (old questions).has(question) }
+
   if questions.any(is_better) { questions.retain(is_better) }
 }
 
