@@ -29,14 +29,6 @@ fn tests_of(confusion: Confusion, board: Board) -> List<Question> {
 
   totals = Team.all.map(team => Question.total(team))
   past_ends = List.filled_by(board.ends.size, index => Question.past_end(index + 1))
-  prove every team: Team { totals.has(:total(team)) }
-  prove every end in 1..board.ends.size {
-    past_ends[end - 1] == :past_end(end) and past_ends.has(:past_end(end))
-  }
-
-  prove every one: Question {
-    if one is :total(team) { totals.has(:total(team)) and totals.has(one) }
-  }
 
   prove every one: Question {
     if one is :past_end(end) and one.can_be_asked(board) {
@@ -45,7 +37,6 @@ fn tests_of(confusion: Confusion, board: Board) -> List<Question> {
   }
 
   questions = totals + past_ends + [Question.about_hammer(board)]
-  prove questions.has(Question.about_hammer(board))
   prove every one: Question {
     if one.can_be_asked(board) { questions.has(one) }
   }

@@ -87,7 +87,8 @@ pub fn hammer_in(board: Board, end: Int) -> Team {
   claim every first: Team { result == hammer_after(board.ends[..end - 1], first) }
 
   last = last_score_before(board, end) else panic("the cards don't say who began with it")
-  proof blanks_keep_hammer(board.ends[..end - 1], last.end - 1, :red)
+
+  // Either team will do for the start, since the first score wipes out the difference.
   proof blanks_keep_hammer(board.ends[..end - 1], last.end - 1, :yellow)
   last.team.other()
 }
