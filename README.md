@@ -85,8 +85,8 @@ Where the brief was silent, these were decided:
 - An end scores at most 4, and never ties the game, since a tie would hide adding to the wrong total.
 - A first end can't test "Hang at the total", "Add to their own total", "Find their last card" or
   either skill about an earlier end, so those need a teammate's end. So does "Follow the hammer"
-  while it waits behind "Blanks go to the side". Otherwise seven blank ends could leave it as her
-  latest mistake in end 8, with no hammer to ask about.
+  if "Blanks go to the side" is about to make her first end blank. Otherwise seven blank ends could
+  leave it as her latest mistake in end 8, with no hammer to ask about.
 - Somebody scores in each of a teammate's ends, so three of them always have a gap to read.
 - She isn't asked about the same earlier end twice running, even with other questions between, if
   another would test the skill. A team's first card doesn't count as another for "Points are the

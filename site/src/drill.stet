@@ -320,6 +320,7 @@ fn head_start(is_takeover: Bool, learner: Learner) -> Int {
   if learner.open.any(cause => not is_ready_to_test(cause, Board())) { return 1 }
 
   // Nor can the hammer in end 8, if a later mistake with blanks has kept the board empty till then.
-  waiting = learner.open.filter(cause => cause is :lost_hammer | :misplaced_blank)
-  if waiting == [:lost_hammer, :misplaced_blank] { 1 } else { 0 }
+  // Close stones can be practiced on a blank end, so they don't stand in its way.
+  starts_blank = learner.open.last_where(cause => cause != :counted_outside) == :misplaced_blank
+  if starts_blank and learner.open.has(:lost_hammer) { 1 } else { 0 }
 }

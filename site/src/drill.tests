@@ -204,3 +204,15 @@ test "practicing blanks for seven ends doesn't leave a mistake with the hammer u
 
   expect drill.learner.has_cleared(:lost_hammer)
 }
+
+test "the hammer gets a teammate's end only if her own first end would be blank" {
+  var drill = Drill()
+  for _ in 1..=2 { finish_game(edit drill) }
+  latest = each(Confusion.all.filter(one => is_ready_to_test(one, Board())))
+  for cause in [Confusion.lost_hammer, Confusion.misplaced_blank, latest] {
+    drill.learner.miss(cause)
+  }
+
+  drill.advance(0)
+  expect drill.end_number() == if drill.score() == :blank { 2 } else { 1 }
+}
