@@ -207,4 +207,16 @@ await withPage(async (page) => {
     const card = await page.look("#hook-yellow-1 .end-card");
     assert(shareOf(card, "white") > 0.6 && shareOf(card, "dark") > 0.03, "it can't be read");
   });
+
+  await test("a typed total is lit, and a wrong one rings the card and lights its hook", async () => {
+    await show(page, [red(20, 0), red(60, 90)], { stage: "hanging" });
+    await page.look(".board");
+    await page.run(() => document.querySelector("#hook-red-2").click());
+    assert(shareOf(await page.look("#hook-red-2"), "blue") < 0.01, "the hook is lit too soon");
+    await page.run(press, { key: "0" });
+    assert(shareOf(await page.look(".total"), "blue") > 0.4, "the total isn't lit");
+    await page.run(press, { key: "Enter" });
+    const hook = await page.look("#hook-red-2");
+    assert(shareOf(hook, "blue") > 0.2 && shareOf(hook, "purple") > 0.05, "the marks don't show");
+  });
 });

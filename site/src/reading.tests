@@ -1,6 +1,7 @@
 import test_tabs { css, open_tab }
 import ./confusion { Confusion, diagnose_reading }
 import ./drill { Drill }
+import ./explain { rule_for }
 import ./player {
   advice_shown, cards, count_and_hang, headline, play_end, read_board, right_reading,
 }
@@ -100,6 +101,20 @@ test "the wrong team for the hammer is struck out, and she's told the right one"
   answer = headline(tab).replace("Who", right).replace("?", ".")
   tab.click(right)
   expect tab.is_visible(answer) and tab.is_visible("That's it")
+}
+
+test "before her first answer, the coach says no more than the question and a rule" with test_tabs {
+  set_time_limit(120s)
+  lesson = each(Confusion.all.filter(one => one.step == :read))
+  tab = open_saved(play_until_mistake(lesson, 0))
+  for help in [rule_for(lesson), rule_for(lesson), "No hints on this one. Take your time."] {
+    read_board(tab)
+    tab.click(css(".primary.next"))
+    count_and_hang(tab)
+    expect headline(tab).ends_with("?") and tab.count(css(".next, .summary, .recap, .tried")) == 0
+    expect tab.texts(css(".words p")) == ["Your card is right. Now read the board.", help]
+    expect tab.count(css(".hook-mark, button:focus")) == 0
+  }
 }
 
 // A faultless first game, up to a last reading that tests the gap.
