@@ -100,7 +100,8 @@ Where the brief was silent, these were decided:
 - **Luck may clear a skill.** Someone who hangs every card in Yellow's row clears "Use the scorer's
   row" if Yellow scores three times running. Her next slip opens it again.
 - **A save that can't be read loses her skills too,** and she's told. A rollback does that to anyone
-  whose current end has a mistake that the older page couldn't have put down to the same cause.
+  who has been asked to read the board, or whose current end has a mistake that the older page
+  couldn't have put down to the same cause.
 - **A save that's edited by hand** is played from, even with overlapping stones or a false review.
 
 ## What's proved
@@ -112,7 +113,7 @@ covers what a view draws.
    when no stone touches the rings (house.stet). Just those stones get numbers (marks.stet).
 2. **Margins.** Every house has the margins of rule 2, and one that has them, with at most eight
    stones a side, is never refused (house.stet). That's so because each house is checked, as below.
-3. **Corrections.** The right call and the right hook move play on, no other answer does, and an
+3. **Corrections.** The right call, hook and reading move play on, no other answer does, and an
    end can't be skipped (drill.stet). Every wrong answer gets a cause that fits the stones or the
    board, and no right one does. More points than the scorer has stones in the house get just the
    cause that the rule above gives (confusion.stet). The coach explains the latest wrong answer
@@ -121,17 +122,28 @@ covers what a view draws.
 4. **Totals.** A team's total is the number of its stones that counted in the posted ends, and an
    end that's just been posted is the last of those (drill.stet). A card is at its team's running
    total and on no other hook, and posting it moves no earlier card (board.stet).
-5. **Lessons.** The latest open mistake is one of the next end's two lessons, if the planner finds
-   a score on that board that can test it (drill.stet). What the dealt stones score is at most 4,
-   fits the board, makes no new tie and suits both lessons, because each deal is checked against its
-   plan (end.stet). The planner is its own judge of what suits a lesson. That it finds such a score,
-   and that the end would really catch the mistake, is only tested.
+5. **Lessons.** If the planner finds a score that can test the latest open mistake, the next end
+   has that lesson for its count or its hang, or leaves a board whose reading can test it. A reading
+   tests the latest open mistake that its board can, and is skipped only if no question would test
+   any skill (drill.stet, quiz.stet). What the dealt stones score is at most 4, fits the board and
+   makes no new tie, in a teammate's ends too, and in hers it suits the count's and the hang's
+   lessons, because each deal is checked against its plan (end.stet). The code is its own judge of
+   which scores and questions suit a lesson. That it finds such a score, that the end would really
+   catch the mistake, and which earlier end is asked about, are only tested.
 6. **Fading.** A right first answer earns one pass in its own question's lesson, however the other
    question went, and nothing else earns one. A wrong answer starts just its own cause over, even
    if it was tried before (drill.stet). Help goes from the guide to a reminder to none, and
    the third pass clears (learner.stet). The rule is repeated while help is due, and a first answer
    gets no marks once the guide has faded (advice.stet, marks.stet). That a guide does draw
    something, and that the help is the current lesson's, is only tested.
+7. **Readings.** A total is the painted number at the team's last card. An earlier end is never the
+   one just hung, and its answer is its card's row and the gap from that team's total till then. The
+   hammer is where passing it end by end leaves it, whoever began with it (reading.stet). She's
+   blamed for giving a card's number, or the right team with wrong points, just when she did
+   (confusion.stet). Reading moves no card (drill.stet). That nothing on the page gives the answer
+   away is only tested.
+8. **Taking over.** Games alternate between three of a teammate's ends and at most one, and those
+   earn no passes (drill.stet). When she gets the one, and her tally, are only tested.
 
 Working out the headline, the advice, the marks and the review's lines never panics, whatever save
 was read. Start over runs only after a yes, though that proof rests on Stet's experimental model of
@@ -151,7 +163,7 @@ a page (app.stet).
 ## What's only tested
 
 - Rule 5, for each confusion at every end and pair of totals that a game can reach, and over
-  generated games with random mistakes.
+  generated games with random mistakes at all three steps.
 - That the end after a mistake at the board catches the habit behind it, for seven habits, wherever
   a blank end or a score of 2 or more could.
 - That a guide's arrows point to their stones, hide no other stone or gap, and stay in the picture.
@@ -159,16 +171,18 @@ a page (app.stet).
 - That a layout has the planned score, catches a player who has its confusion, and has no stones
   that overlap, lie out of play or fall outside the picture.
 - **The words.** Each sentence of an explanation is compared with facts that the test works out for
-  itself, for every wrong call in 729 houses and every wrong hook in 192 positions. A sentence that
-  it doesn't know fails, so new wording has to be added to explain.tests with what makes it true.
+  itself, for every wrong call in 729 houses, every wrong hook in 192 positions and every wrong
+  reading of generated games. A sentence that it doesn't know fails, so new wording has to be added
+  to explain.tests with what makes it true.
 - **The picture.** test/picture.mjs takes screenshots of the built site at six window sizes. For
   two houses with the least margins, it compares the rings, the ice, and each stone's place, size
   and color with the house's figures, to within 1.5 cm. It also looks at the arrows, the shade, the
-  close-ups, a card, the chosen team, and the teams' colors on the buttons and the board, and
-  checks which arrow keys the browser gets.
+  close-ups, a card, a reading's marks, the chosen team, a typed total, and the teams' colors on the
+  buttons and the board, and checks which arrow keys the browser gets.
 - **A phone.** phone.tests checks rule 7 in Chromium at both sizes, for each kind of explanation
   with its given answer, after a teammate's end, at the end of a game, under the notice of a lost
-  save, and after she has scrolled.
+  save, and after she has scrolled. It also checks those screens, the primer and the review at
+  1366x768.
 - **The rest of the page.** Page tests count the stones from the markup, play whole games, and read
   back the cards, totals, given answers, guides, skills and review. They also cover the hooks' places
   by their numbers, dragging, the keys, double clicks, reloads, two tabs, damaged saves and narrow
@@ -183,9 +197,9 @@ in test/, and is JavaScript because Stet's page tests can read pixels only from 
 
 | Files | Job |
 |-|-|
-| score, house, sheet, board | The rules of curling and of the board |
-| confusion, learner | Reading mistakes, and fading the help |
-| plan, layout, end, drill | Building each end, and the course of play |
+| score, house, sheet, board, reading | The rules of curling and of the board |
+| confusion, learner | The causes of mistakes, and fading the help |
+| plan, layout, quiz, end, drill | Building each end, and the course of play |
 | explain, advice, marks, arrow, review, keys | What to say and draw, and what the keys do |
 | session | The saved state |
 | app and the rest | The views |
