@@ -28,6 +28,13 @@ been tried only in Chromium.
     stet prove             # proves the claims
     stet release           # writes the site to site/dist
 
+## An open question
+
+**Should "Blanks go to the side" wait for the big end?** Only a blank end can test it, so when it's
+her latest open mistake as end 6 is dealt, rules 5 and 10 can't both be kept. Rule 5 wins: end 6 is
+blank, and that game has no big end. The same goes for a game that was saved before there were big
+ends, if one team is already so far along the board that no big end could test her latest mistake.
+
 ## The rules that it keeps
 
 1. Only stones in or touching the rings, and nearer the center than every opposing stone, count.
@@ -48,12 +55,18 @@ been tried only in Chromium.
    each way, and the board's rows are named R and Y. A reading's picture is the board. At 1366x768,
    only the list of skills may need scrolling.
 8. Every reading has one right answer, which follows from the cards alone, and nothing else on the
-   page states it before her first answer. She's told that her card is right, but the totals, the
-   sum behind the card, the final score, the review and the next end wait for her right reading.
-   Reading never moves a card.
+   page states it before her first answer. Until she gives a reading, she's told that her card is
+   right, and a wrong one drops that line. The totals, the sum behind the card, the final score, the
+   review and the next end wait for her right reading. Reading never moves a card.
 9. In every second game, a teammate has hung three ends. In the others, a teammate hangs the first
    if an open mistake needs it. A teammate's ends earn no passes and stay out of her tally. Start
    over gives a first game, and a save from before there was reading counts as one.
+10. End 6 is a big end, in which one team scores from 5 to 8, unless that would break rule 5. Every
+    other end scores at most 4, a teammate's too, so no game has more than one end above 4. Either
+    team can get it, a 5 is the commonest and an 8 the rarest, and nothing announces it. Once an end
+    of 8 is finished, reading and all, the coach adds "An eight-ender! Most curlers never see one."
+    A saved game keeps its stones, so one whose sixth end was already dealt goes without.
+11. All that the coach says and draws about a big end is true, as on any other.
 
 A reading is one of three questions, and is skipped if none can be asked. The opening end asks for
 Red's total.
@@ -82,7 +95,11 @@ Where the brief was silent, these were decided:
   and becomes the latest mistake, but doesn't count as a second.
 - Cards for blank ends hang at the side of the board. Clubs differ on this. Hanging a scored end
   there counts as using the wrong row, so that it's practiced on scored ends.
-- An end scores at most 4, and never ties the game, since a tie would hide adding to the wrong total.
+- An end never ties the game, since a tie would hide adding to the wrong total.
+- Before end 6, each team keeps room on the board for a 5 in it and a point in every other end. So
+  neither has more than 7 after three ends, or 9 after five. Otherwise a team could run so far ahead
+  that no big end could test "Hang at the total" or "Add to their own total".
+- Only her latest open mistake outranks the big end. Any other lesson that it can't test waits.
 - A first end can't test "Hang at the total", "Add to their own total", "Find their last card" or
   either skill about an earlier end, so those need a teammate's end. So does "Follow the hammer"
   if "Blanks go to the side" is about to make her first end blank. Otherwise seven blank ends could
