@@ -72,13 +72,16 @@ pub fn handover(drill: Drill) -> Text? {
   "A teammate hung the first {ends}. The board is yours from here."
 }
 
-// Says that her card is right while she reads the board, and afterward repeats her right reading.
+// Says that her card is right until she gives a reading, and repeats her right one.
 pub fn confirmation(drill: Drill) -> Text? {
   claim never panics
 
+  // She's never told that she's right and wrong at once.
+  claim if wrong_answers(drill) > 0 { result is none }
+
   asked = try drill.current.reading
-  if drill.stage == :reading { return "Your card is right. Now read the board." }
-  state_answer(drill.board, asked.question)
+  if drill.stage != :reading { return state_answer(drill.board, asked.question) }
+  if asked.wrong_answers.is_empty() { "Your card is right. Now read the board." } else { none }
 }
 
 // The answer itself, for someone who is stuck.

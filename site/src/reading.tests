@@ -86,6 +86,26 @@ test "wrong totals are explained and corrected, and the next end tests the lates
   expect tab.name_of(css(".hook.lit")) == "Red {2 + count.points}, has marked card 2"
 }
 
+test "a wrong reading drops the line that says her card is right" with test_tabs {
+  tab = open_tab("/")
+  count_and_hang(tab)
+  expect tab.texts(css(".confirmation")) == ["Your card is right. Now read the board."]
+
+  for total in each([1], [1, 1], [1, 5]) { tab.click("{total}") }
+  for _ in 0..2 {
+    expect not tab.has_text(css("body"), "Your card is right")
+      and tab.count(css(".tone-wrong")) == 1
+    expect advice_shown(tab).ends_with("Their total is the painted number where it hangs.")
+    tab.reload()
+  }
+
+  tab.click("2")
+  expect tab.texts(css(".confirmation")) == ["Red's total is 2."]
+  tab.click("Next end")
+  count_and_hang(tab)
+  expect tab.texts(css(".confirmation")) == ["Your card is right. Now read the board."]
+}
+
 test "after a blank first end, there's no reading" with test_tabs {
   tab = open_saved(game_with_blank_start())
   count_and_hang(tab)
