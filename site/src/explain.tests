@@ -2,7 +2,7 @@ import ./board { Hook }
 import ./confusion { diagnose_call, diagnose_hook, diagnose_reading }
 import ./house { Stone }
 import ./reading { Answer }
-import ./samples { all_answers, all_scores, board_of, five_ends, house_of, red, yellow }
+import ./samples { all_answers, all_scores, big_houses, board_of, five_ends, house_of, red, yellow }
 
 fn reply_to_call(house: House, call: Score) -> Text {
   cause = diagnose_call(house, call) else panic("the call is right")
@@ -150,11 +150,19 @@ test "every sentence about every wrong call is true, in each house with up to si
     if each(true, false) { stones.push(each(red(distance), yellow(distance))) }
   }
 
-  house = house_of(stones)
+  expect_true_replies(house_of(stones))
+}
+
+test "every sentence about every wrong call on a big end is true" {
+  set_time_limit(120s)
+  for big in big_houses(each(0..20)) { expect_true_replies(big.house) }
+}
+
+fn expect_true_replies(house: House) {
   for call in all_scores().filter(score => score != house.score()) {
     reply = reply_to_call(house, call)
     expect sentences(reply).size >= 2
-    expect false_sentences(reply, facts_of_call(stones, call)) == []
+    expect false_sentences(reply, facts_of_call(house.stones, call)) == []
   }
 }
 
@@ -180,7 +188,7 @@ fn facts_of_hook(position: Position, hook: Hook) -> List<(Text, Bool)> {
 
 test "every sentence about every wrong hook is true, and the last leads to the right hook" {
   set_time_limit(120s)
-  (team, points) = (each(Team.red, Team.yellow), each(1..=4))
+  (team, points) = (each(Team.red, Team.yellow), each(1..=8))
   (had, rival_has) = (each(0, 1, 5, 8), each(0, 2, 7))
   var ends = List.filled(each(0, 5), Score.blank)
   if had > 0 { ends.push(:scored(team, had)) }

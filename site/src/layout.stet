@@ -2,7 +2,7 @@
 import random { Rng }
 import ./confusion { Confusion }
 import ./house { Distance, House, Stone, clear_lead }
-import ./score { Points, Score, Team }
+import ./score { Points, Score, Team, stones_per_team }
 import ./sheet
 
 // A range of distances from the center.
@@ -17,6 +17,11 @@ const guarding = Band { nearest: 230, farthest: 252 }
 const teammate_lead = 14
 const least_ice_between = 3.0
 
+// A big end can have too many stones for that, so away from the center they may differ by less.
+const crowded_lead = 8
+const stones_near_center = 4
+const most_uncrowded = 8
+
 // Whose stones lie where, before any has a position. Those `inside` go from the center outward.
 data Sketch { inside: List<Team> = [], biters: List<Team> = [], near_misses: List<Team> = [] }
 
@@ -26,7 +31,11 @@ pub fn lay_out(score: Score, lesson: Confusion, edit rng: Rng) -> House {
     :scored(team, points) => sketch_trap(lesson, team, points, edit rng)
   }
 
-  guards = a_few(:red, 1, 2, edit rng) + a_few(:yellow, 1, 2, edit rng)
+  thrown = sketch.inside + sketch.biters + sketch.near_misses
+  var guards = List<Team>()
+  for team in Team.all {
+    guards += a_few_of(stones_per_team - thrown.count(one => one == team), team, 1, 2, edit rng)
+  }
 
   var stones = List<Stone>()
   for index, distance in spread_out(sketch.inside, edit rng) {
@@ -47,19 +56,23 @@ pub fn lay_out(score: Score, lesson: Confusion, edit rng: Rng) -> House {
 fn sketch_trap(lesson: Confusion, team: Team, points: Points, edit rng: Rng) -> Sketch {
   rival = team.other()
   counting = List.filled(points, team)
+  spare = stones_per_team - points
   match lesson {
-    :wrong_scorer => Sketch { inside: counting + a_few(rival, points + 1, points + 2, edit rng) }
-    :past_opponent => Sketch {
-      inside: counting + [rival] + a_few(team, 1, 2, edit rng) + a_few(rival, 0, 2, edit rng),
+    :wrong_scorer => Sketch {
+      inside: counting + a_few_of(stones_per_team, rival, points + 1, points + 2, edit rng),
+    }
+    :past_opponent => {
+      beyond = a_few_of(spare, team, 1, 2, edit rng) + a_few(rival, 0, 2, edit rng)
+      Sketch { inside: counting + [rival] + beyond }
     }
     :missed_biter => Sketch {
       inside: List.filled(points - 1, team),
       biters: [team],
-      near_misses: a_few(team, 0, 1, edit rng) + a_few(rival, 1, 2, edit rng),
+      near_misses: a_few_of(spare, team, 0, 1, edit rng) + a_few(rival, 1, 2, edit rng),
     }
     :counted_outside => {
       biters = a_few(team, 0, min(points - 1, 1), edit rng)
-      near_misses = a_few(team, 1, 2, edit rng) + a_few(rival, 0, 2, edit rng)
+      near_misses = a_few_of(spare, team, 1, 2, edit rng) + a_few(rival, 0, 2, edit rng)
       Sketch { inside: List.filled(points - biters.size, team), biters, near_misses }
     }
     else => Sketch { inside: counting + a_few(rival, 1, 2, edit rng) }
@@ -70,13 +83,20 @@ fn a_few(team: Team, fewest: Int, most: Int, edit rng: Rng) -> List<Team> {
   List.filled(rng.between(fewest, most), team)
 }
 
+// The same, for a team that has only this many stones left to throw.
+fn a_few_of(left: Int, team: Team, fewest: Int, most: Int, edit rng: Rng) -> List<Team> {
+  a_few(team, min(fewest, left), min(most, left), edit rng)
+}
+
 // Gives rising distances to stones of these teams. It packs them as tightly as can be judged by
 // eye, and then shares out the room that's left.
 fn spread_out(teams: [Team], edit rng: Rng) -> List<Int> {
   var packed = List<Int>(), distance: Int = rings.nearest
   for index, team in teams {
     if index > 0 {
-      distance += if team == teams[index - 1] { teammate_lead } else { clear_lead }
+      is_crowded = teams.size > most_uncrowded and index >= stones_near_center
+      own_lead = if is_crowded { crowded_lead } else { teammate_lead }
+      distance += if team == teams[index - 1] { own_lead } else { clear_lead }
     }
 
     packed.push(distance)

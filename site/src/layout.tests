@@ -1,6 +1,6 @@
 import ./board { Hook }
 import ./confusion { diagnose_call, diagnose_hook }
-import ./samples { finish_end, play_until_mistake }
+import ./samples { big_houses, finish_end, play_until_mistake }
 
 type UsualPoints = Int where 1 <= it <= 4
 
@@ -22,12 +22,15 @@ test "a layout has the score that was asked for, on stones that could really lie
     score = if is_blank { Score.blank } else { Score.scored(team, min(points, most)) }
     house = lay_out(score, lesson, edit rng)
     expect house.score() == score
+    expect_real_places(house)
+  }
+}
 
-    for index, stone in house.stones {
-      point = sheet.position(stone)
-      expect -222.0 < point.x < 222.0 and -183.0 < point.y < 260.0
-      expect house.stones[..index].all(other => sheet.ice_between(stone, other) > 0.0)
-    }
+fn expect_real_places(house: House) {
+  for index, stone in house.stones {
+    point = sheet.position(stone)
+    expect -222.0 < point.x < 222.0 and -183.0 < point.y < 260.0
+    expect house.stones[..index].all(other => sheet.ice_between(stone, other) > 0.0)
   }
 }
 
@@ -76,6 +79,21 @@ test "a player with the confusion gets its layout wrong, and is told so" (seed: 
     house = lay_out(:scored(team, points), lesson, edit rng)
     expect diagnose_call(house, confused_call(lesson, house, team)) == lesson
   }
+}
+
+test "a big end has its score, lies fairly, and catches a player with its confusion" (seed: u32) {
+  set_time_limit(120s)
+  for big in big_houses(seed) {
+    expect big.house.score() == :scored(big.team, big.points)
+    expect_real_places(big.house)
+    expect diagnose_call(big.house, confused_call(big.lesson, big.house, big.team)) == big.lesson
+  }
+}
+
+test "any way of counting can be tested on a big end, though only two on an 8" {
+  points = each(5..=8)
+  lessons = big_houses(0).filter(big => big.points == points).map(big => big.lesson)
+  expect if points < 8 { lessons.size == 5 } else { lessons == [:missed_biter, :miscounted_stones] }
 }
 
 test "an end that tests one point a stone reads any extra point as that" (seed: u32, team: Team) {

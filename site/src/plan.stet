@@ -3,7 +3,7 @@ import random { Rng }
 import ./board { Board, ends_per_game, last_number }
 import ./confusion { Confusion, Step, diagnose_hook }
 import ./quiz { can_quiz }
-import ./score { Points, Score, Team }
+import ./score { Points, Score, Team, stones_per_team }
 
 pub data Plan { score: Score, count_lesson: Confusion, hang_lesson: Confusion }
 
@@ -112,10 +112,12 @@ pub fn can_test(confusion: Confusion, board: Board, score: Score) -> Bool {
   :scored(team, points) = score else return confusion is :counted_outside | :misplaced_blank
 
   match confusion {
-    // These two have to leave room in the house for the stones that mislead.
-    :wrong_scorer => points <= 2
-    :past_opponent => points <= 3
-    :missed_biter | :counted_outside | :wrong_row => true
+    // These two add stones that mislead, and only a big end may crowd the house with them. They and
+    // the next all need a stone to spare.
+    :wrong_scorer => points is 1..=2 | 5..=7
+    :past_opponent => points is 1..=3 | 5..=7
+    :counted_outside => points < stones_per_team
+    :missed_biter | :wrong_row => true
     :miscounted_stones => points >= 2
     :hung_at_points | :hung_at_end | :wrong_total =>
       has_telling_hook(confusion, board, team, points)
