@@ -32,8 +32,10 @@ been tried only in Chromium.
 
 **Should "Blanks go to the side" wait for the big end?** Only a blank end can test it, so when it's
 her latest open mistake as end 6 is dealt, rules 5 and 10 can't both be kept. Rule 5 wins: end 6 is
-blank, and that game has no big end. The same goes for a game that was saved before there were big
-ends, if one team is already so far along the board that no big end could test her latest mistake.
+blank, and that game has no big end. Rule 5 also wins, with an end of at most 4, if a team already
+has 10 or more and no big end that fits the board would catch her latest mistake. That can happen to
+"Hang at the total", "Add to their own total" and "One point, one hook", and only in a game that was
+saved before there were big ends, or in which she has been practicing the last of those.
 
 ## The rules that it keeps
 
@@ -99,7 +101,8 @@ Where the brief was silent, these were decided:
 - Before end 6, each team keeps room on the board for a 5 in it and a point in every other end. So
   neither has more than 7 after three ends, or 9 after five. Otherwise a team could run so far ahead
   that no big end could test "Hang at the total" or "Add to their own total".
-- Only her latest open mistake outranks the big end. Any other lesson that it can't test waits.
+- Only her latest open mistake outranks the big end, or the room that's kept for it. Any other lesson
+  that they leave no way to test waits.
 - A first end can't test "Hang at the total", "Add to their own total", "Find their last card" or
   either skill about an earlier end, so those need a teammate's end. So does "Follow the hammer"
   if "Blanks go to the side" is about to make her first end blank. Otherwise seven blank ends could

@@ -64,7 +64,7 @@ test "someone who is stuck on every question of a game is given each true answer
     count = count_by_eye(tab)
     (team, points) = (count.team, count.points)
     scorers.add(team)
-    for wrong in ["Red scores 8", "Yellow scores 8"] { tab.click(wrong) }
+    for row in ["Red", "Yellow"] { tab.click("{row} scores {if points == 8 { 7 } else { 8 }}") }
     expect tab.texts(css(".giveaway")) == ["{count.button()}. Choose that to go on."]
     expect tab.count(css(".rank")) == points
     expect tab.count(css(".rank.team-{team.lower_ascii()}")) == points
@@ -73,9 +73,11 @@ test "someone who is stuck on every question of a game is given each true answer
     result: Text = if points == 0 { "Blank end" } else { count.button() }
     expect player.headline(tab) == "{result}. Where does card {end} hang?"
     expect tab.texts(css("#card-in-hand")) == ["{end}"]
-    for row in ["Red", "Yellow"] { tab.click(hook(row, 16)) }
-
     had = total_on_board(tab, team)
+    for row in ["Red", "Yellow"] {
+      tab.click(hook(row, if had + points == 16 { 15 } else { 16 }))
+    }
+
     answer = if points == 0 {
       "Nobody scored, so card {end} hangs under Blank ends."
     } else {

@@ -47,7 +47,8 @@ pub fn End.deal(board: Board, learner: Learner, edit rng: Rng) -> End {
   claim tests_latest_mistake(result, board, learner)
   claim has_score_for_lessons(result, board)
 
-  End.from_plan(plan_end(board, learner.priorities(edit rng), edit rng), edit rng)
+  planned = plan_end(board, learner.priorities(edit rng), learner.open.last(), edit rng)
+  End.from_plan(planned, edit rng)
 }
 
 // An end for a teammate to hang. Somebody scores in it, since a blank gives her nothing to add to.
@@ -62,7 +63,10 @@ pub fn End.deal_to_teammate(board: Board, edit rng: Rng) -> End {
 
   // Any score but a blank tests the choice of a row.
   lessons.insert(0, :wrong_row)
-  End { ..End.from_plan(plan_end(board, lessons, edit rng), edit rng), is_players: false }
+  End {
+    ..End.from_plan(plan_end(board, lessons, :wrong_row, edit rng), edit rng),
+    is_players: false,
+  }
 }
 
 fn End.from_plan(planned: Plan, edit rng: Rng) -> End {

@@ -116,7 +116,8 @@ test "each end that's dealt after a mistake can catch both of the confusions tha
     expect Hook.all_on_board().any(hook => diagnose_hook(board, score, hook) == end.hang_lesson)
 
     if score is :scored(team, points) {
-      expect points <= 4 and board.total(team) + points != board.total(team.other())
+      expect (points <= 4) == (drill.end_number() != 6)
+      expect board.total(team) + points != board.total(team.other())
     }
 
     scorer = end.house.shot_stone()?.team else Team.red

@@ -2,30 +2,43 @@
 import random { Rng }
 import ./board { Board, ends_per_game, last_number }
 import ./confusion { Confusion, Step, diagnose_hook }
-import ./quiz { can_quiz }
+import ./quiz { can_quiz, prefer }
 import ./score { Points, Score, Team, stones_per_team }
 
 pub data Plan { score: Score, count_lesson: Confusion, hang_lesson: Confusion }
 
+const big_end = 6
+const fewest_big_points = 5
+
 // A size that's listed more often is dealt more often.
 const usual_points: List<Points> = [1, 1, 2, 2, 2, 3, 3, 4]
+const big_points: List<Points> = [5, 5, 5, 5, 6, 6, 6, 7, 7, 8]
 
-// An end scores at most 4, stays on the board, and doesn't tie the game.
+// An end scores at most 4 unless it's the sixth, stays on the board, and doesn't tie the game.
 pub spec fn may_be_dealt(board: Board, score: Score) -> Bool {
   :scored(team, points) = score else return true
   total = board.total(team) + points
-  points <= 4 and total <= last_number and total != board.total(team.other())
+  (points <= 4 or board.ends.size == 5)
+    and total <= last_number
+    and total != board.total(team.other())
 }
 
 // Gives each step the most urgent confusion that it can test. The most urgent of all chooses first,
 // so the others have to make do with the scores that are left. A reading has its say in the score,
-// but is itself chosen only once the card is up.
-pub fn plan_end(board: Board, priorities: [Confusion], edit rng: Rng) -> Plan {
+// but is itself chosen only once the card is up. If `must_test` is given, it leads the priorities,
+// and is the only one that can outrank the big end.
+pub fn plan_end(
+  board: Board,
+  priorities: [Confusion],
+  must_test: Confusion?,
+  edit rng: Rng,
+) -> Plan {
   proved require not board.is_full()
+  proved require must_test is none or must_test == priorities.first()
   claim may_be_dealt(board, result.score)
   claim result.count_lesson.step == :count and can_test(result.count_lesson, board, result.score)
   claim result.hang_lesson.step == :hang and can_test(result.hang_lesson, board, result.score)
-  claim if priorities.first() is some(urgent) and is_ready_to_test(urgent, board) {
+  claim if must_test is some(urgent) and is_ready_to_test(urgent, board) {
     if urgent.step == :read {
       can_test(urgent, board, result.score)
     } else {
@@ -33,7 +46,7 @@ pub fn plan_end(board: Board, priorities: [Confusion], edit rng: Rng) -> Plan {
     }
   }
 
-  var scores = possible_scores(board), lessons = Map<Step, Confusion>()
+  var scores = scores_to_deal(board, must_test), lessons = Map<Step, Confusion>()
   for index, confusion in priorities {
     invariant every score in scores { may_be_dealt(board, score) }
     invariant every step, lesson in lessons {
@@ -41,9 +54,9 @@ pub fn plan_end(board: Board, priorities: [Confusion], edit rng: Rng) -> Plan {
     }
 
     invariant if index == 0 {
-      lessons.size == 0 and scores == possible_scores(board)
-    } else if is_ready_to_test(priorities[0], board) {
-      lessons.get(priorities[0].step) == priorities[0]
+      lessons.size == 0 and scores == scores_to_deal(board, must_test)
+    } else if must_test is some(urgent) and is_ready_to_test(urgent, board) {
+      lessons.get(urgent.step) == urgent
     }
 
     if lessons.has(confusion.step) { continue }
@@ -69,9 +82,10 @@ pub fn is_ready_to_test(confusion: Confusion, board: Board) -> Bool {
 fn possible_scores(board: Board) -> List<Score> {
   claim board.is_full() or every score in result { may_be_dealt(board, score) }
 
+  sizes = if board.next_end() == big_end { usual_points + big_points } else { usual_points }
   var scores: List<Score> = [:blank]
   for team in Team.all {
-    for points in usual_points {
+    for points in sizes {
       if keeps_game_useful(board, team, points) { scores.push(:scored(team, points)) }
     }
   }
@@ -85,6 +99,27 @@ fn keeps_game_useful(board: Board, team: Team, points: Points) -> Bool {
   total = board.total(team) + points
   ends_to_come = ends_per_game - board.next_end()
   total + ends_to_come <= last_number and total != board.total(team.other())
+}
+
+// The big end gives way only if none of this confusion's best tests would suit it.
+fn scores_to_deal(board: Board, must_test: Confusion?) -> List<Score> {
+  var scores = possible_scores(board)
+  if must_test is some(urgent) and is_ready_to_test(urgent, board) {
+    scores = best_tests(urgent, board, scores)
+  }
+
+  prefer(edit scores, score => suits_big_end(board, score))
+  scores
+}
+
+// The big end is big, and those before it leave the scorer room for one. If a team ran further
+// ahead, some mistakes with the hooks could be tested only by a small end.
+fn suits_big_end(board: Board, score: Score) -> Bool {
+  :scored(team, points) = score else return board.next_end() != big_end
+  if board.next_end() > big_end { return true }
+  if board.next_end() == big_end { return points >= fewest_big_points }
+  other_ends_to_come = ends_per_game - board.next_end() - 1
+  board.total(team) + points + fewest_big_points + other_ends_to_come <= last_number
 }
 
 // Those of the scores that test this confusion best, if any can test it.

@@ -4,6 +4,11 @@ import ./samples { board_of }
 
 fn led_by(urgent: [Confusion]) -> List<Confusion> { urgent + Confusion.all[..] }
 
+// The plan for someone whose one open mistake is this.
+fn plan_after(mistake: Confusion, board: Board, edit rng: Rng) -> Plan {
+  plan_end(board, led_by([mistake]), mistake, edit rng)
+}
+
 // All about a team's row that bears on what can be tested.
 data Row { total: Int, cards_up_to_two: Int, is_card_at_own_number: Bool }
 
@@ -15,13 +20,16 @@ fn row_of(board: Board, team: Team) -> Row {
   }
 }
 
-// One board for each end and pair of rows that a game can reach before its last end.
-fn reachable_boards() -> List<Board> {
+// One board for each end and pair of rows that a game can reach before its last end. That includes
+// a game that was saved before there were big ends, and so kept no room for one.
+fn reachable_boards() -> List<Board> { boards_reached_by(possible_scores) }
+
+fn boards_reached_by(scores_on: fn(Board) -> List<Score>) -> List<Board> {
   var boards: List<Board> = [Board()], seen = Set<(Int, Row, Row)>(), visited = 0
   while visited < boards.size {
     board = copy boards[visited]
     visited += 1
-    for score in possible_scores(board) {
+    for score in scores_on(board) {
       var next = copy board
       next.post(score)
       position = (next.next_end(), row_of(next, :red), row_of(next, :yellow))
@@ -42,7 +50,7 @@ test "the most urgent way to count or hang is tested next, on every board that a
   for board in boards {
     has_points = board.total(:red) + board.total(:yellow) > 0
     for urgent in Confusion.all.filter(one => one.step != :read) {
-      plan = plan_end(board, led_by([urgent]), edit rng)
+      plan = plan_after(urgent, board, edit rng)
       is_tested = urgent == plan.count_lesson or urgent == plan.hang_lesson
       expect is_tested == (has_points or urgent is not :hung_at_points | :wrong_total)
       expect is_tested == is_ready_to_test(urgent, board)
@@ -58,7 +66,7 @@ test "the most urgent way to read is tested next, on every board that a game can
     has_points = board.total(:red) + board.total(:yellow) > 0
     for urgent in Confusion.all.filter(one => one.step == :read) {
       priorities = led_by([urgent])
-      hung = board.after(plan_end(board, priorities, edit rng).score)
+      hung = board.after(plan_after(urgent, board, edit rng).score)
       is_tested = choose_reading(hung, priorities, none, edit rng)?.lesson == urgent
       needs_no_points = match urgent {
         :read_card_number => true
@@ -76,19 +84,66 @@ test "the most urgent way to read is tested next, on every board that a game can
 test "hanging at the points is tested on a team that has already scored" (seed: u32) {
   var rng = random.new(seed)
   board = board_of([:scored(:yellow, 2)])
-  plan = plan_end(board, led_by([:hung_at_points]), edit rng)
+  plan = plan_after(:hung_at_points, board, edit rng)
   expect plan.score is :scored(:yellow, _)
 }
 
 test "when two confusions can't share an end, the more urgent has it" {
   var rng = random.new(1)
   blank_first = led_by([:misplaced_blank, :missed_biter])
-  expect plan_end(Board(), blank_first, edit rng)
+  expect plan_end(Board(), blank_first, :misplaced_blank, edit rng)
     == Plan { score: :blank, count_lesson: :counted_outside, hang_lesson: :misplaced_blank }
 
   biter_first = led_by([:missed_biter, :misplaced_blank])
-  plan = plan_end(Board(), biter_first, edit rng)
+  plan = plan_end(Board(), biter_first, :missed_biter, edit rng)
   expect plan.count_lesson == :missed_biter and plan.hang_lesson != :misplaced_blank
+}
+
+// Every score that this board might be dealt, but for a test of counting hooks. That needs 2 or
+// more from a team that has scored, and so can take up the room that's kept for the big end.
+fn scores_that_keep_room(board: Board) -> List<Score> {
+  mistakes = Confusion.all.filter(one => one != :miscounted_hooks)
+  mistakes.flat_map(mistake => scores_to_deal(board, mistake)) + scores_to_deal(board, none)
+}
+
+fn is_big(score: Score) -> Bool { score is :scored(_, 5..=8) }
+
+test "with room kept, end 6 is big unless her latest mistake needs a blank, and no other end is" {
+  set_time_limit(120s)
+  boards = boards_reached_by(scores_that_keep_room)
+  expect boards.count(board => board.ends.size == 5) > 100
+  var rng = random.new(1)
+  for board in boards {
+    is_sixth = board.ends.size == 5
+    for urgent in Confusion.all {
+      score = plan_after(urgent, board, edit rng).score
+      expect is_big(score) == (is_sixth and urgent != :misplaced_blank)
+
+      // A skill that's just next in line has to wait.
+      expect is_big(plan_end(board, led_by([urgent]), none, edit rng).score) == is_sixth
+    }
+  }
+}
+
+test "any game gets its big end, unless a team is too far along to test her mistake on one" {
+  set_time_limit(120s)
+  var rng = random.new(1)
+  for board in reachable_boards().filter(one => one.ends.size == 5) {
+    expect is_big(plan_end(board, led_by([]), none, edit rng).score)
+    (red, yellow) = (board.total(:red), board.total(:yellow))
+    for urgent in Confusion.all.filter(one => one != :misplaced_blank) {
+      if is_big(plan_after(urgent, board, edit rng).score) { continue }
+      expect urgent is :hung_at_points | :wrong_total | :miscounted_hooks and max(red, yellow) >= 10
+    }
+  }
+}
+
+test "her latest mistake outranks a big end that there's no room to test it on" (seed: u32) {
+  var rng = random.new(seed)
+  board = board_of([:scored(:red, 4), :scored(:red, 4), :blank, :scored(:red, 4), :blank])
+  mistake = each(Confusion.hung_at_points, Confusion.miscounted_hooks)
+  plan = plan_after(mistake, board, edit rng)
+  expect plan.hang_lesson == mistake and plan.score is :scored(:red, 1..=2)
 }
 
 // Ways of choosing a hook that a player might stick to. They're written without the page's causes,
@@ -151,7 +206,7 @@ test "the end after a mistake catches the habit behind it, on every board where 
       // A single point is too easy to test counting along the row.
       scores = possible_scores(board).filter(score => score is not :scored(_, 1))
       if not scores.any(score => verdict(habit, board, score) == cause) { continue }
-      expect verdict(habit, board, plan_end(board, led_by([cause]), edit rng).score) == cause
+      expect verdict(habit, board, plan_after(cause, board, edit rng).score) == cause
     }
   }
 }

@@ -71,11 +71,11 @@ pub fn choose_reading(
   Reading { lesson, question: rng.choice(questions) else panic("the lesson has a question") }
 }
 
-// Keeps just the better questions, if there are any.
-fn prefer(edit questions: List<Question>, is_better: pure fn(Question) -> Bool) {
-  claim every question in questions { (old questions).has(question) }
+// Keeps just the better choices, if there are any.
+pub fn prefer<T: Equal>(edit choices: List<T>, is_better: pure fn(T) -> Bool) {
+  claim every choice in choices { (old choices).has(choice) }
 
-  if questions.any(is_better) { questions.retain(is_better) }
+  if choices.any(is_better) { choices.retain(is_better) }
 }
 
 // A team's first card hangs at its own points, so it can be read without knowing about gaps.

@@ -35,7 +35,9 @@ pub fn big_houses(seed: Int) -> List<BigHouse> {
   team = Team.all[seed % 2]
   for points in 5..=8 {
     score = Score.scored(team, points)
-    for lesson in Confusion.all.filter(one => one.step == :count and can_test(one, Board(), score)) {
+    for lesson in Confusion.all.filter(
+      one => one.step == :count and can_test(one, Board(), score)
+    ) {
       houses.push(BigHouse { lesson, team, points, house: lay_out(score, lesson, edit rng) })
     }
   }
