@@ -11,6 +11,7 @@
 h2 { font-size: 1.8rem; line-height: 1.15 }
 
 .confirmation { color: var(--right) }
+.celebration { font-weight: 700 }
 
 .close-ups { display: flex; gap: 1rem }
 .close-ups:empty { display: none }

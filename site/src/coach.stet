@@ -1,6 +1,6 @@
 // The panel that asks each question and responds to the answer.
 import icons { Icon }
-import ./advice { Advice, advice_for, confirmation, giveaway, handover, headline }
+import ./advice { Advice, advice_for, celebration, confirmation, giveaway, handover, headline }
 import ./board { ends_per_game }
 import ./call_pad { CallPad, ReadingPad }
 import ./card_in_hand { CardInHand }
@@ -67,6 +67,7 @@ view Words(drill: Drill) {
     } else {
       <p class="muted">"No hints on this one. Take your time."</p>
     }
+    if celebration(drill) is some(text) { <p class="celebration">{text}</p> }
     <div class="close-ups">
       for stone in house_marks(drill).close_ups key stone { <CloseUp stone={stone}/> }
     </div>

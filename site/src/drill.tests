@@ -216,3 +216,32 @@ test "the hammer gets a teammate's end only if her own first end would be blank"
   drill.advance(0)
   expect drill.end_number() == if drill.score() == :blank { 2 } else { 1 }
 }
+
+test "a latest mistake with blanks makes end 6 blank, and an earlier one waits" (seed: u32) {
+  is_latest = each(false, true)
+  var drill = Drill()
+  for end in 1..=8 {
+    finish_end(edit drill)
+    if end == 5 {
+      drill.learner.miss(:misplaced_blank)
+      if not is_latest { drill.learner.miss(:past_opponent) }
+    }
+
+    if end < 8 { drill.advance(Int(seed) + end) }
+  }
+
+  expect (drill.board.ends[5] == :blank) == is_latest
+  expect drill.board.ends.count(score => score is :scored(_, 5..=8))
+    == if is_latest { 0 } else { 1 }
+}
+
+test "hanging at the points all game long doesn't use up the room for a big end" (seed: u32) {
+  var drill = Drill()
+  for end in 2..=8 {
+    finish_end(edit drill)
+    drill.learner.miss(:hung_at_points)
+    drill.advance(Int(seed) + end)
+    expect drill.current.hang_lesson == :hung_at_points
+    expect (drill.score() is :scored(_, 5..=8)) == (end == 6)
+  }
+}

@@ -1,12 +1,14 @@
 // Short ways for tests to write down a position.
-import json
+import json { Json }
 import random
 import test_tabs { BrowserTab, open_tab }
 import ./board { Board, Hook }
 import ./confusion { Confusion, diagnose_call, diagnose_hook, diagnose_reading }
-import ./drill { Drill }
+import ./drill { Drill, Stage }
+import ./end { End }
 import ./house { Distance, House, Stone }
 import ./layout { lay_out }
+import ./learner { Learner }
 import ./plan { can_test }
 import ./reading { Answer, Question }
 import ./score { Points, Score, Team }
@@ -128,6 +130,24 @@ pub fn game_with_blank_start() -> Drill {
     drill.call(:blank)
     drill.hang(:at(:red, 1))
   }
+}
+
+data Save { learner: Learner, board: Board, posted: List<End>, current: End, stage: Stage }
+Save is Json
+
+// The game of five_ends(), with these stones to count in end 6.
+pub fn sixth_end(house: House, lesson: Confusion = :miscounted_stones) -> Drill {
+  var rng = random.new(1)
+  current = End { house, count_lesson: lesson, hang_lesson: :wrong_row }
+  posted = five_ends().ends.map(score => End { ..current, house: lay_out(score, :missed_biter, edit rng) })
+  save = Save { learner: Learner(), board: five_ends(), posted, current, stage: :counting }
+  json.try_decode<Drill>(json.encode(save)) else panic("it isn't a game")
+}
+
+// The same, with a house that's laid out for this many of Yellow's stones to count.
+pub fn big_sixth_end(points: Points) -> Drill {
+  var rng = random.new(1)
+  sixth_end(lay_out(:scored(:yellow, points), :miscounted_stones, edit rng))
 }
 
 pub fn open_saved(drill: Drill) -> BrowserTab {
