@@ -1,8 +1,12 @@
 import json
-import test_tabs { css, open_tab }
-import ./confusion { Confusion }
+import test_tabs { BrowserTab, css, open_tab }
+import ./confusion { Confusion, diagnose_call }
+import ./drill { Drill }
 import ./marks { house_marks }
-import ./samples { finish_end, house_of, play_until_mistake, red, yellow }
+import ./player { drawn_distances }
+import ./samples {
+  all_scores, big_houses, finish_end, house_of, play_until_mistake, red, sixth_end, yellow,
+}
 import ./sheet { Point }
 
 test "a screen reader is told which stones at the edge touch the rings" {
@@ -46,19 +50,51 @@ test "each arrow of a guide touches its own stone, hides nothing, and is whole" 
   for seed in 0..40 {
     var drill = copy missed
     drill.advance(seed)
-    tab.store(:local, "hang-the-score", json.encode(drill))
-    for index, stone in house_marks(drill).arrowed {
-      drawn = css("#house > :nth-child({index + 1} of .arrow)")
-      expect tab.attribute(drawn, "d") == "M0 -13l-9 -13h5.5v-11h7v11h5.5z"
-      outline = corners(tab.attribute(drawn, "transform") else "")
-      expect apart(outline[0], sheet.position(stone)) < 15.0
+    expect_clear_arrows(tab, drill)
+  }
+}
 
-      for corner in outline[1..] {
-        expect corner.x.abs() < 237.0 and -215.0 < corner.y < 275.0
-        for other in drill.current.house.stones {
-          expect apart(corner, sheet.position(other)) > 15.0
-          expect not other.is_near_miss() or apart(corner, sheet.point_at(186, other.bearing)) > 3.0
-        }
+test "a big end's arrows are as clear, and its marks are on the right stones" with test_tabs {
+  set_time_limit(120s)
+  tab = open_tab("/")
+  for big in big_houses(each(0..4)) {
+    (house, team) = (big.house, big.team.label)
+    for cause in Confusion.all {
+      call = all_scores().first_where(one => diagnose_call(house, one) == cause) else continue
+      var drill = sixth_end(house)
+      drill.call(call)
+      expect_clear_arrows(tab, drill)
+      if tab.count(css(".cutoff")) > 0 and tab.attribute(css(".cutoff"), "r") is some(radius) {
+        expect radius == drawn_distances(tab, big.team.other().label)[0].to_fixed(0)
+      }
+    }
+
+    // The numbers go outward from the center, on just the stones that count.
+    tab.click("{team} scores {big.points}")
+    expect tab.count(css(".rank")) == big.points
+    expect tab.count(css(".faded")) == house.stones.size - big.points
+    for index, distance in drawn_distances(tab, team)[..big.points] {
+      rank = css(".rank.team-{big.team.name} text", text: "{index + 1}")
+      [x, y] = ["x", "y"].filter_map(name => tab.attribute(rank, name)?.to_float())
+        else panic("it has no place")
+      expect x.hypot(y) == distance
+    }
+  }
+}
+
+fn expect_clear_arrows(tab: BrowserTab, drill: Drill) {
+  tab.store(:local, "hang-the-score", json.encode(drill))
+  for index, stone in house_marks(drill).arrowed {
+    drawn = css("#house > :nth-child({index + 1} of .arrow)")
+    expect tab.attribute(drawn, "d") == "M0 -13l-9 -13h5.5v-11h7v11h5.5z"
+    outline = corners(tab.attribute(drawn, "transform") else "")
+    expect apart(outline[0], sheet.position(stone)) < 15.0
+
+    for corner in outline[1..] {
+      expect corner.x.abs() < 237.0 and -215.0 < corner.y < 275.0
+      for other in drill.current.house.stones {
+        expect apart(corner, sheet.position(other)) > 15.0
+        expect not other.is_near_miss() or apart(corner, sheet.point_at(186, other.bearing)) > 3.0
       }
     }
   }

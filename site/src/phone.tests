@@ -8,7 +8,7 @@ import ./drill { Drill }
 import ./player { Count, count_and_hang, count_by_eye, headline, play_end }
 import ./reading { Answer, Question }
 import ./samples {
-  all_answers, all_scores, finish_end, game_with_blank_start, hang_card, misreading,
+  all_answers, all_scores, big_sixth_end, finish_end, game_with_blank_start, hang_card, misreading,
   play_until_mistake,
 }
 
@@ -123,7 +123,7 @@ fn screens_of_end(start: Drill) -> List<Drill> {
     screens.push(drill)
 
     // After a first wrong answer, each explanation comes with the given answer.
-    drill.call(:scored(:yellow, 8))
+    drill.call(:scored(if drill.score() == :scored(:yellow, 8) { :red } else { :yellow }, 8))
     drill.hang(:at(:yellow, 16))
     if drill.question() is some(question) { drill.read(last_wrong_answer(drill, question)) }
     for cause in Confusion.all {
@@ -199,7 +199,7 @@ fn wordiest_ends(step: Step) -> List<Drill> {
   lessons = Confusion.all.filter(one => one.step == step)
   match step {
     :count => lessons.map(end_after_handover)
-    :hang => [Drill(), last_blank_end()]
+    :hang => [Drill(), last_blank_end(), big_sixth_end(8)]
     :read => lessons.map(last_end_practicing) + [hammer_through_blank()]
   }
 }

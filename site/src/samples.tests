@@ -136,9 +136,9 @@ data Save { learner: Learner, board: Board, posted: List<End>, current: End, sta
 Save is Json
 
 // The game of five_ends(), with these stones to count in end 6.
-pub fn sixth_end(house: House, lesson: Confusion = :miscounted_stones) -> Drill {
+pub fn sixth_end(house: House) -> Drill {
   var rng = random.new(1)
-  current = End { house, count_lesson: lesson, hang_lesson: :wrong_row }
+  current = End { house, count_lesson: :miscounted_stones, hang_lesson: :wrong_row }
   posted = five_ends().ends.map(score => End { ..current, house: lay_out(score, :missed_biter, edit rng) })
   save = Save { learner: Learner(), board: five_ends(), posted, current, stage: :counting }
   json.try_decode<Drill>(json.encode(save)) else panic("it isn't a game")
