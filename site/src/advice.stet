@@ -87,7 +87,8 @@ pub fn confirmation(drill: Drill) -> Text? {
 // Marks an end of 8, once it's finished.
 pub fn celebration(drill: Drill) -> Text? {
   claim never panics
-  claim (result is not none) == (drill.stage == :posted and drill.board.ends.last() is some(:scored(_, 8)))
+  claim (result is not none)
+    == (drill.stage == :posted and drill.board.ends.last() is some(:scored(_, 8)))
 
   is_eight_ender = drill.stage == :posted and drill.score() is :scored(_, 8)
   if is_eight_ender { "An eight-ender! Most curlers never see one." } else { none }

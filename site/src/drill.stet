@@ -8,7 +8,7 @@ import ./confusion {
 import ./end { End, WrongCall, WrongHook, has_score_for_lessons, tests_latest_mistake }
 import ./house { House, counts_by_the_book }
 import ./learner { Help, Learner, is_one_miss, is_one_pass }
-import ./plan { is_ready_to_test }
+import ./plan { is_big, is_big_end_due, is_ready_to_test }
 import ./quiz { Reading, WrongAnswer, can_quiz, choose_reading, is_test_of }
 import ./reading { Answer, Question }
 import ./score { Score, Team }
@@ -65,7 +65,17 @@ pub proof fn totals_are_true(drill: Drill, team: Team) {
   }
 }
 
+// No end of this game but the sixth scores more than 4, whether it's hung or still on the ice.
+spec fn is_big_only_in_sixth(drill: Drill) -> Bool {
+  (drill.end_number() == 6 or not is_big(drill.score()))
+    and every index in 0..drill.board.ends.size {
+      index == 5 or not is_big(drill.board.ends[index])
+    }
+}
+
 pub fn Drill.new() -> Drill {
+  claim is_big_only_in_sixth(result)
+
   Drill { learner: Learner(), board: Board(), posted: [], current: End.opening(), stage: :counting }
 }
 
@@ -115,6 +125,7 @@ pub fn Drill.call(edit self, call: Score) {
   claim identical(@board, old @board)
   claim identical(@current, End { ..old @current, wrong_calls: @current.wrong_calls })
   claim if old @stage != :counting { identical(self, old self) }
+  claim if is_big_only_in_sixth(old self) { is_big_only_in_sixth(self) }
 
   // Play goes on after the right call, and after no other.
   claim if old @stage == :counting {
@@ -166,6 +177,7 @@ pub fn Drill.hang(edit self, hook: Hook) {
   })
 
   claim if old @stage != :hanging { identical(self, old self) }
+  claim if is_big_only_in_sixth(old self) { is_big_only_in_sixth(self) }
   claim if is_right {
     @board.ends == old @board.ends + [@score()]
       and @stage == if @current.reading is none { Stage.posted } else { Stage.reading }
@@ -239,6 +251,7 @@ pub fn Drill.read(edit self, answer: Answer) {
   claim @current.reading?.question == (old @current).reading?.question
     and @lesson() == old @lesson()
   claim if old @stage != :reading { identical(self, old self) }
+  claim if is_big_only_in_sixth(old self) { is_big_only_in_sixth(self) }
 
   // A wrong answer holds up play, is on record once, and starts just its own cause over.
   spec others = (old @current).wrong_readings().filter(wrong => wrong.answer != answer)
@@ -286,6 +299,13 @@ pub fn Drill.advance(edit self, seed: Int) {
   claim if old @stage == :posted { @current.is_players and @current.mistakes().is_empty() }
   claim if old @stage == :posted { tests_latest_mistake(@current, @board, @learner) }
   claim if old @stage == :posted { has_score_for_lessons(@current, @board) }
+
+  // The sixth end is big, and no game gets a second one.
+  claim if old @stage == :posted and is_big_end_due(@board, @learner.open.last()) {
+    is_big(@score())
+  }
+
+  claim if is_big_only_in_sixth(old self) { is_big_only_in_sixth(self) }
 
   // A new game keeps none of her cards. Every second one has three of a teammate's, and the others
   // have at most one.

@@ -5,7 +5,7 @@ import ./confusion { Confusion }
 import ./house { House, Stone }
 import ./layout
 import ./learner { Learner }
-import ./plan { Plan, can_test, is_ready_to_test, may_be_dealt, plan_end }
+import ./plan { Plan, can_test, is_big, is_big_end_due, is_ready_to_test, may_be_dealt, plan_end }
 import ./quiz { Reading, WrongAnswer }
 import ./score { Score }
 
@@ -46,6 +46,7 @@ pub fn End.deal(board: Board, learner: Learner, edit rng: Rng) -> End {
   claim board.has_room_for(result.house.score())
   claim tests_latest_mistake(result, board, learner)
   claim has_score_for_lessons(result, board)
+  claim if is_big_end_due(board, learner.open.last()) { is_big(result.house.score()) }
 
   planned = plan_end(board, learner.priorities(edit rng), learner.open.last(), edit rng)
   End.from_plan(planned, edit rng)

@@ -23,6 +23,16 @@ pub spec fn may_be_dealt(board: Board, score: Score) -> Bool {
     and total != board.total(team.other())
 }
 
+pub spec fn is_big(score: Score) -> Bool { score is :scored(_, points) and points >= 5 }
+
+// End 6 has to be big if one team has at most 8, as five ends of at most 4 ensure, unless her
+// latest mistake is with the hooks or the reading.
+pub spec fn is_big_end_due(board: Board, latest: Confusion?) -> Bool {
+  board.ends.size == 5
+    and (board.total(:red) <= 8 or board.total(:yellow) <= 8)
+    and (latest is none or latest?.step == :count)
+}
+
 // Gives each step the most urgent confusion that it can test. The most urgent of all chooses first,
 // so the others have to make do with the scores that are left. A reading has its say in the score,
 // but is itself chosen only once the card is up. If `must_test` is given, it leads the priorities,
@@ -36,6 +46,7 @@ pub fn plan_end(
   proved require not board.is_full()
   proved require must_test is none or must_test == priorities.first()
   claim may_be_dealt(board, result.score)
+  claim if is_big_end_due(board, must_test) { is_big(result.score) }
   claim result.count_lesson.step == :count and can_test(result.count_lesson, board, result.score)
   claim result.hang_lesson.step == :hang and can_test(result.hang_lesson, board, result.score)
   claim if must_test is some(urgent) and is_ready_to_test(urgent, board) {
@@ -49,6 +60,10 @@ pub fn plan_end(
   var scores = scores_to_deal(board, must_test), lessons = Map<Step, Confusion>()
   for index, confusion in priorities {
     invariant every score in scores { may_be_dealt(board, score) }
+    invariant if is_big_end_due(board, must_test) {
+      every score in scores { is_big(score) }
+    }
+
     invariant every step, lesson in lessons {
       lesson.step == step and every score in scores { can_test(lesson, board, score) }
     }
@@ -81,6 +96,13 @@ pub fn is_ready_to_test(confusion: Confusion, board: Board) -> Bool {
 
 fn possible_scores(board: Board) -> List<Score> {
   claim board.is_full() or every score in result { may_be_dealt(board, score) }
+  claim every team: Team {
+    every points in 5..=6 {
+      if board.ends.size == 5 and keeps_game_useful(board, team, points) {
+        result.has(:scored(team, points))
+      }
+    }
+  }
 
   sizes = if board.next_end() == big_end { usual_points + big_points } else { usual_points }
   var scores: List<Score> = [:blank]
@@ -103,6 +125,10 @@ fn keeps_game_useful(board: Board, team: Team, points: Points) -> Bool {
 
 // The big end gives way only if none of this confusion's best tests would suit it.
 fn scores_to_deal(board: Board, must_test: Confusion?) -> List<Score> {
+  claim if is_big_end_due(board, must_test) {
+    every score in result { is_big(score) }
+  }
+
   var scores = possible_scores(board)
   if must_test is some(urgent) and is_ready_to_test(urgent, board) {
     scores = best_tests(urgent, board, scores)

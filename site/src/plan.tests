@@ -106,7 +106,7 @@ fn scores_that_keep_room(board: Board) -> List<Score> {
   mistakes.flat_map(mistake => scores_to_deal(board, mistake)) + scores_to_deal(board, none)
 }
 
-fn is_big(score: Score) -> Bool { score is :scored(_, 5..=8) }
+fn is_over_four(score: Score) -> Bool { score is :scored(_, 5..=8) }
 
 test "with room kept, end 6 is big unless her latest mistake needs a blank, and no other end is" {
   set_time_limit(120s)
@@ -117,10 +117,10 @@ test "with room kept, end 6 is big unless her latest mistake needs a blank, and 
     is_sixth = board.ends.size == 5
     for urgent in Confusion.all {
       score = plan_after(urgent, board, edit rng).score
-      expect is_big(score) == (is_sixth and urgent != :misplaced_blank)
+      expect is_over_four(score) == (is_sixth and urgent != :misplaced_blank)
 
       // A skill that's just next in line has to wait.
-      expect is_big(plan_end(board, led_by([urgent]), none, edit rng).score) == is_sixth
+      expect is_over_four(plan_end(board, led_by([urgent]), none, edit rng).score) == is_sixth
     }
   }
 }
@@ -129,10 +129,10 @@ test "any game gets its big end, unless a team is too far along to test her mist
   set_time_limit(120s)
   var rng = random.new(1)
   for board in reachable_boards().filter(one => one.ends.size == 5) {
-    expect is_big(plan_end(board, led_by([]), none, edit rng).score)
+    expect is_over_four(plan_end(board, led_by([]), none, edit rng).score)
     (red, yellow) = (board.total(:red), board.total(:yellow))
     for urgent in Confusion.all.filter(one => one != :misplaced_blank) {
-      if is_big(plan_after(urgent, board, edit rng).score) { continue }
+      if is_over_four(plan_after(urgent, board, edit rng).score) { continue }
       expect urgent is :hung_at_points | :wrong_total | :miscounted_hooks and max(red, yellow) >= 10
     }
   }

@@ -139,7 +139,8 @@ Save is Json
 pub fn sixth_end(house: House) -> Drill {
   var rng = random.new(1)
   current = End { house, count_lesson: :miscounted_stones, hang_lesson: :wrong_row }
-  posted = five_ends().ends.map(score => End { ..current, house: lay_out(score, :missed_biter, edit rng) })
+  posted =
+    five_ends().ends.map(score => End { ..current, house: lay_out(score, :missed_biter, edit rng) })
   save = Save { learner: Learner(), board: five_ends(), posted, current, stage: :counting }
   json.try_decode<Drill>(json.encode(save)) else panic("it isn't a game")
 }
