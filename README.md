@@ -6,8 +6,8 @@ where the painted numbers are running totals and the cards are the ends.
 Look at the stones, and choose who scored and how many. Then drag the end's card to its hook, or
 just choose the hook. Then answer one question about the board. A wrong answer is read for one of
 sixteen causes and explained, and you put it right before play goes on. The next ends are built to
-test that cause. A game has eight ends and closes with a review, and your browser keeps your
-progress.
+test that cause. A game has eight ends, of which the sixth is a big one, and closes with a review.
+Your browser keeps your progress.
 
 With the keys, press R or Y and then the points, or N if nobody scores. The team's buttons are lit
 while it waits, for as long as you like. The other letter changes the team, and Escape, any call or
@@ -101,8 +101,10 @@ Where the brief was silent, these were decided:
 - Before end 6, each team keeps room on the board for a 5 in it and a point in every other end. So
   neither has more than 7 after three ends, or 9 after five. Otherwise a team could run so far ahead
   that no big end could test "Hang at the total" or "Add to their own total".
-- Only her latest open mistake outranks the big end, or the room that's kept for it. Any other lesson
-  that they leave no way to test waits.
+- Only her latest open mistake outranks the big end, or the room that's kept for it. Any other
+  lesson that's in their way waits.
+- An 8 leaves no stone to spare, so its count tests only "Touching is in" or "One stone, one point".
+  In faultless games, about half of the big ends are a 5, and one in 25 is an 8.
 - A first end can't test "Hang at the total", "Add to their own total", "Find their last card" or
   either skill about an earlier end, so those need a teammate's end. So does "Follow the hammer"
   if "Blanks go to the side" is about to make her first end blank. Otherwise seven blank ends could
@@ -145,11 +147,11 @@ covers what a view draws.
 5. **Lessons.** If the planner finds a score that can test the latest open mistake, the next end
    has that lesson for its count or its hang, or leaves a board whose reading can test it. A reading
    tests the latest open mistake that its board can, and is skipped only if no question would test
-   any skill (drill.stet, quiz.stet). What the dealt stones score is at most 4, fits the board and
-   makes no new tie, in a teammate's ends too, and in hers it suits the count's and the hang's
-   lessons, because each deal is checked against its plan (end.stet). The code is its own judge of
-   which scores and questions suit a lesson. That it finds such a score, that the end would really
-   catch the mistake, and which earlier end is asked about, are only tested.
+   any skill (drill.stet, quiz.stet). What the dealt stones score fits the board and makes no new
+   tie, in a teammate's ends too, and in hers it suits the count's and the hang's lessons, because
+   each deal is checked against its plan (end.stet). The code is its own judge of which scores and
+   questions suit a lesson. That it finds such a score, that the end would really catch the mistake,
+   and which earlier end is asked about, are only tested.
 6. **Fading.** A right first answer earns one pass in its own question's lesson, however the other
    question went, and nothing else earns one. A wrong answer starts just its own cause over, even
    if it was tried before (drill.stet). Help goes from the guide to a reminder to none, and
@@ -164,6 +166,12 @@ covers what a view draws.
    away is only tested.
 8. **Taking over.** Games alternate between three of a teammate's ends and at most one, and those
    earn no passes (drill.stet). When she gets the one, and her tally, are only tested.
+9. **Big ends.** A new drill has no end above 4, and no move gives a game one anywhere but in end 6.
+   That end is dealt 5 or more if a team has at most 8, and her latest open mistake is with the
+   count or she has none (drill.stet). Both rest on each deal's check against its plan. The coach
+   has its extra line just when an end of 8 is finished, and never confirms her card or her reading
+   beside a wrong answer (advice.stet). That end 6 is big after other mistakes, that one team always
+   has at most 8 by then, and how often each size comes up, are only tested.
 
 Working out the headline, the advice, the marks and the review's lines never panics, whatever save
 was read. Start over runs only after a yes, though that proof rests on Stet's experimental model of
@@ -184,25 +192,29 @@ a page (app.stet).
 
 - Rule 5, for each confusion at every end and pair of totals that a game can reach, and over
   generated games with random mistakes at all three steps.
+- Rule 10, for each latest mistake at every pair of totals that five ends can reach, with or without
+  room kept for the big end, over 2,000 faultless games, and for two saves from before there were
+  big ends.
 - That the end after a mistake at the board catches the habit behind it, for seven habits, wherever
   a blank end or a score of 2 or more could.
 - That a guide's arrows point to their stones, hide no other stone or gap, and stay in the picture.
-  Where there's no room, an arrow goes where it hides the least.
+  Where there's no room, an arrow goes where it hides the least. Big ends of each size are checked
+  for that too, and for where their shade begins and their numbers lie.
 - That a layout has the planned score, catches a player who has its confusion, and has no stones
   that overlap, lie out of play or fall outside the picture.
 - **The words.** Each sentence of an explanation is compared with facts that the test works out for
-  itself, for every wrong call in 729 houses, every wrong hook in 192 positions and every wrong
-  reading of generated games. A sentence that it doesn't know fails, so new wording has to be added
-  to explain.tests with what makes it true.
+  itself, for every wrong call in 729 small houses and 340 big ones, every wrong hook in 384
+  positions and every wrong reading of generated games. A sentence that it doesn't know fails, so
+  new wording has to be added to explain.tests with what makes it true.
 - **The picture.** test/picture.mjs takes screenshots of the built site at six window sizes. For
   two houses with the least margins, it compares the rings, the ice, and each stone's place, size
   and color with the house's figures, to within 1.5 cm. It also looks at the arrows, the shade, the
   close-ups, a card, a reading's marks, the chosen team, a typed total, and the teams' colors on the
   buttons and the board, and checks which arrow keys the browser gets.
 - **A phone.** phone.tests checks rule 7 in Chromium at both sizes, for each kind of explanation
-  with its given answer, after a teammate's end, at the end of a game, under the notice of a lost
-  save, and after she has scrolled. It also checks those screens, the primer and the review at
-  1366x768.
+  with its given answer, after a teammate's end, on an eight-ender, at the end of a game, under the
+  notice of a lost save, and after she has scrolled. It also checks those screens, the primer and
+  the review at 1366x768.
 - **The rest of the page.** Page tests count the stones from the markup, play whole games, and read
   back the cards, totals, given answers, guides, skills and review. They also cover the hooks' places
   by their numbers, dragging, the keys, double clicks, reloads, two tabs, damaged saves and narrow
