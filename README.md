@@ -128,50 +128,51 @@ Where the brief was silent, these were decided:
 
 ## What's proved
 
-These hold for every input, in calls that return. They're about the game's values, and no proof
-covers what a view draws.
+These hold for every input, in calls that return. They're about the game's values. What the page
+draws, which answer a button or a key gives, and whether the coach's words are true, are only
+tested. Rules about what's dealt rest on each deal's being checked as it runs, as described below.
 
 1. **Counting.** A house's score is just the stones that rule 1 counts, and an end is blank only
    when no stone touches the rings (house.stet). Just those stones get numbers (marks.stet).
-2. **Margins.** Every house has the margins of rule 2, and one that has them, with at most eight
-   stones a side, is never refused (house.stet). That's so because each house is checked, as below.
+2. **Margins.** Every house has the margins of rule 2. One that has them, with at most eight stones
+   a side, is never refused (house.stet).
 3. **Corrections.** The right call, hook and reading move play on, no other answer does, and an
-   end can't be skipped (drill.stet). Every wrong answer gets a cause that fits the stones or the
-   board, and no right one does. More points than the scorer has stones in the house get just the
-   cause that the rule above gives (confusion.stet). The coach explains the latest wrong answer
-   until it's put right, and gives the answer from the second on (advice.stet). Which cause any
-   other answer gets when several fit, and whether the words are true, is only tested.
-4. **Totals.** A team's total is the number of its stones that counted in the posted ends, and an
-   end that's just been posted is the last of those (drill.stet). A card is at its team's running
-   total and on no other hook, and posting it moves no earlier card (board.stet).
-5. **Lessons.** If the planner finds a score that can test the latest open mistake, the next end
-   has that lesson for its count or its hang, or leaves a board whose reading can test it. A reading
-   tests the latest open mistake that its board can, and is skipped only if no question would test
-   any skill (drill.stet, quiz.stet). What the dealt stones score fits the board and makes no new
-   tie, in a teammate's ends too, and in hers it suits the count's and the hang's lessons, because
-   each deal is checked against its plan (end.stet). The code is its own judge of which scores and
-   questions suit a lesson. That it finds such a score, that the end would really catch the mistake,
-   and which earlier end is asked about, are only tested.
-6. **Fading.** A right first answer earns one pass in its own question's lesson, however the other
-   question went, and nothing else earns one. A wrong answer starts just its own cause over, even
-   if it was tried before (drill.stet). Help goes from the guide to a reminder to none, and
-   the third pass clears (learner.stet). The rule is repeated while help is due, and a first answer
-   gets no marks once the guide has faded (advice.stet, marks.stet). That a guide does draw
-   something, and that the help is the current lesson's, is only tested.
-7. **Readings.** A total is the painted number at the team's last card. An earlier end is never the
+   end can't be skipped (drill.stet). The coach explains the latest wrong answer until it's put
+   right, and adds a line with the answer from the second on (advice.stet).
+4. **Causes.** Every wrong answer gets a cause from its own step, and no right one does. A call's or
+   a hook's cause fits the stones or the board. More points than the scorer has in the house are
+   "Close is still out" if its near misses make up the difference, and otherwise "One stone, one
+   point". A reading is blamed on the last card's number, or on the gap, just when the table above
+   says so (confusion.stet). Which cause any other wrong answer gets is only tested.
+5. **Totals.** A team's total is the number of its stones that counted in the posted ends, up to and
+   including the one just hung (drill.stet). A card is at its team's running total and on no other
+   hook, and posting it moves no earlier card (board.stet). What's dealt fits the board and makes no
+   new tie, in a teammate's ends too (end.stet).
+6. **Lessons.** If the planner finds a score that suits her latest open mistake, the next end has
+   that lesson, or leaves a board whose reading can. A reading's lesson is the latest open mistake
+   that suits its board, and it's skipped only if no skill does (drill.stet, quiz.stet). The code is
+   its own judge of what suits a lesson, so it isn't proved that the end would catch her mistake,
+   and some ends don't. A team's first card can stand as a test of "Points are the gap", and three
+   of those clear it. That the planner finds a score, and which earlier end is asked about, are only
+   tested.
+7. **Fading.** A right first answer earns one pass in its own question's lesson, and nothing else
+   earns one. A wrong answer starts just its own cause over, even if she has given it before
+   (drill.stet). Help goes from the guide to a reminder to none, and the third pass clears
+   (learner.stet). The coach repeats the rule while help is due, and draws nothing before a first
+   answer once the guide has faded (advice.stet, marks.stet). That a guide does draw something, and
+   that the help is the current lesson's, are only tested.
+8. **Readings.** A total is the painted number at the team's last card. An earlier end is never the
    one just hung, and its answer is its card's row and the gap from that team's total till then. The
-   hammer is where passing it end by end leaves it, whoever began with it (reading.stet). She's
-   blamed for giving a card's number, or the right team with wrong points, just when she did
-   (confusion.stet). Reading moves no card (drill.stet). That nothing on the page gives the answer
-   away is only tested.
-8. **Taking over.** Games alternate between three of a teammate's ends and at most one, and those
-   earn no passes (drill.stet). When she gets the one, and her tally, are only tested.
-9. **Big ends.** A new drill has no end above 4, and no move gives a game one anywhere but in end 6.
-   That end is dealt 5 or more if a team has at most 8, and her latest open mistake is with the
-   count or she has none (drill.stet). Both rest on each deal's check against its plan. The coach
-   has its extra line just when an end of 8 is finished, and never confirms her card or her reading
-   beside a wrong answer (advice.stet). That end 6 is big after other mistakes, that one team always
-   has at most 8 by then, and how often each size comes up, are only tested.
+   hammer is where passing it end by end leaves it, whoever began with it (reading.stet). Reading
+   moves no card (drill.stet). That nothing on the page gives the answer away is only tested.
+9. **Taking over.** Games alternate between three of a teammate's ends and at most one, and those
+   earn no passes (drill.stet). Which games get the one, and her tally, are only tested.
+10. **Big ends.** No end but the sixth is dealt more than 4. The sixth is dealt 5 or more if two
+    things are so: a team has at most 8, and her latest open mistake is with the count, or she has
+    none (drill.stet). After a mistake with the hooks it isn't always big, as the open question
+    says. The coach names an eight-ender just when an end of 8 is finished, and never confirms her
+    card or her reading beside a wrong answer (advice.stet). When end 6 is big after other mistakes,
+    that one team always has at most 8 by then, and how often each size comes up, are only tested.
 
 Working out the headline, the advice, the marks and the review's lines never panics, whatever save
 was read. Start over runs only after a yes, though that proof rests on Stet's experimental model of
