@@ -149,12 +149,12 @@ tested. Rules about what's dealt rest on each deal's being checked as it runs, a
    hook, and posting it moves no earlier card (board.stet). What's dealt fits the board and makes no
    new tie, in a teammate's ends too (end.stet).
 6. **Lessons.** If the planner finds a score that suits her latest open mistake, the next end has
-   that lesson, or leaves a board whose reading can. A reading's lesson is the latest open mistake
-   that suits its board, and it's skipped only if no skill does (drill.stet, quiz.stet). The code is
-   its own judge of what suits a lesson, so it isn't proved that the end would catch her mistake,
-   and some ends don't. A team's first card can stand as a test of "Points are the gap", and three
-   of those clear it. That the planner finds a score, and which earlier end is asked about, are only
-   tested.
+   that lesson for its count or its hang, or leaves a board that suits it as a reading. A reading's
+   lesson is the latest open mistake that suits its board, and the reading is skipped only if no
+   skill does (drill.stet, quiz.stet). The code is its own judge of what suits a lesson, so it isn't
+   proved that the end would catch her mistake, and some ends don't. A team's first card can stand
+   as a test of "Points are the gap", and three of those clear it. That the planner finds a score,
+   and which earlier end is asked about, are only tested.
 7. **Fading.** A right first answer earns one pass in its own question's lesson, and nothing else
    earns one. A wrong answer starts just its own cause over, even if she has given it before
    (drill.stet). Help goes from the guide to a reminder to none, and the third pass clears
