@@ -52,3 +52,54 @@ README.md allows each of these, and each was seen.
   open mistakes.
 
 No browser but Chromium was tried, and no real phone or screen reader.
+
+## 2027-01-08, of ed0f91b
+
+This looked where the review above didn't, and found no new bug. The code is the same, so that
+review's bug and questions still stand.
+
+### For the owner to decide
+
+None of these breaks README.md, and each was seen.
+
+1. **"Follow the hammer" is cleared without the blank that tripped her.** She thinks that a blank
+   passes the hammer, and is right otherwise. After Red 2, Red 2, Yellow 2, Red 1, Yellow 2, Yellow
+   7 and a blank, she's wrong about end 8. Her next three hammer questions each follow a scored end,
+   so the skill is cleared. Of 200 such players, 127 slipped within three games, and 122 of those
+   then cleared it with the habit intact. Should a slip after a blank be tested after a blank?
+2. **Counting a distant guard isn't tested by the skill that it opens.** She counts every stone
+   that's nearer than the other team's, in the rings or not. A guard is put down to "One stone, one
+   point", whose ends always have an opposing stone in the house, so her habit is right on them. Of
+   200 such players, 175 opened that skill within three games, and 170 cleared it.
+3. **One explanation leads to a second wrong answer.** On the opening end, Red 4 gets "That's too
+   many. Red has 3 in or touching the rings. Each stone that counts is worth one point". Red scores
+   2, and only the arrow and the shade hint at that. If she takes the 3, it opens "Stop at the
+   opponent" too. Should the words mention the opponent's stone when it cuts the count short?
+4. **Rule 7 doesn't reach some short windows.** At 375x553, which is about what a browser's bars
+   leave of a 375x667 phone, a button or the card was cut off on 23 of 250 screens. On one, she was
+   told to choose Yellow 3 with Yellow's row out of sight. At 320x568 it was 87 of 250. At 1093x513,
+   which is about a 1366x768 laptop at 125%, a reading scrolls the board out of the window.
+5. **With high contrast, the rows of answers can't be told apart in a small window.** With forced
+   colors at 683x640, Red's and Yellow's buttons have neither a color nor a name. At 1366x768
+   they're named, but a reading's guide lights no hooks.
+6. **Shift with R does nothing,** though README.md and "How it works" show a capital. Nor does the R
+   key with a Russian layout.
+
+### What was tried
+
+All of it was on the built page in Chromium, but for the last line.
+
+- 170 games with random mistakes, in two sittings with no reload. A separate model checked each
+  skill's passes after every move, each guide and reminder, rule 5, the tally, and every line and
+  picture of the review. The page didn't slow down.
+- The two habits above, and counting the old total's hook as a point, which was never cleared.
+- Games of eight blanks at rule 7's three sizes, fourteen other window sizes, and turning or
+  reloading a phone in mid-question.
+- Forced colors, automatic dark mode, red-green color blindness, and a processor six times slower.
+- The order of Tab, Space on a hook, typing ahead, keys around dialogs, and French and German
+  layouts.
+- A second finger or a turned phone during a drag, and a drop on a painted number.
+- Back after another tab has played on, and storage that's cleared from another tab.
+- `stet test --js`, which passed the 79 tests that it can run.
+
+Still untried: any other browser, a real phone, and a screen reader.
