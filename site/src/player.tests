@@ -62,7 +62,7 @@ pub fn count_and_hang(tab: BrowserTab) -> ignorable Count {
 }
 
 // What a card says that its end came to.
-fn score_on_board(tab: BrowserTab, end: Str) -> Count {
+pub fn score_on_board(tab: BrowserTab, end: Str) -> Count {
   for team in ["Red", "Yellow"] {
     var had = 0
     for (card, total) in cards(tab, team) {

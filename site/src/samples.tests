@@ -135,15 +135,26 @@ pub fn game_with_blank_start() -> Drill {
 data Save { learner: Learner, board: Board, posted: List<End>, current: End, stage: Stage }
 Save is Json
 
-// The game of five_ends(), with these stones to count in end 6.
-pub fn sixth_end(house: House) -> Drill {
+// A first game with this board, and these stones to count next.
+fn game_at(board: Board, house: House, learner: Learner) -> Drill {
   var rng = random.new(1)
   current = End { house, count_lesson: :miscounted_stones, hang_lesson: :wrong_row }
-  posted =
-    five_ends().ends.map(score => End { ..current, house: lay_out(score, :missed_biter, edit rng) })
-  save = Save { learner: Learner(), board: five_ends(), posted, current, stage: :counting }
+  posted = board.ends.map(score => End { ..current, house: lay_out(score, :missed_biter, edit rng) })
+  save = Save { learner, board, posted, current, stage: :counting }
   json.try_decode<Drill>(json.encode(save)) else panic("it isn't a game")
 }
+
+// A first game of these ends, once she has hung the last one's card.
+pub fn game_of(ends: [Score], learner: Learner) -> Drill {
+  var rng = random.new(1)
+  house = lay_out(ends[ends.size - 1], :miscounted_stones, edit rng)
+  var drill = game_at(board_of(ends[..ends.size - 1]), house, learner)
+  hang_card(edit drill)
+  drill
+}
+
+// The game of five_ends(), with these stones to count in end 6.
+pub fn sixth_end(house: House) -> Drill { game_at(five_ends(), house, Learner()) }
 
 // The same, with a house that's laid out for this many of Yellow's stones to count.
 pub fn big_sixth_end(points: Points) -> Drill {
