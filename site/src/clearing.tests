@@ -1,9 +1,13 @@
 // Which right answers clear a mistake with the hammer, and how soon she's asked for one.
+import random
 import test_tabs { BrowserTab, css }
 import ./confusion { Confusion }
+import ./drill { Drill }
 import ./learner { Learner }
 import ./player { count_and_hang, headline, read_board, score_on_board }
-import ./samples { finish_end, game_of, open_saved }
+import ./reading { Answer, Question }
+import ./samples { finish_carelessly, finish_end, game_of, hang_card, open_saved }
+import ./score { Score, Team }
 
 // Someone whose one open mistake is this, and who has passed it this many times since.
 fn practicing(mistake: Confusion, passes: Int) -> Learner {
@@ -74,4 +78,91 @@ test "the hammer's third pass waits for the big end, whose own question doesn't 
   expect tab.is_visible("Right the first time") and open_skills(tab) == (["Follow the hammer"], 2)
   tab.reload()
   expect open_skills(tab) == (["Follow the hammer"], 2)
+}
+
+// The answer of someone who passes the hammer on every blank, if it's the hammer that's asked
+// about.
+fn habitual_answer(ends: [Score], question: Question) -> Answer? {
+  :hammer(end) = question else return none
+  var holder = Team.red
+  for score in ends[..end - 1] {
+    holder = if score is :scored(team, _) { team.other() } else { holder.other() }
+  }
+
+  :hammer(holder)
+}
+
+test "of 300 players who keep their habit for three games, none who slips is then cleared" {
+  set_time_limit(5m)
+  skill = Confusion.lost_hammer
+  var slipped = 0
+  for player in 0..300 {
+    var drill = Drill(), has_slipped = false, games = 0, rng = random.new(player)
+    while games < 3 {
+      drill.advance(rng.below(1 << 32))
+      hang_card(edit drill)
+      if drill.question() is some(question)
+          and habitual_answer(drill.board.ends, question) is some(answer) {
+        drill.read(answer)
+      }
+
+      finish_end(edit drill)
+      if drill.current.mistakes().has(skill) { has_slipped = true }
+      expect drill.learner.open.has(skill) == has_slipped
+      if drill.is_game_over() { games += 1 }
+    }
+
+    if has_slipped { slipped += 1 }
+  }
+
+  expect slipped > 100
+}
+
+// The ticket's words for the one kind of question that may give the third pass.
+fn may_clear(drill: Drill) -> Bool {
+  ends = drill.board.ends
+  match drill.question() {
+    some(:hammer(end)) => end > 2 and ends[end - 3] != :blank and ends[end - 2] == :blank
+    else => false
+  }
+}
+
+// Plays on from a latest mistake without another, and follows the skill until it's cleared.
+fn expect_cleared_in_six_ends(start: Drill, skill: Confusion, first_seed: Int) {
+  var drill = copy start
+  for played in 0..6 {
+    passes = drill.learner.streak(skill)
+    drill.advance(first_seed + played)
+    expect (drill.score() is :scored(_, 5..=8)) == (drill.end_number() == 6)
+    hang_card(edit drill)
+    expect drill.lesson() == skill
+
+    is_held_back = passes == 2 and not may_clear(drill)
+    finish_end(edit drill)
+    expect drill.learner.streak(skill) == if is_held_back { 2 } else { passes + 1 }
+    if drill.learner.has_cleared(skill) { break }
+  }
+
+  expect drill.learner.has_cleared(skill)
+}
+
+test "whatever went before, a latest mistake clears in six ends, and the big end stays" {
+  set_time_limit(5m)
+  skill = Confusion.lost_hammer
+  var rng = random.new(1), ends_slipped_in = Set<(Bool, Int)>()
+  for _ in 0..150 {
+    var drill = Drill()
+    for _ in 0..26 {
+      finish_carelessly(edit drill, edit rng)
+      if drill.learner.open.last() == skill and drill.learner.streak(skill) == 0 {
+        ends_slipped_in.add((drill.is_takeover, drill.end_number()))
+        expect_cleared_in_six_ends(drill, skill, rng.below(1 << 32))
+      }
+
+      drill.advance(rng.below(1 << 32))
+    }
+  }
+
+  for end in 2..=8 { expect ends_slipped_in.has((false, end)) }
+  for end in 4..=8 { expect ends_slipped_in.has((true, end)) }
 }

@@ -243,6 +243,19 @@ fn last_look_back(ends: [End]) -> Question? {
   ends.filter_map(end => end.reading?.question).last_where(question => question is :past_end(_))
 }
 
+spec fn is_cleared_between(was: Learner, now: Learner, mistake: Confusion) -> Bool {
+  was.open.has(mistake) and not now.open.has(mistake)
+}
+
+// Where someone who thinks that a blank passes the hammer would have it after these ends.
+spec fn hammer_by_habit(ends: [Score], first: Team) -> Team {
+  last = ends.last() else return first
+  match last {
+    :scored(team, _) => team.other()
+    :blank => hammer_by_habit(ends[..ends.size - 1], first).other()
+  }
+}
+
 // Answers the question about the board.
 pub fn Drill.read(edit self, answer: Answer) {
   // Reading never moves a card.
@@ -271,6 +284,13 @@ pub fn Drill.read(edit self, answer: Answer) {
       } else {
         identical(@learner, old @learner)
       }
+  }
+
+  // A mistake with the hammer is never cleared by an answer that the habit behind it would give.
+  claim if is_cleared_between(old @learner, @learner, :lost_hammer) {
+    (old self).question() is some(:hammer(end)) and every first: Team {
+      answer != :hammer(hammer_by_habit(@board.ends[..end - 1], first))
+    }
   }
 
   if @stage != :reading { return }

@@ -1,6 +1,6 @@
 // Short ways for tests to write down a position.
 import json { Json }
-import random
+import random { Rng }
 import test_tabs { BrowserTab, open_tab }
 import ./board { Board, Hook }
 import ./confusion { Confusion, diagnose_call, diagnose_hook, diagnose_reading }
@@ -79,6 +79,19 @@ pub fn hang_card(edit drill: Drill) {
 pub fn finish_end(edit drill: Drill) {
   hang_card(edit drill)
   if drill.question() is some(question) { drill.read(question.answer(drill.board)) }
+}
+
+// Finishes the end, after a random guess at about one question in three.
+pub fn finish_carelessly(edit drill: Drill, edit rng: Rng) {
+  if rng.below(3) == 0 { drill.call(rng.choice(all_scores()) else panic("there are some")) }
+  drill.call(drill.score())
+  if rng.below(3) == 0 { drill.hang(rng.choice(Hook.all_on_board()) else panic("there are some")) }
+  hang_card(edit drill)
+  if drill.question() is some(question) and rng.below(3) == 0 {
+    drill.read(rng.choice(all_answers(question)) else panic("there are some"))
+  }
+
+  finish_end(edit drill)
 }
 
 // Plays without a fault to the end of this game, or of the next if this one is over.
