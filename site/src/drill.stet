@@ -9,7 +9,7 @@ import ./end { End, WrongCall, WrongHook, has_score_for_lessons, tests_latest_mi
 import ./house { House, counts_by_the_book }
 import ./learner { Help, Learner, is_one_miss, is_one_pass }
 import ./plan { is_big, is_big_end_due, is_ready_to_test }
-import ./quiz { Reading, WrongAnswer, can_quiz, choose_reading, is_test_of }
+import ./quiz { Reading, WrongAnswer, can_clear, can_quiz, choose_reading, is_test_of }
 import ./reading { Answer, Question }
 import ./score { Score, Team }
 
@@ -243,6 +243,18 @@ fn last_look_back(ends: [End]) -> Question? {
   ends.filter_map(end => end.reading?.question).last_where(question => question is :past_end(_))
 }
 
+// Rule 6's exception, in README.md's own terms. An open mistake with the hammer gets its third pass
+// only from an end that follows a scored end and then one blank.
+spec fn has_to_wait(drill: Drill) -> Bool {
+  (lesson, ends) = (drill.lesson(), drill.board.ends)
+  if not drill.learner.open.has(lesson) or drill.learner.streak(lesson) != 2 { return false }
+  match (lesson, drill.question()) {
+    (:lost_hammer, some(:hammer(end))) =>
+      end < 3 or ends[end - 3] == :blank or ends[end - 2] != :blank
+    else => false
+  }
+}
+
 spec fn is_cleared_between(was: Learner, now: Learner, mistake: Confusion) -> Bool {
   was.open.has(mistake) and not now.open.has(mistake)
 }
@@ -275,11 +287,12 @@ pub fn Drill.read(edit self, answer: Answer) {
       and is_one_miss(old @learner, @learner, cause)
   }
 
-  // The right answer moves play on, and earns a pass in the reading's lesson if it's her first.
+  // The right answer moves play on, and earns a pass in the reading's lesson if it's her first,
+  // unless that pass has to wait for another question.
   claim if (old self).question() is some(question) and answer == question.answer(@board) {
     @stage == :posted
       and identical(@current, old @current)
-      and if @current.wrong_readings().is_empty() {
+      and if @current.wrong_readings().is_empty() and not has_to_wait(old self) {
         is_one_pass(old @learner, @learner, @lesson())
       } else {
         identical(@learner, old @learner)
@@ -304,7 +317,9 @@ pub fn Drill.read(edit self, answer: Answer) {
     return
   }
 
-  if asked.wrong_answers.is_empty() { @learner.pass(asked.lesson) }
+  is_too_easy =
+    @learner.needs_last_pass(asked.lesson) and not can_clear(asked.lesson, @board, asked.question)
+  if asked.wrong_answers.is_empty() and not is_too_easy { @learner.pass(asked.lesson) }
   @stage = :posted
 }
 

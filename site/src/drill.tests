@@ -199,9 +199,15 @@ test "practicing blanks for seven ends doesn't leave a mistake with the hammer u
     drill.call(:blank)
     if drill.end_number() <= 4 { drill.hang(:at(:red, 16)) }
     finish_end(edit drill)
+    expect drill.lesson() == :lost_hammer
     drill.advance(drill.end_number())
   }
 
+  // Only the first of those blanks followed a scored end, so her third pass is in the next game.
+  expect drill.learner.open == [:lost_hammer] and drill.learner.streak(:lost_hammer) == 2
+  finish_end(edit drill)
+  drill.advance(0)
+  finish_end(edit drill)
   expect drill.learner.has_cleared(:lost_hammer)
 }
 

@@ -48,7 +48,9 @@ pub fn End.deal(board: Board, learner: Learner, edit rng: Rng) -> End {
   claim has_score_for_lessons(result, board)
   claim if is_big_end_due(board, learner.open.last()) { is_big(result.house.score()) }
 
-  planned = plan_end(board, learner.priorities(edit rng), learner.open.last(), edit rng)
+  latest = learner.open.last()
+  is_last_pass = latest is some(mistake) and learner.needs_last_pass(mistake)
+  planned = plan_end(board, learner.priorities(edit rng), latest, edit rng, is_last_pass: is_last_pass)
   End.from_plan(planned, edit rng)
 }
 

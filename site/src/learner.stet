@@ -31,6 +31,11 @@ pub fn Learner.has_cleared(self, confusion: Confusion) -> Bool {
   @streak(confusion) == passes_to_clear
 }
 
+// Whether it's an open mistake that one more pass would clear.
+pub fn Learner.needs_last_pass(self, confusion: Confusion) -> Bool {
+  @open.has(confusion) and @streak(confusion) == passes_to_clear - 1
+}
+
 pub fn Learner.help_for(self, confusion: Confusion) -> Help {
   if not @open.has(confusion) { return :unaided }
   match @streak(confusion) {

@@ -36,12 +36,13 @@ pub spec fn is_big_end_due(board: Board, latest: Confusion?) -> Bool {
 // Gives each step the most urgent confusion that it can test. The most urgent of all chooses first,
 // so the others have to make do with the scores that are left. A reading has its say in the score,
 // but is itself chosen only once the card is up. If `must_test` is given, it leads the priorities,
-// and is the only one that can outrank the big end.
+// and is the only one that can outrank the big end. With `is_last_pass`, one more pass clears it.
 pub fn plan_end(
   board: Board,
   priorities: [Confusion],
   must_test: Confusion?,
   edit rng: Rng,
+  is_last_pass: Bool = false,
 ) -> Plan {
   proved require not board.is_full()
   proved require must_test is none or must_test == priorities.first()
@@ -57,7 +58,7 @@ pub fn plan_end(
     }
   }
 
-  var scores = scores_to_deal(board, must_test), lessons = Map<Step, Confusion>()
+  var scores = scores_to_deal(board, must_test, is_last_pass), lessons = Map<Step, Confusion>()
   for index, confusion in priorities {
     invariant every score in scores { may_be_dealt(board, score) }
     invariant if is_big_end_due(board, must_test) {
@@ -69,7 +70,7 @@ pub fn plan_end(
     }
 
     invariant if index == 0 {
-      lessons.size == 0 and scores == scores_to_deal(board, must_test)
+      lessons.size == 0 and scores == scores_to_deal(board, must_test, is_last_pass)
     } else if must_test is some(urgent) and is_ready_to_test(urgent, board) {
       lessons.get(urgent.step) == urgent
     }
@@ -124,7 +125,7 @@ fn keeps_game_useful(board: Board, team: Team, points: Points) -> Bool {
 }
 
 // The big end gives way only if none of this confusion's best tests would suit it.
-fn scores_to_deal(board: Board, must_test: Confusion?) -> List<Score> {
+fn scores_to_deal(board: Board, must_test: Confusion?, is_last_pass: Bool) -> List<Score> {
   claim if is_big_end_due(board, must_test) {
     every score in result { is_big(score) }
   }
@@ -135,7 +136,21 @@ fn scores_to_deal(board: Board, must_test: Confusion?) -> List<Score> {
   }
 
   prefer(edit scores, score => suits_big_end(board, score))
+  if is_last_pass and must_test is some(urgent) {
+    prefer(edit scores, score => leads_to_clearing(urgent, board, score))
+  }
+
   scores
+}
+
+// Whether this score is on the shortest way to a question that can clear the mistake.
+fn leads_to_clearing(mistake: Confusion, board: Board, score: Score) -> Bool {
+  match mistake {
+    // It takes a scored end and then a blank. No question follows the hammer through the last end.
+    :lost_hammer if board.next_end() < ends_per_game =>
+      (score == :blank) == (board.ends.last() is some(:scored(_, _)))
+    else => true
+  }
 }
 
 // The big end is big, and those before it leave the scorer room for one. If a team ran further

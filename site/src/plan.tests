@@ -103,7 +103,8 @@ test "when two confusions can't share an end, the more urgent has it" {
 // more from a team that has scored, and so can take up the room that's kept for the big end.
 fn scores_that_keep_room(board: Board) -> List<Score> {
   mistakes = Confusion.all.filter(one => one != :miscounted_hooks)
-  mistakes.flat_map(mistake => scores_to_deal(board, mistake)) + scores_to_deal(board, none)
+  mistakes.flat_map(mistake => scores_to_deal(board, mistake, false))
+    + scores_to_deal(board, none, false)
 }
 
 fn is_over_four(score: Score) -> Bool { score is :scored(_, 5..=8) }

@@ -87,7 +87,8 @@ view Practicing() {
     <p>
       "A wrong answer is explained, and you put it right. The next ends test the same thing: "
       "first with a guide drawn for you, then with a reminder, and then with no help. Get all "
-      "three and the skill is cleared."
+      "three and the skill is cleared. With the hammer, the third counts only if it follows a "
+      "scored end and one blank."
     </p>
   </section>
 }

@@ -2,7 +2,7 @@
 import random { Rng }
 import ./board { Board }
 import ./confusion { Confusion }
-import ./reading { Answer, Question }
+import ./reading { Answer, Question, last_score_before }
 import ./score { Team }
 
 pub data WrongAnswer { answer: Answer, cause: Confusion }
@@ -18,6 +18,15 @@ pub fn is_test_of(confusion: Confusion, board: Board, question: Question) -> Boo
     (:misread_gap, :past_end(end)) => board.ends[end - 1] != :blank
     (:misread_row, :past_end(_)) | (:lost_hammer, :hammer(_)) => true
     else => false
+  }
+}
+
+// Whether a right answer to this question may be the pass that clears an open mistake. The habit
+// behind one with the hammer gives the right answer to most of its tests.
+pub fn can_clear(mistake: Confusion, board: Board, question: Question) -> Bool {
+  match mistake {
+    :lost_hammer => follows_one_blank(board, question)
+    else => true
   }
 }
 
@@ -83,4 +92,9 @@ fn follows_a_card(board: Board, question: Question) -> Bool {
   question is :past_end(end)
     and board.ends[end - 1] is :scored(team, _)
     and board.total_before(team, end) > 0
+}
+
+// Someone who passes the hammer on a blank is right after a scored end, and after two blanks.
+fn follows_one_blank(board: Board, question: Question) -> Bool {
+  question is :hammer(end) and last_score_before(board, end)?.end == end - 2
 }

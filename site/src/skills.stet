@@ -27,7 +27,10 @@ pub view Skills(learner: Learner) {
         <SkillList learner={learner} confusions={Confusion.all.filter(one => one.step == step)}/>
       </div>
     }
-    <p>"It takes {passes_to_clear} right answers to clear a skill, and a slip starts it over."</p>
+    <p>
+      "It takes {passes_to_clear} right answers to clear a skill, and a slip starts it over. After "
+      "a slip with the hammer, the third counts only if it follows a scored end and one blank."
+    </p>
   </aside>
 }
 
