@@ -1,4 +1,4 @@
-// Which right answers clear a mistake with the hammer, and how soon she's asked for one.
+// Which right answers clear a mistake with the hammer or the gap, and how soon she's asked for one.
 import random
 import test_tabs { BrowserTab, css }
 import ./confusion { Confusion }
@@ -78,6 +78,31 @@ test "the hammer's third pass waits for the big end, whose own question doesn't 
   expect tab.is_visible("Right the first time") and open_skills(tab) == (["Follow the hammer"], 2)
   tab.reload()
   expect open_skills(tab) == (["Follow the hammer"], 2)
+}
+
+// Card 4 is the only one that isn't its team's first, and it hangs at Yellow 4.
+const one_gap: List<Score> = [:scored(:yellow, 2), :blank, :scored(:red, 1), :scored(:yellow, 2)]
+
+test "a team's first card doesn't give the gap its third pass" with test_tabs {
+  tab = open_saved(game_of(one_gap, practicing(:misread_gap, 2)))
+  expect ["Who scored in end 1, and how many?", "Who scored in end 3, and how many?"].has(
+    headline(tab)
+  )
+  read_board(tab)
+  expect tab.is_visible("Right the first time") and open_skills(tab) == (["Points are the gap"], 2)
+}
+
+test "a team's second card clears the gap, or starts it over" with test_tabs {
+  tab = open_saved(game_of(one_gap + [Score.scored(:red, 2)], practicing(:misread_gap, 2)))
+  expect headline(tab) == "Who scored in end 4, and how many?"
+  expect tab.is_visible("No hints on this one. Take your time.")
+  if each(true, false) {
+    tab.click("Yellow scores 2")
+    expect tab.texts(css(".skills .cleared")) == ["Points are the gap"]
+  } else {
+    tab.click("Yellow scores 4")
+    expect open_skills(tab) == (["Points are the gap"], 0)
+  }
 }
 
 // The answer of someone who passes the hammer on every blank, if it's the hammer that's asked
