@@ -7,7 +7,7 @@ import ./learner { Learner }
 import ./player { count_and_hang, headline, read_board, score_on_board }
 import ./reading { Answer, Question }
 import ./samples { finish_carelessly, finish_end, game_of, hang_card, open_saved }
-import ./score { Score, Team }
+import ./score { Points, Score, Team }
 
 // Someone whose one open mistake is this, and who has passed it this many times since.
 fn practicing(mistake: Confusion, passes: Int) -> Learner {
@@ -105,9 +105,8 @@ test "a team's second card clears the gap, or starts it over" with test_tabs {
   }
 }
 
-// The answer of someone who passes the hammer on every blank, if it's the hammer that's asked
-// about.
-fn habitual_answer(ends: [Score], question: Question) -> Answer? {
+// The answer of someone who passes the hammer on every blank.
+fn hammer_habit(ends: [Score], question: Question) -> Answer? {
   :hammer(end) = question else return none
   var holder = Team.red
   for score in ends[..end - 1] {
@@ -117,19 +116,32 @@ fn habitual_answer(ends: [Score], question: Question) -> Answer? {
   :hammer(holder)
 }
 
+// The answer of someone who gives the painted number as an end's points, or guesses wrong
+// if that has no button.
+fn gap_habit(ends: [Score], question: Question) -> Answer? {
+  :past_end(end) = question else return none
+  :scored(team, _) = ends[end - 1] else return none
+  painted = ends[..end].sum(score => score.points_for(team))
+  :score(
+    :scored(team, Points.of(painted) else if ends[end - 1] == :scored(team, 1) { 2 } else { 1 })
+  )
+}
+
+fn habitual_answer(skill: Confusion, drill: Drill) -> Answer? {
+  (ends, question) = (drill.board.ends, try drill.question())
+  if skill == :lost_hammer { hammer_habit(ends, question) } else { gap_habit(ends, question) }
+}
+
 test "of 300 players who keep their habit for three games, none who slips is then cleared" {
   set_time_limit(5m)
-  skill = Confusion.lost_hammer
+  skill = each(Confusion.lost_hammer, Confusion.misread_gap)
   var slipped = 0
   for player in 0..300 {
     var drill = Drill(), has_slipped = false, games = 0, rng = random.new(player)
     while games < 3 {
       drill.advance(rng.below(1 << 32))
       hang_card(edit drill)
-      if drill.question() is some(question)
-          and habitual_answer(drill.board.ends, question) is some(answer) {
-        drill.read(answer)
-      }
+      if habitual_answer(skill, drill) is some(answer) { drill.read(answer) }
 
       finish_end(edit drill)
       if drill.current.mistakes().has(skill) { has_slipped = true }
@@ -143,11 +155,13 @@ test "of 300 players who keep their habit for three games, none who slips is the
   expect slipped > 100
 }
 
-// The ticket's words for the one kind of question that may give the third pass.
+// Whether she's being asked a question that rule 6 lets give the third pass.
 fn may_clear(drill: Drill) -> Bool {
   ends = drill.board.ends
   match drill.question() {
     some(:hammer(end)) => end > 2 and ends[end - 3] != :blank and ends[end - 2] == :blank
+    some(:past_end(end)) =>
+      ends[end - 1] is :scored(team, _) and ends[..end - 1].any(score => score.points_for(team) > 0)
     else => false
   }
 }
@@ -173,7 +187,7 @@ fn expect_cleared_in_six_ends(start: Drill, skill: Confusion, first_seed: Int) {
 
 test "whatever went before, a latest mistake clears in six ends, and the big end stays" {
   set_time_limit(5m)
-  skill = Confusion.lost_hammer
+  skill = each(Confusion.lost_hammer, Confusion.misread_gap)
   var rng = random.new(1), ends_slipped_in = Set<(Bool, Int)>()
   for _ in 0..150 {
     var drill = Drill()

@@ -306,6 +306,14 @@ pub fn Drill.read(edit self, answer: Answer) {
     }
   }
 
+  // Nor is one with the gap, by the painted number where the card hangs.
+  claim if is_cleared_between(old @learner, @learner, :misread_gap) {
+    (old self).question() is some(:past_end(end))
+      and @board.hook_of(end) is :at(_, number)
+      and answer is :score(:scored(_, points))
+      and points != number
+  }
+
   if @stage != :reading { return }
   var asked = @current.reading else panic("she's reading")
   if diagnose_reading(@board, asked.question, answer) is some(cause) {
