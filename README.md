@@ -51,9 +51,10 @@ saved before there were big ends, or in which she has been practicing the last o
    one has no help. Three right first answers clear a confusion, and showing it again starts it
    over. A mistake with some other cause earns nothing, but doesn't start it over. While "Follow
    the hammer" is open, its third pass must come from a question about an end that follows a scored
-   end and then exactly one blank. Other right answers leave it at two passes, with no help. If it's
-   her latest mistake and she makes no other, it clears within six of her ends, and that never
-   costs the big end.
+   end and then exactly one blank. While "Points are the gap" is, it must come from a team's second
+   or later card. Other right answers leave the skill at two passes, with no help. If either is her
+   latest mistake and she makes no other, it clears within six of her ends, and that never costs
+   the big end.
 7. On a phone, at 375x667 or 667x375, the picture that she's asked about, the question, the coach's
    words and all that she answers or goes on with are on the screen together. The header, the
    skills, the other picture and the close-ups may lie off it, and if she scrolls to them, her next

@@ -1,6 +1,6 @@
 // Which right answers clear a mistake with the hammer or the gap, and how soon she's asked for one.
 import random
-import test_tabs { BrowserTab, css }
+import test_tabs { BrowserTab, css, open_tab }
 import ./confusion { Confusion }
 import ./drill { Drill }
 import ./learner { Learner }
@@ -102,6 +102,15 @@ test "a team's second card clears the gap, or starts it over" with test_tabs {
   } else {
     tab.click("Yellow scores 4")
     expect open_skills(tab) == (["Points are the gap"], 0)
+  }
+}
+
+test "the page never promises that any three right answers will do" with test_tabs {
+  tab = open_tab("/")
+  tab.click("How it works")
+  for place in [css(".skills"), css("dialog")] {
+    expect tab.has_text(place, "the last must follow a scored end and one blank")
+    expect tab.has_text(place, "it must be about a team's second or later card")
   }
 }
 

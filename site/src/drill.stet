@@ -243,14 +243,16 @@ fn last_look_back(ends: [End]) -> Question? {
   ends.filter_map(end => end.reading?.question).last_where(question => question is :past_end(_))
 }
 
-// Rule 6's exception, in README.md's own terms. An open mistake with the hammer gets its third pass
-// only from an end that follows a scored end and then one blank.
+// Rule 6's exceptions, in README.md's own terms. An open mistake with the hammer gets its third pass
+// only after a scored end and one blank, and one with the gap only from a second or later card.
 spec fn has_to_wait(drill: Drill) -> Bool {
   (lesson, ends) = (drill.lesson(), drill.board.ends)
   if not drill.learner.open.has(lesson) or drill.learner.streak(lesson) != 2 { return false }
   match (lesson, drill.question()) {
     (:lost_hammer, some(:hammer(end))) =>
       end < 3 or ends[end - 3] == :blank or ends[end - 2] != :blank
+    (:misread_gap, some(:past_end(end))) => ends[end - 1] is :scored(team, _)
+      and every earlier in ends[..end - 1] { earlier.points_for(team) == 0 }
     else => false
   }
 }

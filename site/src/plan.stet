@@ -146,6 +146,10 @@ fn scores_to_deal(board: Board, must_test: Confusion?, is_last_pass: Bool) -> Li
 // Whether this score is on the shortest way to a question that can clear the mistake.
 fn leads_to_clearing(mistake: Confusion, board: Board, score: Score) -> Bool {
   match mistake {
+    // Some team needs a second card, which can be asked about from the end after it.
+    :misread_gap => Team.all.any(team => {
+      board.card_count(team) + (if score.points_for(team) > 0 { 1 } else { 0 }) >= 2
+    })
     // It takes a scored end and then a blank. No question follows the hammer through the last end.
     :lost_hammer if board.next_end() < ends_per_game =>
       (score == :blank) == (board.ends.last() is some(:scored(_, _)))

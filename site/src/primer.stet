@@ -86,9 +86,9 @@ view Practicing() {
     <h3>"Learn from a slip"</h3>
     <p>
       "A wrong answer is explained, and you put it right. The next ends test the same thing: "
-      "first with a guide drawn for you, then with a reminder, and then with no help. Get all "
-      "three and the skill is cleared. With the hammer, the third counts only if it follows a "
-      "scored end and one blank."
+      "first with a guide drawn for you, then with a reminder, and then with no help. A right "
+      "answer to each clears the skill. But for the hammer, the last must follow a scored end and "
+      "one blank, and for the gap, it must be about a team's second or later card."
     </p>
   </section>
 }

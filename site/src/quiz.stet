@@ -21,10 +21,11 @@ pub fn is_test_of(confusion: Confusion, board: Board, question: Question) -> Boo
   }
 }
 
-// Whether a right answer to this question may be the pass that clears an open mistake. The habit
-// behind one with the hammer gives the right answer to most of its tests.
+// Whether a right answer to this question may be the pass that clears an open mistake. Two mistakes
+// come from a habit that gets some of their tests right.
 pub fn can_clear(mistake: Confusion, board: Board, question: Question) -> Bool {
   match mistake {
+    :misread_gap => follows_a_card(board, question)
     :lost_hammer => follows_one_blank(board, question)
     else => true
   }
@@ -72,10 +73,7 @@ pub fn choose_reading(
 
   lesson = try priorities.first_where(confusion => can_quiz(confusion, board))
   var questions = tests_of(lesson, board)
-  if lesson == :misread_gap {
-    prefer(edit questions, question => follows_a_card(board, question))
-  }
-
+  prefer(edit questions, question => can_clear(lesson, board, question))
   prefer(edit questions, question => question != stale)
   Reading { lesson, question: rng.choice(questions) else panic("the lesson has a question") }
 }

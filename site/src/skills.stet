@@ -28,8 +28,9 @@ pub view Skills(learner: Learner) {
       </div>
     }
     <p>
-      "It takes {passes_to_clear} right answers to clear a skill, and a slip starts it over. After "
-      "a slip with the hammer, the third counts only if it follows a scored end and one blank."
+      "It takes at least {passes_to_clear} right answers to clear a skill, and a slip starts it "
+      "over. After a slip with the hammer, the last must follow a scored end and one blank. After "
+      "one with the gap, it must be about a team's second or later card."
     </p>
   </aside>
 }
