@@ -45,6 +45,23 @@ test "over 1,000 faultless games each team gets every size, with most 5s and few
   expect counts[1..].all(count => count < counts[0]) and counts[..3].all(count => count > counts[3])
 }
 
+test "in 1,000 second games, hanging card 4 one hook out never costs the big end" {
+  set_time_limit(5m)
+  for game in 0..1000 {
+    var drill = Drill()
+    finish_game(edit drill, first_seed: 20 * game)
+    drill.advance(game)
+    if drill.score() is :scored(team, points) {
+      right = drill.board.total(team) + points
+      drill.call(drill.score())
+      drill.hang(:at(team, if game % 2 == 0 and right > 1 { right - 1 } else { right + 1 }))
+    }
+
+    finish_game(edit drill, first_seed: 20 * game + 10)
+    expect drill.board.ends[5] is :scored(_, 5..=8)
+  }
+}
+
 // Five Yellow stones are nearer than Red's nearest, and a sixth is in the rings beyond it.
 fn yellow_five() -> House {
   var stones = [20, 45, 70, 90, 110, 160].map(distance => Stone {
