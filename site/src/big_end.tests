@@ -1,10 +1,12 @@
 // The big sixth end, from the deal to the page.
+import random
 import test_tabs { BrowserTab, css, open_tab }
 import ./drill { Drill }
 import ./house { House, Stone }
 import ./player { advice_shown, cards, headline, hook, play_end, read_board }
 import ./samples {
-  big_sixth_end, finish_end, finish_game, hang_card, house_of, open_saved, sixth_end,
+  big_sixth_end, finish_carelessly, finish_end, finish_game, hang_card, house_of, open_saved,
+  sixth_end,
 }
 import ./score { Score, Team }
 
@@ -60,6 +62,22 @@ test "in 1,000 second games, hanging card 4 one hook out never costs the big end
     finish_game(edit drill, first_seed: 20 * game + 10)
     expect drill.board.ends[5] is :scored(_, 5..=8)
   }
+}
+
+test "in 1,000 careless games, end 6 is big, or blank if her latest mistake is with blanks" {
+  set_time_limit(5m)
+  var drill = Drill(), rng = random.new(1), games = 0, blanks = 0
+  while games < 1000 {
+    finish_carelessly(edit drill, edit rng)
+    if drill.is_game_over() { games += 1 }
+    drill.advance(rng.below(1 << 32))
+    if drill.end_number() != 6 { continue }
+    needs_blank = drill.learner.open.last() == :misplaced_blank
+    expect if needs_blank { drill.score() == :blank } else { drill.score() is :scored(_, 5..=8) }
+    if needs_blank { blanks += 1 }
+  }
+
+  expect blanks > 0
 }
 
 // Five Yellow stones are nearer than Red's nearest, and a sixth is in the rings beyond it.

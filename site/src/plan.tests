@@ -99,23 +99,35 @@ test "when two confusions can't share an end, the more urgent has it" {
   expect plan.count_lesson == :missed_biter and plan.hang_lesson != :misplaced_blank
 }
 
-// Every score that this board might be dealt, but for a test of counting hooks. That needs 2 or
-// more from a team that has scored, and so can take up the room that's kept for the big end.
-fn scores_that_keep_room(board: Board) -> List<Score> {
-  mistakes = Confusion.all.filter(one => one != :miscounted_hooks)
-  mistakes.flat_map(mistake => scores_to_deal(board, mistake, false))
-    + scores_to_deal(board, none, false)
+// Every score that this board might be dealt, whatever her latest mistake is.
+fn scores_for_anyone(board: Board) -> List<Score> {
+  var scores = scores_to_deal(board, none, false)
+  for mistake in Confusion.all {
+    for is_last_pass in [false, true] { scores += scores_to_deal(board, mistake, is_last_pass) }
+  }
+
+  scores
+}
+
+// Whether this score is big in end 6, or before that leaves the scorer room for a 5 in it and a
+// point in every other end.
+fn keeps_big_end(board: Board, score: Score) -> Bool {
+  end = board.ends.size + 1
+  if end >= 6 { return is_over_four(score) == (end == 6) }
+  :scored(team, points) = score else return true
+  board.total(team) + points <= end + 4
 }
 
 fn is_over_four(score: Score) -> Bool { score is :scored(_, 5..=8) }
 
-test "with room kept, end 6 is big unless her latest mistake needs a blank, and no other end is" {
+test "in any new game, end 6 is big unless her latest mistake needs a blank, and no other end is" {
   set_time_limit(120s)
-  boards = boards_reached_by(scores_that_keep_room)
+  boards = boards_reached_by(scores_for_anyone)
   expect boards.count(board => board.ends.size == 5) > 100
   var rng = random.new(1)
   for board in boards {
     is_sixth = board.ends.size == 5
+    for score in scores_for_anyone(board) { expect score == :blank or keeps_big_end(board, score) }
     for urgent in Confusion.all {
       score = plan_after(urgent, board, edit rng).score
       expect is_over_four(score) == (is_sixth and urgent != :misplaced_blank)
@@ -126,7 +138,21 @@ test "with room kept, end 6 is big unless her latest mistake needs a blank, and 
   }
 }
 
-test "any game gets its big end, unless a team is too far along to test her mistake on one" {
+test "the hooks are practiced on a team that has points, wherever that keeps the big end" {
+  set_time_limit(120s)
+  var rng = random.new(1)
+  for board in reachable_boards() {
+    plan = plan_after(:miscounted_hooks, board, edit rng)
+    expect plan.hang_lesson == :miscounted_hooks and keeps_big_end(board, plan.score)
+    could_add_on = possible_scores(board).any(score => {
+      score is :scored(team, 2..=8) and board.total(team) > 0 and keeps_big_end(board, score)
+    })
+
+    expect plan.score is :scored(scorer, _) and (board.total(scorer) > 0) == could_add_on
+  }
+}
+
+test "an older game gets its big end, unless a team is too far along to test her mistake on one" {
   set_time_limit(120s)
   var rng = random.new(1)
   for board in reachable_boards().filter(one => one.ends.size == 5) {
@@ -134,7 +160,7 @@ test "any game gets its big end, unless a team is too far along to test her mist
     (red, yellow) = (board.total(:red), board.total(:yellow))
     for urgent in Confusion.all.filter(one => one != :misplaced_blank) {
       if is_over_four(plan_after(urgent, board, edit rng).score) { continue }
-      expect urgent is :hung_at_points | :wrong_total | :miscounted_hooks and max(red, yellow) >= 10
+      expect urgent is :hung_at_points | :wrong_total and max(red, yellow) >= 10
     }
   }
 }
