@@ -28,15 +28,6 @@ been tried only in Chromium.
     stet prove             # proves the claims
     stet release           # writes the site to site/dist
 
-## An open question
-
-**Should "Blanks go to the side" wait for the big end?** Only a blank end can test it, so when it's
-her latest open mistake as end 6 is dealt, rules 5 and 10 can't both be kept. Rule 5 wins: end 6 is
-blank, and that game has no big end. Rule 5 also wins, with an end of at most 4, if a team already
-has 10 or more and no big end that fits the board would catch her latest mistake. That can happen to
-"Hang at the total", "Add to their own total" and "One point, one hook", and only in a game that was
-saved before there were big ends, or in which she has been practicing the last of those.
-
 ## The rules that it keeps
 
 1. Only stones in or touching the rings, and nearer the center than every opposing stone, count.
@@ -68,11 +59,12 @@ saved before there were big ends, or in which she has been practicing the last o
 9. In every second game, a teammate has hung three ends. In the others, a teammate hangs the first
    if an open mistake needs it. A teammate's ends earn no passes and stay out of her tally. Start
    over gives a first game, and a save from before there was reading counts as one.
-10. End 6 is a big end, in which one team scores from 5 to 8, unless that would break rule 5. Every
-    other end scores at most 4, a teammate's too, so no game has more than one end above 4. Either
-    team can get it, a 5 is the commonest and an 8 the rarest, and nothing announces it. Once an end
-    of 8 is finished, reading and all, the coach adds "An eight-ender! Most curlers never see one."
-    A saved game keeps its stones, so one whose sixth end was already dealt goes without.
+10. End 6 is a big end, in which one team scores from 5 to 8, unless her latest open mistake is
+    "Blanks go to the side". That doesn't wait, so end 6 is then blank. Every other end scores at
+    most 4, a teammate's too, so no game has more than one end above 4. Either team can get it, a 5
+    is the commonest and an 8 the rarest, and nothing announces it. Once an end of 8 is finished,
+    reading and all, the coach adds "An eight-ender! Most curlers never see one." A saved game keeps
+    its stones, so one whose sixth end was already dealt goes without.
 11. All that the coach says and draws about a big end is true, as on any other.
 
 A reading is one of three questions, and is skipped if none can be asked. The opening end asks for
@@ -106,8 +98,9 @@ Where the brief was silent, these were decided:
 - Before end 6, each team keeps room on the board for a 5 in it and a point in every other end. So
   neither has more than 7 after three ends, or 9 after five. Otherwise a team could run so far ahead
   that no big end could test "Hang at the total" or "Add to their own total".
-- Only her latest open mistake outranks the big end, or the room that's kept for it. Any other
-  lesson that's in their way waits.
+- A lesson that's in the way of the big end, or of the room for it, waits unless it's her latest
+  open mistake. "One point, one hook" goes to a team that has points wherever that keeps both, and
+  otherwise to a team with none.
 - An 8 leaves no stone to spare, so its count tests only "Touching is in" or "One stone, one point".
   In faultless games, about half of the big ends are a 5, and one in 25 is an 8.
 - A first end can't test "Hang at the total", "Add to their own total", "Find their last card" or
@@ -125,7 +118,11 @@ Where the brief was silent, these were decided:
 ## Limits
 
 - **Luck may clear a skill.** Someone who hangs every card in Yellow's row clears "Use the scorer's
-  row" if Yellow scores three times running. Her next slip opens it again.
+  row" if Yellow scores three times running. Her next slip opens it again. Someone who counts the old
+  total's hook as a point is right on a team with no points, and earns a pass there.
+- **A game that an older page began may go without its big end.** If a team already has 10 or more,
+  there may be no big end that tests "Hang at the total" or "Add to their own total". When that's her
+  latest open mistake, rule 5 wins, and end 6 scores at most 4.
 - **A save that can't be read loses her skills too,** and she's told. A rollback does that to anyone
   who has been asked to read the board, or whose current end has a mistake that the older page
   couldn't have put down to the same cause.

@@ -124,17 +124,14 @@ fn keeps_game_useful(board: Board, team: Team, points: Points) -> Bool {
   total + ends_to_come <= last_number and total != board.total(team.other())
 }
 
-// The big end gives way only if none of this confusion's best tests would suit it.
+// The big end gives way only if no test of this confusion would suit it.
 fn scores_to_deal(board: Board, must_test: Confusion?, is_last_pass: Bool) -> List<Score> {
   claim if is_big_end_due(board, must_test) {
     every score in result { is_big(score) }
   }
 
   var scores = possible_scores(board)
-  if must_test is some(urgent) and is_ready_to_test(urgent, board) {
-    scores = best_tests(urgent, board, scores)
-  }
-
+  if must_test is some(urgent) { prefer(edit scores, score => can_test(urgent, board, score)) }
   prefer(edit scores, score => suits_big_end(board, score))
   if is_last_pass and must_test is some(urgent) {
     prefer(edit scores, score => leads_to_clearing(urgent, board, score))
@@ -169,10 +166,13 @@ fn suits_big_end(board: Board, score: Score) -> Bool {
 
 // Those of the scores that test this confusion best, if any can test it.
 fn best_tests(confusion: Confusion, board: Board, scores: [Score]) -> List<Score> {
-  suitable = scores.filter(score => can_test(confusion, board, score))
-  if confusion != :miscounted_hooks { return suitable }
-  telling = suitable.filter(score => shows_early_start(board, score))
-  if telling.is_empty() { suitable } else { telling }
+  var suitable = scores.filter(score => can_test(confusion, board, score))
+  if confusion == :miscounted_hooks {
+    prefer(edit suitable, score => score is :scored(team, _) and board.total(team) > 0)
+    prefer(edit suitable, score => shows_early_start(board, score))
+  }
+
+  suitable
 }
 
 // Whether counting the old total's hook as the first point would be seen for what it is. Some

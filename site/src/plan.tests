@@ -168,9 +168,12 @@ test "an older game gets its big end, unless a team is too far along to test her
 test "her latest mistake outranks a big end that there's no room to test it on" (seed: u32) {
   var rng = random.new(seed)
   board = board_of([:scored(:red, 4), :scored(:red, 4), :blank, :scored(:red, 4), :blank])
-  mistake = each(Confusion.hung_at_points, Confusion.miscounted_hooks)
-  plan = plan_after(mistake, board, edit rng)
-  expect plan.hang_lesson == mistake and plan.score is :scored(:red, 1..=2)
+  plan = plan_after(:hung_at_points, board, edit rng)
+  expect plan.hang_lesson == :hung_at_points and plan.score is :scored(:red, 1..=2)
+
+  // The hooks can be counted from the start, so that mistake has no need to.
+  hooks = plan_after(:miscounted_hooks, board, edit rng)
+  expect hooks.hang_lesson == :miscounted_hooks and hooks.score is :scored(:yellow, 5..=8)
 }
 
 // Ways of choosing a hook that a player might stick to. They're written without the page's causes,
@@ -230,8 +233,10 @@ test "the end after a mistake catches the habit behind it, on every board where 
   var rng = random.new(1)
   for cause in causes {
     for board in boards {
-      // A single point is too easy to test counting along the row.
-      scores = possible_scores(board).filter(score => score is not :scored(_, 1))
+      // A single point is too easy to test counting along the row, and that never costs the big
+      // end.
+      var scores = possible_scores(board).filter(score => score is not :scored(_, 1))
+      if cause == :miscounted_hooks { scores.retain(score => keeps_big_end(board, score)) }
       if not scores.any(score => verdict(habit, board, score) == cause) { continue }
       expect verdict(habit, board, plan_after(cause, board, edit rng).score) == cause
     }
