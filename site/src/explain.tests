@@ -1,6 +1,8 @@
+import test_tabs { css, open_tab }
 import ./board { Hook }
 import ./confusion { diagnose_call, diagnose_hook, diagnose_reading }
 import ./house { Stone }
+import ./player { advice_shown }
 import ./reading { Answer }
 import ./samples { all_answers, all_scores, big_houses, board_of, five_ends, house_of, red, yellow }
 
@@ -31,6 +33,23 @@ test "a wrong call is explained with the facts of its house" {
   expect reply_to_call(edgy, :scored(:red, 3)).contains("off the rings")
   expect reply_to_call(edgy, :scored(:yellow, 1)).starts_with("Only one team scores")
   expect reply_to_call(house_of([red(210)]), :scored(:red, 1)).starts_with("Close isn't enough")
+}
+
+test "too many on the opening end is told that Yellow's stone cuts the count short" with test_tabs {
+  tab = open_tab("/")
+  tab.click("Red scores 4")
+  expect tab.texts(css(".skills .practicing")) == ["One stone, one point"]
+  expect advice_shown(tab)
+    == "That's too many. Red has 3 in or touching the rings, but only those nearer than Yellow's "
+      + "nearest stone count. Each stone that counts is worth one point, whichever ring it's in."
+  expect not tab.has_text(css(".words"), "2")
+}
+
+test "too many is told of no opposing stone when all of the scorer's count" {
+  house = house_of([red(40), red(90), each(yellow(150), yellow(240))])
+  expect reply_to_call(house, :scored(:red, 3))
+    == "That's too many. Red has 2 in or touching the rings. "
+      + "Each stone that counts is worth one point, whichever ring it's in."
 }
 
 test "a wrong hook is explained with the figures on the board" {
