@@ -182,6 +182,14 @@ fn expect_true_replies(house: House) {
     reply = reply_to_call(house, call)
     expect sentences(reply).size >= 2
     expect false_sentences(reply, facts_of_call(house.stones, call)) == []
+
+    // She may well take a number for the answer. So one that isn't comes with what limits it, and
+    // the score isn't given beside it.
+    numbers = reply.words().list().filter_map(word => word.first_bytes(1).to_int())
+    points = house.score().points_for(:red) + house.score().points_for(:yellow)
+    if numbers.any(number => number != points) {
+      expect reply.contains("only those nearer than") and not numbers.has(points)
+    }
   }
 }
 
