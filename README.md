@@ -89,7 +89,8 @@ Where the brief was silent, these were decided:
 - If she names the right team, with more points than it has stones in or touching the rings, the
   cause is "Close is still out" when that team's near misses are enough to make up the difference,
   and otherwise "One stone, one point". A near miss is off the rings by less than a stone's width,
-  30 cm. That's a guess too, since a call can't settle its cause.
+  30 cm. That's a guess too, since a call can't settle its cause. The second is explained by how many
+  stones the team has in the house and, if an opposing stone keeps some from counting, by that too.
 - A second wrong answer to one question brings the answer. One that's repeated is explained again
   and becomes the latest mistake, but doesn't count as a second.
 - Cards for blank ends hang at the side of the board. Clubs differ on this. Hanging a scored end

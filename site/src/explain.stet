@@ -42,9 +42,16 @@ pub fn explain_call(house: House, wrong: WrongCall) -> Text {
       "It looks like you counted a stone that's off the rings. " + rule_for(:counted_outside)
     :miscounted_stones if wrong.call.points_for(team) < points => "{scorer} does score, but you "
       + "stopped early. Keep counting until you meet a {rival} stone or leave the rings."
-    else => "That's too many. {scorer} has {house.stones_in(team)} in or touching the rings. "
-      + rule_for(:miscounted_stones)
+    else => "That's too many. {stones_in_house(house, team)} {rule_for(:miscounted_stones)}"
   }
+}
+
+// She may take this number for the score, so it says if an opposing stone cuts the count short.
+fn stones_in_house(house: House, scorer: Team) -> Text {
+  inside = house.stones_in(scorer)
+  has = "{scorer.label} has {inside} in or touching the rings"
+  if inside == house.score().points_for(scorer) { return "{has}." }
+  "{has}, but only those nearer than {scorer.other().label}'s nearest stone count."
 }
 
 fn why_not(house: House, call: Score, scorer: Team) -> Text {

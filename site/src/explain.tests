@@ -155,7 +155,15 @@ fn facts_of_call(stones: [Stone], call: Score) -> List<(Text, Bool)> {
     ("{scorer} does score, but you stopped early", 0 < called < points),
     ("Keep counting until you meet a {rival} stone or leave the rings", 0 < called < points),
     ("That's too many", called > points),
-    ("{scorer} has {own_inside} in or touching the rings", called > own_close),
+    (
+      "{scorer} has {own_inside} in or touching the rings",
+      called > own_close and own_inside == points,
+    ),
+    (
+      "{scorer} has {own_inside} in or touching the rings, "
+        + "but only those nearer than {rival}'s nearest stone count",
+      called > own_close and own_inside > points,
+    ),
     ("Each stone that counts is worth one point, whichever ring it's in", called > points),
   ]
 }
