@@ -18,6 +18,8 @@ data Screen { width: Int, height: Int }
 
 const upright = Screen { width: 375, height: 667 }
 const sideways = Screen { width: 667, height: 375 }
+const upright_with_bars = Screen { width: 375, height: 553 }
+const zoomed_laptop = Screen { width: 1093, height: 513 }
 const laptop = Screen { width: 1366, height: 768 }
 
 fn open_phone(screen: Screen) -> BrowserTab {
@@ -42,6 +44,21 @@ test "held sideways, the first screen has the house, the question and every answ
   tab = open_phone(sideways)
   expect tab.texts(css(".pad button")).size == 17
   expect cut_off(tab, sideways, ["#house", ".coach h2", ".pad button"]) == []
+}
+
+test "a short window shows the opening end's picture, words and answers at every move" {
+  set_time_limit(120s)
+  screen = each(upright_with_bars, zoomed_laptop)
+  tab = open_phone(screen)
+  for call in ["Yellow scores 1", "Red scores 3", "Red scores 2"] {
+    expect tab.texts(css(".pad button")).size == 17
+    expect cut_off(tab, screen, ["#house", ".coach h2", ".advice", ".pad button"]) == []
+    tab.click(call)
+  }
+
+  tab.click("Red 2")
+  expect headline(tab) == "What's Red's total?" and tab.texts(css(".pad button")).size == 17
+  expect cut_off(tab, screen, [".board", ".coach h2", ".advice", ".pad button"]) == []
 }
 
 test "held sideways, a wrong hook's explanation shows with the board and the card" {
