@@ -1,10 +1,10 @@
 // What she can see on a phone, or a small laptop, without scrolling.
 import json
 import test_tabs { BrowserTab, becomes_true, css, open_blank_tab }
-import ./advice { handover }
+import ./advice { advice_for, handover }
 import ./board { Hook }
 import ./confusion { Confusion, Step, diagnose_call, diagnose_hook }
-import ./drill { Drill }
+import ./drill { Drill, Stage }
 import ./player { Count, count_and_hang, count_by_eye, headline, play_end }
 import ./reading { Answer, Question }
 import ./samples {
@@ -21,6 +21,8 @@ const sideways = Screen { width: 667, height: 375 }
 const upright_with_bars = Screen { width: 375, height: 553 }
 const zoomed_laptop = Screen { width: 1093, height: 513 }
 const laptop = Screen { width: 1366, height: 768 }
+
+const small_screens: List<Screen> = [upright, sideways, upright_with_bars, zoomed_laptop]
 
 fn open_phone(screen: Screen) -> BrowserTab {
   tab = open_blank_tab()
@@ -82,7 +84,7 @@ test "held upright, two wrong calls and their close-ups push no answer off the s
 }
 
 test "two wrong totals leave the board, the words and every answer on the screen" {
-  screen = each(upright, sideways)
+  screen = each(small_screens)
   tab = open_phone(screen)
   count_and_hang(tab)
   for total in ["1", "5"] { tab.click(total) }
@@ -91,7 +93,7 @@ test "two wrong totals leave the board, the words and every answer on the screen
 }
 
 test "the rows of both halves of the board are named" {
-  tab = open_phone(each(upright, sideways))
+  tab = open_phone(each(small_screens))
   expect tab.texts(css(".names .team-red")) == ["R", "R"]
   expect tab.texts(css(".names .team-yellow")) == ["Y", "Y"]
 }
@@ -172,6 +174,15 @@ fn end_after_handover(lesson: Confusion) -> Drill {
   drill
 }
 
+// The same, with the longest explanation of a call and then its answer.
+fn too_many_after_handover() -> Drill {
+  var drill = end_after_handover(:past_opponent)
+  :scored(team, _) = drill.score() else panic("somebody scores")
+  for points in [7, 8] { drill.call(:scored(team, points)) }
+  expect advice_for(drill)?.text.contains("nearest stone count") == true
+  drill
+}
+
 // The last of eight blank ends, when the board is at its tallest.
 fn last_blank_end() -> Drill {
   var drill = game_with_blank_start()
@@ -215,7 +226,7 @@ fn hammer_through_blank() -> Drill {
 fn wordiest_ends(step: Step) -> List<Drill> {
   lessons = Confusion.all.filter(one => one.step == step)
   match step {
-    :count => lessons.map(end_after_handover)
+    :count => lessons.map(end_after_handover) + [too_many_after_handover()]
     :hang => [Drill(), last_blank_end(), big_sixth_end(8)]
     :read => lessons.map(last_end_practicing) + [hammer_through_blank()]
   }
@@ -223,12 +234,40 @@ fn wordiest_ends(step: Step) -> List<Drill> {
 
 test "every screen can be played without scrolling, whatever mistakes she makes" {
   set_time_limit(5m)
-  screen = each(upright, sideways)
+  screen = each(small_screens)
   tab = open_phone(screen)
   for drill in wordiest_ends(each(Step.all)).flat_map(screens_of_end) {
     tab.store(:local, "hang-the-score", json.encode(drill))
     expect headline(tab) == advice.headline(drill)
     expect_playable(tab, screen)
+  }
+}
+
+// Each step of the ends that take the most room, as it is just before she gets it right.
+fn fullest_screens() -> List<Drill> {
+  var screens: List<Drill> = [too_many_after_handover()]
+  for start in [too_many_after_handover(), last_end_practicing(:missed_last_card)] {
+    all = screens_of_end(start)
+    screens += Stage.all.filter_map(stage => all.last_where(drill => drill.stage == stage))
+  }
+
+  screens
+}
+
+test "any short window that's no smaller than a phone's can be played without scrolling" {
+  set_time_limit(5m)
+  (narrowest, widest, shortest, tallest) =
+    each((375, 607, 553, 666), (608, 735, 553, 599), (667, 1920, 375, 599), (736, 1151, 600, 767))
+  (tab, drills) = (open_phone(upright), fullest_screens())
+  for width in [narrowest, (narrowest + widest) / 2, widest] {
+    for height in [shortest, (shortest + tallest) / 2, tallest] {
+      tab.resize(width, height)
+      for drill in drills {
+        tab.store(:local, "hang-the-score", json.encode(drill))
+        expect headline(tab) == advice.headline(drill)
+        expect_playable(tab, Screen { width, height })
+      }
+    }
   }
 }
 
@@ -258,7 +297,7 @@ test "on a small laptop, the primer and the review need no scrolling" {
 }
 
 test "the notice of an unreadable save leaves room for the first question" {
-  screen = each(upright, sideways)
+  screen = each(small_screens)
   tab = open_phone(screen)
   tab.store(:local, "hang-the-score", "damaged")
   tab.reload()
@@ -267,7 +306,7 @@ test "the notice of an unreadable save leaves room for the first question" {
 }
 
 test "if she has scrolled down, each move brings back all that she needs next" {
-  screen = each(upright, sideways)
+  screen = each(small_screens)
   tab = open_phone(screen)
   for button in [
     "Red scores 3", "Red scores 3", "Red scores 2", "Yellow 10", "Red 2", "1", "2", "Next end",
