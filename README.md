@@ -46,12 +46,13 @@ been tried only in Chromium.
    or later card. Other right answers leave the skill at two passes, with no help. If either is her
    latest mistake and she makes no other, it clears within six of her ends, and that never costs
    the big end.
-7. On a phone, at 375x667 or 667x375, the picture that she's asked about, the question, the coach's
-   words and all that she answers or goes on with are on the screen together. The header, the
-   skills, the other picture and the close-ups may lie off it, and if she scrolls to them, her next
-   move brings her back. The rings are at least 200 pixels across, hooks and answers are at least 30
-   each way, and the board's rows are named R and Y. A reading's picture is the board. At 1366x768,
-   only the list of skills may need scrolling.
+7. On a phone, at 375x667, 375x553 or 667x375, and on a small laptop at 1093x513, the picture that
+   she's asked about, the question, the coach's words and all that she answers or goes on with are
+   on the screen together, from the first screen on. The header, the skills, the other picture and
+   the close-ups may lie off it, and if she scrolls to them, her next move brings her back. The
+   rings are at least 200 pixels across, hooks and answers are at least 30 each way, and the board's
+   rows are named R and Y. A reading's picture is the board. At 1366x768, only the list of skills
+   may need scrolling.
 8. Every reading has one right answer, which follows from the cards alone, and nothing else on the
    page states it before her first answer. Until she gives a reading, she's told that her card is
    right, and a wrong one drops that line. The totals, the sum behind the card, the final score, the
@@ -124,6 +125,9 @@ Where the brief was silent, these were decided:
 - **A game that an older page began may go without its big end.** If a team already has 10 or more,
   there may be no big end that tests "Hang at the total" or "Add to their own total". When that's her
   latest open mistake, rule 5 wins, and end 6 scores at most 4.
+- **Smaller windows may scroll.** Rule 7 needs at least 375x553 or 667x375, so 320x568 is too small.
+  It holds in any window that's large enough and under 600 pixels tall. A taller one that it doesn't
+  name may need a little scrolling when the coach has a lot to say, as 1024x768 and 1280x720 do.
 - **A save that can't be read loses her skills too,** and she's told. A rollback does that to anyone
   who has been asked to read the board, or whose current end has a mistake that the older page
   couldn't have put down to the same cause.
@@ -210,15 +214,15 @@ a page (app.stet).
   itself, for every wrong call in 729 small houses and 340 big ones, every wrong hook in 384
   positions and every wrong reading of generated games. A sentence that it doesn't know fails, so
   new wording has to be added to explain.tests with what makes it true.
-- **The picture.** test/picture.mjs takes screenshots of the built site at six window sizes. For
+- **The picture.** test/picture.mjs takes screenshots of the built site at eight window sizes. For
   two houses with the least margins, it compares the rings, the ice, and each stone's place, size
   and color with the house's figures, to within 1.5 cm. It also looks at the arrows, the shade, the
   close-ups, a card, a reading's marks, the chosen team, a typed total, and the teams' colors on the
   buttons and the board, and checks which arrow keys the browser gets.
-- **A phone.** phone.tests checks rule 7 in Chromium at both sizes, for each kind of explanation
-  with its given answer, after a teammate's end, on an eight-ender, at the end of a game, under the
-  notice of a lost save, and after she has scrolled. It also checks those screens, the primer and
-  the review at 1366x768.
+- **Small windows.** phone.tests checks rule 7 in Chromium at its four sizes, for each kind of
+  explanation with its given answer, after a teammate's end, on an eight-ender, at the end of a
+  game, under the notice of a lost save, and after she has scrolled. It also checks those screens,
+  the primer and the review at 1366x768, and the fullest screens in 36 short windows.
 - **The rest of the page.** Page tests count the stones from the markup, play whole games, and read
   back the cards, totals, given answers, guides, skills and review. They also cover the hooks' places
   by their numbers, dragging, the keys, double clicks, reloads, two tabs, damaged saves and narrow

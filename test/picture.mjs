@@ -7,7 +7,9 @@ import { apart, boxAround, colorAt, findSheet, pointsOf } from "./eye.mjs";
 // An edge may be this many centimeters from its place, which is a quarter of the smallest margin.
 const blur = 1.5;
 
-const windows = [[320, 568], [375, 667], [667, 375], [768, 1024], [1280, 600], [1600, 1000]];
+const windows = [
+  [320, 568], [375, 553], [375, 667], [667, 375], [768, 1024], [1093, 513], [1280, 600], [1600, 1000],
+];
 
 const red = (distance, bearing) => ({ team: "red", distance, bearing });
 const yellow = (distance, bearing) => ({ team: "yellow", distance, bearing });
@@ -120,7 +122,7 @@ await withPage(async (page) => {
   for (const [width, height] of windows) {
     await page.resize(width, height);
     for (const [name, stones] of Object.entries(houses)) {
-      await test(`the picture of ${name} is true, ${width} wide`, async () => {
+      await test(`the picture of ${name} is true at ${width}x${height}`, async () => {
         await show(page, stones);
         const sheet = findSheet(await page.look("#house"));
         assert((6 * sheet.pixelsPerCm) / density >= 3.5, "6 cm is under 3.5 CSS pixels");

@@ -59,9 +59,9 @@ main {
   .skills-area { max-height: none }
 }
 
-/* A phone has room for one picture with the question, so it shows the one that she needs. A house
-   under 17.5rem wide would leave a near miss too little white to see. */
-@media (width < 46rem) or ((width < 60rem) and (height < 30rem)) {
+/* A phone or a short window has room for one picture with the question, so it shows the one that
+   she needs. A house under 17.5rem wide would leave a near miss too little white to see. */
+@media (width < 46rem) or (height < 37.5rem) or ((width < 72rem) and (height < 48rem)) {
   .page { padding: 0.25rem 0.5rem 1.25rem }
   header { margin-bottom: 0.25rem }
   header button { min-height: 2.25rem }
@@ -74,13 +74,27 @@ main {
   main > div { scroll-margin-top: 0.25rem }
 }
 
-/* Held sideways, the header goes over the picture, which leaves the coach the whole height. */
-@media (38rem <= width < 60rem) and (height < 30rem) {
+/* With its browser's bars showing, a phone has room for the header only below the coach. */
+@media (width < 38rem) and (height < 41.5rem) {
+  .page {
+    display: grid;
+    grid-template: "alert" "house" "coach" "header" "board" "skills" / minmax(0, 1fr);
+  }
+  .page:has(.at-board) { grid-template-areas: "alert" "board" "coach" "header" "house" "skills" }
+  .alert { grid-area: alert; padding-inline: 0.5rem; font-size: 0.8125rem }
+  header { grid-area: header }
+  main { display: contents }
+  main > div { margin-bottom: 0.2rem }
+}
+
+/* Where it's short and wide, the header goes over the picture, which leaves the coach the whole
+   height. */
+@media ((width >= 38rem) and (height < 37.5rem)) or ((46rem <= width < 72rem) and (height < 48rem)) {
   .page {
     display: grid;
     grid-template:
       "alert alert" "header coach" "house coach" 1fr "board skills"
-      / max(17.5rem, 76svh) minmax(0, 1fr);
+      / clamp(17.5rem, 76svh, 100vw - 23.5rem) minmax(0, 1fr);
     column-gap: 0.5rem;
   }
   .page:has(.at-board) {

@@ -13,8 +13,8 @@ import ./skills { Skills }
 // No handler starts the drill over unless she has just agreed to that.
 claim before session.start_over() { dialog.confirm returned true }
 
-// The windows that the styles lay out for a phone.
-const phone = "(width < 46rem) or ((width < 60rem) and (height < 30rem))"
+// The windows that the styles lay out for a phone, which include short ones of any width.
+const phone = "(width < 46rem) or (height < 37.5rem) or ((width < 72rem) and (height < 48rem))"
 
 var shows_primer = false
 var listener = shortcuts.Listener()

@@ -79,10 +79,10 @@
 }
 
 /* A short screen has no room for a third row of buttons. */
-@media ((width < 46rem) and (height < 46rem)) or ((width < 60rem) and (height < 30rem)) {
-  .pad { gap: 0.35rem }
+@media ((width < 46rem) and (height < 46rem)) or (height < 37.5rem) {
+  .pad { gap: 0.35rem; max-width: 36rem }
 
-  @container (width > 20.2rem) {
+  @container (20.2rem < width < 36rem) {
     .calls { grid-template-columns: repeat(8, minmax(0, 1fr)); gap: 2px }
     .name { display: none }
     .points { border-width: 2px; font-size: 1.1rem }
@@ -96,4 +96,9 @@
       white-space: normal;
     }
   }
+}
+
+/* Under a picture, they mustn't grow taller as the window gets wider. */
+@media (width < 38rem) and (height < 41.5rem) {
+  .pad { gap: 2px; max-width: 21.5rem }
 }

@@ -16,6 +16,6 @@ svg {
   background: var(--ice);
 }
 
-@media (width < 46rem) or ((width < 60rem) and (height < 30rem)) {
+@media (width < 46rem) or (height < 37.5rem) or ((width < 72rem) and (height < 48rem)) {
   svg { width: 3.6rem; height: 3.6rem }
 }

@@ -56,7 +56,7 @@ h3 {
   .recap { font-size: 0.8rem }
 }
 
-@media (width < 46rem) or ((width < 60rem) and (height < 30rem)) {
+@media (width < 46rem) or (height < 37.5rem) or ((width < 72rem) and (height < 48rem)) {
   .coach { gap: 0.35rem; padding: 0.5rem }
   .step { padding-block: 0.1rem }
   h2 { font-size: 1.2rem }
@@ -67,4 +67,12 @@ h3 {
   /* What she can do without goes below her buttons, where it can't push them off the screen. */
   .words { display: contents; font-size: 0.875rem; line-height: 1.3 }
   .close-ups, .recap { order: 1; margin-top: 0.25rem }
+}
+
+@media (width < 38rem) and (height < 41.5rem) {
+  .coach { gap: 0.15rem; padding: 0.2rem 0.4rem 0.4rem }
+  .step { padding-block: 0 }
+  h2 { font-size: 1.05rem }
+  .words, .advice, h3 { font-size: 0.8125rem; line-height: 1.2 }
+  .advice { gap: 1px; padding: 0.2rem 0.4rem }
 }

@@ -109,6 +109,11 @@ fn expect_playable(tab: BrowserTab, screen: Screen) {
   parts = tab.bounding_boxes(css("#house, .board, {words}, {controls}"))
   for index, part in parts { expect not parts[..index].any(other => other.overlaps(part)) }
 
+  cards = tab.bounding_boxes(css(".band .end-card, .band .hook"))
+  for numbers in tab.bounding_boxes(css(".half .numbers")) {
+    expect not cards.any(card => card.overlaps(numbers))
+  }
+
   expect tab.bounding_box(css("#house .twelve-foot")).width >= 200.0
   for button in tab.bounding_boxes(css("main button")) {
     expect button.width >= 30.0 and button.height >= 30.0
@@ -243,7 +248,7 @@ test "every screen can be played without scrolling, whatever mistakes she makes"
   }
 }
 
-// Each step of the ends that take the most room, as it is just before she gets it right.
+// Each step of two ends that take the most room, as it is just before she gets it right.
 fn fullest_screens() -> List<Drill> {
   var screens: List<Drill> = [too_many_after_handover()]
   for start in [too_many_after_handover(), last_end_practicing(:missed_last_card)] {
@@ -312,7 +317,7 @@ test "if she has scrolled down, each move brings back all that she needs next" {
     "Red scores 3", "Red scores 3", "Red scores 2", "Yellow 10", "Red 2", "1", "2", "Next end",
   ] {
     tab.scroll_by(css(".coach h2"), 0.0, 60.0)
-    expect becomes_true(5s, () => tab.bounding_box(css("h1")).y < -40.0)
+    expect becomes_true(5s, () => tab.bounding_box(css(".page")).y < -50.0)
     tab.click(button)
     expect_playable(tab, screen)
   }

@@ -90,14 +90,14 @@
   .hook:enabled:hover { background: #fff6 }
 }
 
-@media (width < 64rem) {
+@media (width < 64rem) or (height < 37.5rem) or ((width < 72rem) and (height < 48rem)) {
   .board { --card-size: 1.2rem; grid-template-columns: 4rem 1fr 1fr 7rem }
   .names { font-size: 0.7rem }
   .numbers { font-size: 1.2rem }
   .hook-mark { padding-inline: 0.3rem }
 }
 
-@media (width < 46rem) or ((width < 60rem) and (height < 30rem)) {
+@media (width < 46rem) or (height < 37.5rem) or ((width < 72rem) and (height < 48rem)) {
   .board { grid-template-columns: 1.4rem minmax(0, 1fr); border-width: 6px }
   .full { display: none }
   .initials { display: grid; font-size: 0.9rem }
