@@ -243,8 +243,9 @@ fn last_look_back(ends: [End]) -> Question? {
   ends.filter_map(end => end.reading?.question).last_where(question => question is :past_end(_))
 }
 
-// Rule 6's exceptions, in README.md's own terms. An open mistake with the hammer gets its third pass
-// only after a scored end and one blank, and one with the gap only from a second or later card.
+// Rule 6's exceptions, in README.md's own terms. An open mistake with the hammer gets its third
+// pass only after a scored end and one blank, and one with the gap only from a second or later
+// card.
 spec fn has_to_wait(drill: Drill) -> Bool {
   (lesson, ends) = (drill.lesson(), drill.board.ends)
   if not drill.learner.open.has(lesson) or drill.learner.streak(lesson) != 2 { return false }

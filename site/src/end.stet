@@ -50,7 +50,8 @@ pub fn End.deal(board: Board, learner: Learner, edit rng: Rng) -> End {
 
   latest = learner.open.last()
   is_last_pass = latest is some(mistake) and learner.needs_last_pass(mistake)
-  planned = plan_end(board, learner.priorities(edit rng), latest, edit rng, is_last_pass: is_last_pass)
+  planned =
+    plan_end(board, learner.priorities(edit rng), latest, edit rng, is_last_pass: is_last_pass)
   End.from_plan(planned, edit rng)
 }
 

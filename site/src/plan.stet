@@ -130,8 +130,21 @@ fn scores_to_deal(board: Board, must_test: Confusion?, is_last_pass: Bool) -> Li
     every score in result { is_big(score) }
   }
 
+  claim if must_test is some(urgent) and is_ready_to_test(urgent, board) {
+    not result.is_empty() and every score in result { can_test(urgent, board, score) }
+  }
+
   var scores = possible_scores(board)
   if must_test is some(urgent) { prefer(edit scores, score => can_test(urgent, board, score)) }
+
+  // One team has room for a 5 or a 6, and they can't both tie the game.
+  prove if is_big_end_due(board, must_test) {
+    scores.has(:scored(:red, 5))
+      or scores.has(:scored(:red, 6))
+      or scores.has(:scored(:yellow, 5))
+      or scores.has(:scored(:yellow, 6))
+  }
+
   prefer(edit scores, score => suits_big_end(board, score))
   if is_last_pass and must_test is some(urgent) {
     prefer(edit scores, score => leads_to_clearing(urgent, board, score))

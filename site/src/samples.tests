@@ -83,9 +83,15 @@ pub fn finish_end(edit drill: Drill) {
 
 // Finishes the end, after a random guess at about one question in three.
 pub fn finish_carelessly(edit drill: Drill, edit rng: Rng) {
-  if rng.below(3) == 0 { drill.call(rng.choice(all_scores()) else panic("there are some")) }
+  if rng.below(3) == 0 {
+    drill.call(rng.choice(all_scores()) else panic("there are some"))
+  }
+
   drill.call(drill.score())
-  if rng.below(3) == 0 { drill.hang(rng.choice(Hook.all_on_board()) else panic("there are some")) }
+  if rng.below(3) == 0 {
+    drill.hang(rng.choice(Hook.all_on_board()) else panic("there are some"))
+  }
+
   hang_card(edit drill)
   if drill.question() is some(question) and rng.below(3) == 0 {
     drill.read(rng.choice(all_answers(question)) else panic("there are some"))
@@ -152,7 +158,8 @@ Save is Json
 fn game_at(board: Board, house: House, learner: Learner) -> Drill {
   var rng = random.new(1)
   current = End { house, count_lesson: :miscounted_stones, hang_lesson: :wrong_row }
-  posted = board.ends.map(score => End { ..current, house: lay_out(score, :missed_biter, edit rng) })
+  posted =
+    board.ends.map(score => End { ..current, house: lay_out(score, :missed_biter, edit rng) })
   save = Save { learner, board, posted, current, stage: :counting }
   json.try_decode<Drill>(json.encode(save)) else panic("it isn't a game")
 }
