@@ -90,8 +90,9 @@ Where the brief was silent, these were decided:
 - If she names the right team, with more points than it has stones in or touching the rings, the
   cause is "Close is still out" when that team's near misses are enough to make up the difference,
   and otherwise "One stone, one point". A near miss is off the rings by less than a stone's width,
-  30 cm. That's a guess too, since a call can't settle its cause. The second is explained by how many
-  stones the team has in the house and, if an opposing stone keeps some from counting, by that too.
+  30 cm. That's a guess too, since a call can't settle its cause. The second is explained by how
+  many stones the team has in the house and, if an opposing stone keeps some from counting, by that
+  too.
 - A second wrong answer to one question brings the answer. One that's repeated is explained again
   and becomes the latest mistake, but doesn't count as a second.
 - Cards for blank ends hang at the side of the board. Clubs differ on this. Hanging a scored end
@@ -120,11 +121,11 @@ Where the brief was silent, these were decided:
 ## Limits
 
 - **Luck may clear a skill.** Someone who hangs every card in Yellow's row clears "Use the scorer's
-  row" if Yellow scores three times running. Her next slip opens it again. Someone who counts the old
-  total's hook as a point is right on a team with no points, and earns a pass there.
+  row" if Yellow scores three times running. Her next slip opens it again. Someone who counts the
+  old total's hook as a point is right on a team with no points, and earns a pass there.
 - **A game that an older page began may go without its big end.** If a team already has 10 or more,
-  there may be no big end that tests "Hang at the total" or "Add to their own total". When that's her
-  latest open mistake, rule 5 wins, and end 6 scores at most 4.
+  there may be no big end that tests "Hang at the total" or "Add to their own total". When that's
+  her latest open mistake, rule 5 wins, and end 6 scores at most 4.
 - **Smaller windows may scroll.** Rule 7 needs at least 375x553 or 667x375, so 320x568 is too small.
   It holds in any window that's large enough and under 600 pixels tall. A taller one that it doesn't
   name may need a little scrolling when the coach has a lot to say, as 1024x768 and 1280x720 do.
@@ -160,14 +161,17 @@ tested. Rules about what's dealt rest on each deal's being checked as it runs, a
    lesson is the latest open mistake that suits its board, and the reading is skipped only if no
    skill does (drill.stet, quiz.stet). The code is its own judge of what suits a lesson, so it isn't
    proved that the end would catch her mistake, and some ends don't. A team's first card can stand
-   as a test of "Points are the gap", and three of those clear it. That the planner finds a score,
-   and which earlier end is asked about, are only tested.
-7. **Fading.** A right first answer earns one pass in its own question's lesson, and nothing else
-   earns one. A wrong answer starts just its own cause over, even if she has given it before
-   (drill.stet). Help goes from the guide to a reminder to none, and the third pass clears
+   as a test of "Points are the gap" for two of its passes. That the planner finds a score, and
+   which earlier end is asked about, are only tested.
+7. **Fading.** A right first answer earns one pass in its own question's lesson, but for the two
+   third passes that rule 6 holds back, and nothing else earns one. An open mistake with the hammer
+   is never cleared by the answer of someone who passes it on a blank, nor one with the gap by the
+   card's painted number. A wrong answer starts just its own cause over, even if she has given it
+   before (drill.stet). Help goes from the guide to a reminder to none, and the third pass clears
    (learner.stet). The coach repeats the rule while help is due, and draws nothing before a first
-   answer once the guide has faded (advice.stet, marks.stet). That a guide does draw something, and
-   that the help is the current lesson's, are only tested.
+   answer once the guide has faded (advice.stet, marks.stet). That a guide does draw something, that
+   the help is the current lesson's, and that a question which can clear her mistake comes within
+   six ends, are only tested.
 8. **Readings.** A total is the painted number at the team's last card. An earlier end is never the
    one just hung, and its answer is its card's row and the gap from that team's total till then. The
    hammer is where passing it end by end leaves it, whoever began with it (reading.stet). Reading
@@ -175,11 +179,11 @@ tested. Rules about what's dealt rest on each deal's being checked as it runs, a
 9. **Taking over.** Games alternate between three of a teammate's ends and at most one, and those
    earn no passes (drill.stet). Which games get the one, and her tally, are only tested.
 10. **Big ends.** No end but the sixth is dealt more than 4. The sixth is dealt 5 or more if two
-    things are so: a team has at most 8, and her latest open mistake is with the count, or she has
-    none (drill.stet). After a mistake with the hooks it isn't always big, as the open question
-    says. The coach names an eight-ender just when an end of 8 is finished, and never confirms her
-    card or her reading beside a wrong answer (advice.stet). When end 6 is big after other mistakes,
-    that one team always has at most 8 by then, and how often each size comes up, are only tested.
+    things are so: a team has at most 8, and her latest open mistake is with the count or is "One
+    point, one hook", or she has none (drill.stet). The coach names an eight-ender just when an end
+    of 8 is finished, and never confirms her card or her reading beside a wrong answer
+    (advice.stet). That end 6 is big after other mistakes, that room is kept for it, and how often
+    each size comes up, are only tested.
 
 Working out the headline, the advice, the marks and the review's lines never panics, whatever save
 was read. Start over runs only after a yes, though that proof rests on Stet's experimental model of
@@ -200,11 +204,14 @@ a page (app.stet).
 
 - Rule 5, for each confusion at every end and pair of totals that a game can reach, and over
   generated games with random mistakes at all three steps.
+- Rule 6's six ends, after slips with the hammer and the gap in 150 careless players' games, and
+  that 300 players with each habit never clear its skill once they've slipped.
 - Rule 10, for each latest mistake at every pair of totals that five ends can reach, with or without
-  room kept for the big end, over 2,000 faultless games, and for two saves from before there were
-  big ends.
+  room kept for the big end, over 2,000 faultless games, 1,000 with a slip along the hooks and 1,000
+  with random mistakes, and for three saves from older pages.
 - That the end after a mistake at the board catches the habit behind it, for seven habits, wherever
-  a blank end or a score of 2 or more could.
+  a blank end or a score of 2 or more could. For counting along the hooks, that's just where it
+  keeps the big end.
 - That a guide's arrows point to their stones, hide no other stone or gap, and stay in the picture.
   Where there's no room, an arrow goes where it hides the least. Big ends of each size are checked
   for that too, and for where their shade begins and their numbers lie.
@@ -212,8 +219,9 @@ a page (app.stet).
   that overlap, lie out of play or fall outside the picture.
 - **The words.** Each sentence of an explanation is compared with facts that the test works out for
   itself, for every wrong call in 729 small houses and 340 big ones, every wrong hook in 384
-  positions and every wrong reading of generated games. A sentence that it doesn't know fails, so
-  new wording has to be added to explain.tests with what makes it true.
+  positions and every wrong reading of generated games. A number that isn't the score has to come
+  with what limits it, in any explanation of a call. A sentence that it doesn't know fails, so new
+  wording has to be added to explain.tests with what makes it true.
 - **The picture.** test/picture.mjs takes screenshots of the built site at eight window sizes. For
   two houses with the least margins, it compares the rings, the ice, and each stone's place, size
   and color with the house's figures, to within 1.5 cm. It also looks at the arrows, the shade, the

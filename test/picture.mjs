@@ -8,7 +8,8 @@ import { apart, boxAround, colorAt, findSheet, pointsOf } from "./eye.mjs";
 const blur = 1.5;
 
 const windows = [
-  [320, 568], [375, 553], [375, 667], [667, 375], [768, 1024], [1093, 513], [1280, 600], [1600, 1000],
+  [320, 568], [375, 553], [375, 667], [667, 375],
+  [768, 1024], [1093, 513], [1280, 600], [1600, 1000],
 ];
 
 const red = (distance, bearing) => ({ team: "red", distance, bearing });

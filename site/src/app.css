@@ -89,7 +89,8 @@ main {
 
 /* Where it's short and wide, the header goes over the picture, which leaves the coach the whole
    height. */
-@media ((width >= 38rem) and (height < 37.5rem)) or ((46rem <= width < 72rem) and (height < 48rem)) {
+@media ((width >= 38rem) and (height < 37.5rem))
+    or ((46rem <= width < 72rem) and (height < 48rem)) {
   .page {
     display: grid;
     grid-template:

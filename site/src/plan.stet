@@ -26,7 +26,7 @@ pub spec fn may_be_dealt(board: Board, score: Score) -> Bool {
 pub spec fn is_big(score: Score) -> Bool { score is :scored(_, points) and points >= 5 }
 
 // End 6 has to be big if one team has at most 8, as five ends of at most 4 ensure, and her latest
-// mistake is one that any team can be tested on.
+// mistake, if she has one, is with counting the stones or the hooks.
 pub spec fn is_big_end_due(board: Board, latest: Confusion?) -> Bool {
   board.ends.size == 5
     and (board.total(:red) <= 8 or board.total(:yellow) <= 8)
