@@ -80,6 +80,32 @@ test "the hammer's third pass waits for the big end, whose own question doesn't 
   expect open_skills(tab) == (["Follow the hammer"], 2)
 }
 
+test "the hammer's third pass needs no blank if the skill isn't open" with test_tabs {
+  var learner = Learner()
+  for _ in 0..2 { learner.pass(:lost_hammer) }
+  tab = open_saved(game_of([:scored(:red, 1)], learner))
+  expect headline(tab) == "Who has the hammer in end 2?"
+  tab.click("Yellow")
+  expect tab.texts(css(".skills .cleared")) == ["Follow the hammer"]
+}
+
+test "a blank end 7 gives the hammer a pass before end 8, and another after it" with test_tabs {
+  ends: List<Score> = [
+    :scored(:red, 2), :scored(:yellow, 1), :scored(:red, 1), :scored(:yellow, 3), :scored(:red, 2),
+    :scored(:yellow, 5), :blank,
+  ]
+  tab = open_saved(game_of(ends, practicing(:lost_hammer, 1)))
+  expect headline(tab) == "Who has the hammer in end 8?"
+  tab.click("Red")
+  expect open_skills(tab) == (["Follow the hammer"], 2)
+
+  tab.click("Next end")
+  count_and_hang(tab)
+  expect headline(tab) == "Who had the hammer in end 8?"
+  tab.click("Red")
+  expect tab.texts(css(".skills .cleared")) == ["Follow the hammer"]
+}
+
 // Card 4 is the only one that isn't its team's first, and it hangs at Yellow 4.
 const one_gap: List<Score> = [:scored(:yellow, 2), :blank, :scored(:red, 1), :scored(:yellow, 2)]
 

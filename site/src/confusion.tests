@@ -53,3 +53,14 @@ test "a wrong hook is read for its cause" {
   expect diagnose_hook(board, score, :blank) == :wrong_row
   expect diagnose_hook(board, :blank, :at(:red, 4)) == :misplaced_blank
 }
+
+test "a hook that fits several causes gets the first" {
+  score = Score.scored(:red, 2)
+
+  // Red 2 is the end's points, its number, and Yellow's total plus the points.
+  expect diagnose_hook(board_of([:scored(:red, 1)]), score, :at(:red, 2)) == :hung_at_points
+
+  // Red 3 is the end's number, and Yellow's total plus the points.
+  board = board_of([:scored(:red, 3), :scored(:yellow, 1)])
+  expect diagnose_hook(board, score, :at(:red, 3)) == :hung_at_end
+}

@@ -98,6 +98,33 @@ test "the rows of both halves of the board are named" {
   expect tab.texts(css(".names .team-yellow")) == ["Y", "Y"]
 }
 
+fn is_above(tab: BrowserTab, upper: Str, lower: Str) -> Bool {
+  box = tab.bounding_box(css(upper))
+  box.y + box.height <= tab.bounding_box(css(lower)).y
+}
+
+test "one pixel decides whether the first screen leads with the house or the board" {
+  set_time_limit(120s)
+  tab = open_phone(laptop)
+  for (width, height) in [(735, 800), (1280, 599), (1151, 767)] {
+    tab.resize(width, height)
+    expect is_above(tab, "#house", ".board")
+      and tab.texts(css(".names .band")) == ["R", "Y", "R", "Y"]
+  }
+
+  for (width, height) in [(736, 800), (1280, 600), (1152, 767), (1151, 768)] {
+    tab.resize(width, height)
+    expect is_above(tab, ".board", "#house") and tab.texts(css(".names .band")) == ["Red", "Yellow"]
+  }
+}
+
+test "an upright phone has its header below the coach only if it's under 664 pixels tall" {
+  tab = open_phone(Screen { width: 375, height: 663 })
+  expect is_above(tab, ".coach", "header")
+  tab.resize(375, 664)
+  expect is_above(tab, "header", "#house")
+}
+
 // Checks for the picture that she's asked about, the coach's words, and all that she answers with.
 fn expect_playable(tab: BrowserTab, screen: Screen) {
   is_counting = tab.is_visible("Who scores, and how many?")

@@ -34,3 +34,21 @@ test "the review has each end's result, totals and mistakes" with test_tabs {
   tab.click("Close")
   expect tab.count(css("table")) == 0
 }
+
+test "an end with several mistakes counts once, and lists them in teaching order" with test_tabs {
+  set_time_limit(120s)
+  tab = open_tab("/")
+  for button in ["Red scores 3", "Yellow scores 1", "Red scores 2", "Yellow 2", "Red 2", "2"] {
+    tab.click(button)
+  }
+
+  for _ in 2..=8 {
+    tab.click("Next end")
+    play_end(tab)
+  }
+
+  expect tab.is_visible("You got 7 of 8 ends right the first time.")
+  tab.click("Review the game")
+  expect tab.texts(css("tbody .warning"))
+    == ["Remember: Nearest stone wins. Stop at the opponent. Use the scorer's row."]
+}

@@ -1,7 +1,40 @@
 import test_tabs { css, in_row, open_tab, role }
-import ./player { count_by_eye, hook, play_end, read_board, right_hook, total_on_board }
+import ./player {
+  advice_shown, count_by_eye, headline, hook, play_end, read_board, right_hook, total_on_board,
+}
 
 with test_tabs
+
+// README.md takes a newcomer through these moves.
+test "counting past the opponent on the opening end is practiced in end 2" {
+  tab = open_tab("/")
+  tab.click("Red scores 3")
+  expect advice_shown(tab).contains("counted past Yellow's nearest stone")
+  for button in ["Red scores 2", "Red 2", "2"] { tab.click(button) }
+  expect headline(tab) == "The board reads Red 2, Yellow 0." and tab.is_visible("That's it")
+
+  tab.click("Next end")
+  expect tab.is_visible("Practice: Stop at the opponent")
+  expect tab.count(css(".cutoff")) == 1 and tab.count(css(".arrow")) == 1
+}
+
+test "a mistake with another cause is practiced next, and leaves the first one's pass" {
+  tab = open_tab("/")
+  tab.click("Red scores 3")
+  for _ in 1..=2 {
+    play_end(tab)
+    tab.click("Next end")
+  }
+
+  tab.click(if count_by_eye(tab).team == "Red" { "Yellow scores 1" } else { "Red scores 1" })
+  play_end(tab)
+  expect tab.texts(css(".skills .practicing")) == ["Nearest stone wins", "Stop at the opponent"]
+  expect tab.texts(css(".skills .practicing:has(.lit)")) == ["Stop at the opponent"]
+  expect tab.count(css(".skills .practicing .lit")) == 1
+
+  tab.click("Next end")
+  expect tab.is_visible("Practice: Nearest stone wins") and tab.count(css(".arrow")) == 1
+}
 
 test "hanging at the points is tested on the next three ends, with less help each time" {
   tab = open_tab("/")
