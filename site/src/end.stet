@@ -5,7 +5,7 @@ import ./confusion { Confusion }
 import ./house { House, Stone }
 import ./layout
 import ./learner { Learner }
-import ./plan { Plan, can_test, is_big, is_big_end_due, is_ready_to_test, may_be_dealt, plan_end }
+import ./plan { Plan, can_test, is_big, is_big_end_due, is_ready_to_test, may_be_dealt, plan_end, plan_teammates_end }
 import ./quiz { Reading, WrongAnswer }
 import ./score { Score }
 
@@ -48,29 +48,17 @@ pub fn End.deal(board: Board, learner: Learner, edit rng: Rng) -> End {
   claim has_score_for_lessons(result, board)
   claim if is_big_end_due(board, learner.open.last()) { is_big(result.house.score()) }
 
-  latest = learner.open.last()
-  is_last_pass = latest is some(mistake) and learner.needs_last_pass(mistake)
-  planned =
-    plan_end(board, learner.priorities(edit rng), latest, edit rng, is_last_pass: is_last_pass)
-  End.from_plan(planned, edit rng)
+  End.from_plan(plan_end(board, learner, edit rng), edit rng)
 }
 
-// An end for a teammate to hang. Somebody scores in it, since a blank gives her nothing to add to.
+// An end that a teammate hangs before the board is hers.
 pub fn End.deal_to_teammate(board: Board, edit rng: Rng) -> End {
   proved require not board.is_full()
   claim board.has_room_for(result.house.score())
   claim may_be_dealt(board, result.house.score())
   claim not result.is_players
 
-  var lessons: List<Confusion> = Confusion.all
-  rng.shuffle(edit lessons)
-
-  // Any score but a blank tests the choice of a row.
-  lessons.insert(0, :wrong_row)
-  End {
-    ..End.from_plan(plan_end(board, lessons, :wrong_row, edit rng), edit rng),
-    is_players: false,
-  }
+  End { ..End.from_plan(plan_teammates_end(board, edit rng), edit rng), is_players: false }
 }
 
 fn End.from_plan(planned: Plan, edit rng: Rng) -> End {

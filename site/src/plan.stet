@@ -2,6 +2,7 @@
 import random { Rng }
 import ./board { Board, ends_per_game, last_number }
 import ./confusion { Confusion, Step, diagnose_hook }
+import ./learner { Learner }
 import ./quiz { can_quiz, prefer }
 import ./score { Points, Score, Team, stones_per_team }
 
@@ -14,65 +15,89 @@ const fewest_big_points = 5
 const usual_points: List<Points> = [1, 1, 2, 2, 2, 3, 3, 4]
 const big_points: List<Points> = [5, 5, 5, 5, 6, 6, 6, 7, 7, 8]
 
-// An end scores at most 4 unless it's the sixth, stays on the board, and doesn't tie the game.
-pub spec fn may_be_dealt(board: Board, score: Score) -> Bool {
-  :scored(team, points) = score else return true
-  total = board.total(team) + points
-  (points <= 4 or board.ends.size == 5)
-    and total <= last_number
-    and total != board.total(team.other())
-}
-
-pub spec fn is_big(score: Score) -> Bool { score is :scored(_, points) and points >= 5 }
-
-// End 6 has to be big if one team has at most 8, as five ends of at most 4 ensure, and her latest
-// mistake, if she has one, is with counting the stones or the hooks.
-pub spec fn is_big_end_due(board: Board, latest: Confusion?) -> Bool {
-  board.ends.size == 5
-    and (board.total(:red) <= 8 or board.total(:yellow) <= 8)
-    and (latest is none or latest?.step == :count or latest == :miscounted_hooks)
-}
-
-// Gives each step the most urgent confusion that it can test. The most urgent of all chooses first,
-// so the others have to make do with the scores that are left. A reading has its say in the score,
-// but is itself chosen only once the card is up. If `must_test` is given, it leads the priorities,
-// and is the only one that can outrank the big end. With `is_last_pass`, one more pass clears it.
-pub fn plan_end(
-  board: Board,
-  priorities: [Confusion],
-  must_test: Confusion?,
-  edit rng: Rng,
-  is_last_pass: Bool = false,
-) -> Plan {
+// Her end's score is chosen in this order. Each step narrows down what the one before has left, and
+// gives way if it would leave nothing.
+//
+// 1. The score is one that the board can take.
+// 2. It tests her latest open mistake.
+// 3. It's big in end 6, and before then it leaves room for that.
+// 4. It leads to a question that can clear her latest mistake, if that has two passes.
+// 5. It suits a lesson for each of the count, the hang and the reading, the most urgent first.
+// 6. It's drawn at random from those that are left.
+pub fn plan_end(board: Board, learner: Learner, edit rng: Rng) -> Plan {
   proved require not board.is_full()
-  proved require must_test is none or must_test == priorities.first()
   claim may_be_dealt(board, result.score)
-  claim if is_big_end_due(board, must_test) { is_big(result.score) }
+  claim if is_big_end_due(board, learner.open.last()) { is_big(result.score) }
   claim result.count_lesson.step == :count and can_test(result.count_lesson, board, result.score)
   claim result.hang_lesson.step == :hang and can_test(result.hang_lesson, board, result.score)
-  claim if must_test is some(urgent) and is_ready_to_test(urgent, board) {
-    if urgent.step == :read {
-      can_test(urgent, board, result.score)
-    } else {
-      urgent == result.count_lesson or urgent == result.hang_lesson
-    }
+  claim if learner.open.last() is some(latest) and is_ready_to_test(latest, board) {
+    is_tested_by(result, latest, board)
   }
 
-  var scores = scores_to_deal(board, must_test, is_last_pass), lessons = Map<Step, Confusion>()
-  for index, confusion in priorities {
-    invariant every score in scores { may_be_dealt(board, score) }
-    invariant if is_big_end_due(board, must_test) {
-      every score in scores { is_big(score) }
-    }
+  plan_lessons(board, shortlist(board, learner), learner.priorities(edit rng), edit rng)
+}
 
+// Steps 1 to 4, which outrank every lesson but her latest mistake.
+fn shortlist(board: Board, learner: Learner) -> List<Score> {
+  claim board.is_full() or every score in result { may_be_dealt(board, score) }
+  claim if is_big_end_due(board, learner.open.last()) {
+    every score in result { is_big(score) }
+  }
+
+  claim if learner.open.last() is some(latest) and is_ready_to_test(latest, board) {
+    not result.is_empty() and every score in result { can_test(latest, board, score) }
+  }
+
+  latest = learner.open.last()
+  var scores = possible_scores(board)
+  if latest is some(mistake) {
+    prefer(edit scores, score => can_test(mistake, board, score))
+  }
+
+  // One team has room for a 5 or a 6, and they can't both tie the game.
+  prove if is_big_end_due(board, latest) {
+    scores.has(:scored(:red, 5))
+      or scores.has(:scored(:red, 6))
+      or scores.has(:scored(:yellow, 5))
+      or scores.has(:scored(:yellow, 6))
+  }
+
+  prefer(edit scores, score => suits_big_end(board, score))
+  if latest is some(mistake) and learner.needs_last_pass(mistake) {
+    prefer(edit scores, score => leads_to_clearing(mistake, board, score))
+  }
+
+  scores
+}
+
+// Steps 5 and 6. The most urgent confusion chooses first, so the others have to make do with the
+// scores that are left. A reading has its say in the score, but is itself chosen only once the card
+// is up.
+fn plan_lessons(
+  board: Board,
+  shortlisted: [Score],
+  priorities: [Confusion],
+  edit rng: Rng,
+) -> Plan {
+  claim shortlisted.has(result.score)
+  claim result.count_lesson.step == :count and can_test(result.count_lesson, board, result.score)
+  claim result.hang_lesson.step == :hang and can_test(result.hang_lesson, board, result.score)
+  claim if priorities.first() is some(urgent)
+      and shortlisted.any(score => can_test(urgent, board, score)) {
+    is_tested_by(result, urgent, board)
+  }
+
+  var scores: List<Score> = shortlisted, lessons = Map<Step, Confusion>()
+  for index, confusion in priorities {
+    invariant every score in scores { shortlisted.has(score) }
     invariant every step, lesson in lessons {
       lesson.step == step and every score in scores { can_test(lesson, board, score) }
     }
 
     invariant if index == 0 {
-      lessons.size == 0 and scores == scores_to_deal(board, must_test, is_last_pass)
-    } else if must_test is some(urgent) and is_ready_to_test(urgent, board) {
-      lessons.get(urgent.step) == urgent
+      lessons.size == 0 and scores == shortlisted
+    } else if shortlisted.any(score => can_test(priorities[0], board, score)) {
+      lessons.get(priorities[0].step) == priorities[0]
     }
 
     if lessons.has(confusion.step) { continue }
@@ -87,6 +112,23 @@ pub fn plan_end(
     count_lesson: lessons.get(:count) else panic("every score tests some way of counting"),
     hang_lesson: lessons.get(:hang) else panic("every score tests some way of hanging"),
   }
+}
+
+// A teammate has no mistakes to practice. Somebody scores in the end, since a blank would give her
+// nothing to add to.
+pub fn plan_teammates_end(board: Board, edit rng: Rng) -> Plan {
+  proved require not board.is_full()
+  claim may_be_dealt(board, result.score)
+
+  var scores = possible_scores(board)
+  prefer(edit scores, score => score != :blank)
+  prefer(edit scores, score => suits_big_end(board, score))
+
+  // Lessons in a random order vary the stones. The hang's is one that rules out no scored end.
+  var lessons: List<Confusion> = Confusion.all
+  rng.shuffle(edit lessons)
+  lessons.insert(0, :wrong_row)
+  plan_lessons(board, scores, lessons, edit rng)
 }
 
 // Whether the board is ready for an end that tests this confusion. One with no points on it
@@ -122,35 +164,6 @@ fn keeps_game_useful(board: Board, team: Team, points: Points) -> Bool {
   total = board.total(team) + points
   ends_to_come = ends_per_game - board.next_end()
   total + ends_to_come <= last_number and total != board.total(team.other())
-}
-
-// The big end gives way only if no test of this confusion would suit it.
-fn scores_to_deal(board: Board, must_test: Confusion?, is_last_pass: Bool) -> List<Score> {
-  claim if is_big_end_due(board, must_test) {
-    every score in result { is_big(score) }
-  }
-
-  claim if must_test is some(urgent) and is_ready_to_test(urgent, board) {
-    not result.is_empty() and every score in result { can_test(urgent, board, score) }
-  }
-
-  var scores = possible_scores(board)
-  if must_test is some(urgent) { prefer(edit scores, score => can_test(urgent, board, score)) }
-
-  // One team has room for a 5 or a 6, and they can't both tie the game.
-  prove if is_big_end_due(board, must_test) {
-    scores.has(:scored(:red, 5))
-      or scores.has(:scored(:red, 6))
-      or scores.has(:scored(:yellow, 5))
-      or scores.has(:scored(:yellow, 6))
-  }
-
-  prefer(edit scores, score => suits_big_end(board, score))
-  if is_last_pass and must_test is some(urgent) {
-    prefer(edit scores, score => leads_to_clearing(urgent, board, score))
-  }
-
-  scores
 }
 
 // Whether this score is on the shortest way to a question that can clear the mistake.
@@ -226,4 +239,29 @@ fn has_telling_hook(confusion: Confusion, board: Board, team: Team, points: Poin
   }
 
   false
+}
+
+// An end scores at most 4 unless it's the sixth, stays on the board, and doesn't tie the game.
+pub spec fn may_be_dealt(board: Board, score: Score) -> Bool {
+  :scored(team, points) = score else return true
+  total = board.total(team) + points
+  (points <= 4 or board.ends.size == 5)
+    and total <= last_number
+    and total != board.total(team.other())
+}
+
+pub spec fn is_big(score: Score) -> Bool { score is :scored(_, points) and points >= 5 }
+
+// End 6 has to be big if one team has at most 8, as five ends of at most 4 ensure, and her latest
+// mistake, if she has one, is with counting the stones or the hooks.
+pub spec fn is_big_end_due(board: Board, latest: Confusion?) -> Bool {
+  board.ends.size == 5
+    and (board.total(:red) <= 8 or board.total(:yellow) <= 8)
+    and (latest is none or latest?.step == :count or latest == :miscounted_hooks)
+}
+
+// The confusion is one of the plan's lessons, or can be its reading's.
+spec fn is_tested_by(plan: Plan, confusion: Confusion, board: Board) -> Bool {
+  if confusion.step == :read { return can_test(confusion, board, plan.score) }
+  confusion == plan.count_lesson or confusion == plan.hang_lesson
 }

@@ -2,11 +2,23 @@ import ./board { Hook }
 import ./quiz { choose_reading }
 import ./samples { board_of }
 
-fn led_by(urgent: [Confusion]) -> List<Confusion> { urgent + Confusion.all[..] }
+// Someone who has made these mistakes, with the latest last, and has passed nothing.
+fn learner_after(mistakes: [Confusion]) -> Learner {
+  var learner = Learner()
+  for mistake in mistakes { learner.miss(mistake) }
+  learner
+}
+
+// Someone with no open mistake, who has met just the skills that are taught before this one.
+fn learner_up_to(skill: Confusion) -> Learner {
+  var learner = Learner()
+  for earlier in Confusion.all[..Int(skill)] { learner.pass(earlier) }
+  learner
+}
 
 // The plan for someone whose one open mistake is this.
 fn plan_after(mistake: Confusion, board: Board, edit rng: Rng) -> Plan {
-  plan_end(board, led_by([mistake]), mistake, edit rng)
+  plan_end(board, learner_after([mistake]), edit rng)
 }
 
 // All about a team's row that bears on what can be tested.
@@ -65,7 +77,7 @@ test "the most urgent way to read is tested next, on every board that a game can
   for board in reachable_boards() {
     has_points = board.total(:red) + board.total(:yellow) > 0
     for urgent in Confusion.all.filter(one => one.step == :read) {
-      priorities = led_by([urgent])
+      priorities = learner_after([urgent]).priorities(edit rng)
       hung = board.after(plan_after(urgent, board, edit rng).score)
       is_tested = choose_reading(hung, priorities, none, edit rng)?.lesson == urgent
       needs_no_points = match urgent {
@@ -90,20 +102,21 @@ test "hanging at the points is tested on a team that has already scored" (seed: 
 
 test "when two confusions can't share an end, the more urgent has it" {
   var rng = random.new(1)
-  blank_first = led_by([:misplaced_blank, :missed_biter])
-  expect plan_end(Board(), blank_first, :misplaced_blank, edit rng)
+  expect plan_end(Board(), learner_after([:missed_biter, :misplaced_blank]), edit rng)
     == Plan { score: :blank, count_lesson: :counted_outside, hang_lesson: :misplaced_blank }
 
-  biter_first = led_by([:missed_biter, :misplaced_blank])
-  plan = plan_end(Board(), biter_first, :missed_biter, edit rng)
+  plan = plan_end(Board(), learner_after([:misplaced_blank, :missed_biter]), edit rng)
   expect plan.count_lesson == :missed_biter and plan.hang_lesson != :misplaced_blank
 }
 
 // Every score that this board might be dealt, whatever her latest mistake is.
 fn scores_for_anyone(board: Board) -> List<Score> {
-  var scores = scores_to_deal(board, none, false)
+  var scores = shortlist(board, Learner())
   for mistake in Confusion.all {
-    for is_last_pass in [false, true] { scores += scores_to_deal(board, mistake, is_last_pass) }
+    var learner = learner_after([mistake])
+    scores += shortlist(board, learner)
+    for _ in 0..2 { learner.pass(mistake) }
+    scores += shortlist(board, learner)
   }
 
   scores
@@ -133,7 +146,17 @@ test "in any new game, end 6 is big unless her latest mistake needs a blank, and
       expect is_over_four(score) == (is_sixth and urgent != :misplaced_blank)
 
       // A skill that's just next in line has to wait.
-      expect is_over_four(plan_end(board, led_by([urgent]), none, edit rng).score) == is_sixth
+      expect is_over_four(plan_end(board, learner_up_to(urgent), edit rng).score) == is_sixth
+    }
+  }
+}
+
+test "somebody scores in each of a teammate's ends, and it leaves room for the big end" {
+  var rng = random.new(1)
+  for board in boards_reached_by(scores_for_anyone).filter(one => one.ends.size < 3) {
+    for _ in 0..50 {
+      score = plan_teammates_end(board, edit rng).score
+      expect score != :blank and keeps_big_end(board, score)
     }
   }
 }
@@ -156,7 +179,7 @@ test "an older game gets its big end, unless a team is too far along to test her
   set_time_limit(120s)
   var rng = random.new(1)
   for board in reachable_boards().filter(one => one.ends.size == 5) {
-    expect is_over_four(plan_end(board, led_by([]), none, edit rng).score)
+    expect is_over_four(plan_end(board, Learner(), edit rng).score)
     (red, yellow) = (board.total(:red), board.total(:yellow))
     for urgent in Confusion.all.filter(one => one != :misplaced_blank) {
       if is_over_four(plan_after(urgent, board, edit rng).score) { continue }
