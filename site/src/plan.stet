@@ -15,10 +15,15 @@ const fewest_big_points = 5
 const usual_points: List<Points> = [1, 1, 2, 2, 2, 3, 3, 4]
 const big_points: List<Points> = [5, 5, 5, 5, 6, 6, 6, 7, 7, 8]
 
+// Stones that are there to mislead fill up the house, and only a big end may crowd it. So any other
+// end has at most this many points if the scorer is to be outnumbered, or its count cut short.
+const most_points_outnumbered = 2
+const most_points_cut_short = 3
+
 // Her end's score is chosen in this order. Each step narrows down what the one before has left, and
 // gives way if it would leave nothing.
 //
-// 1. The score is one that the board can take.
+// 1. It's a size that this end may have, leaves a hook for each end to come, and makes no tie.
 // 2. It tests her latest open mistake.
 // 3. It's big in end 6, and before then it leaves room for that.
 // 4. It leads to a question that can clear her latest mistake, if that has two passes.
@@ -37,7 +42,7 @@ pub fn plan_end(board: Board, learner: Learner, edit rng: Rng) -> Plan {
   plan_lessons(board, shortlist(board, learner), learner.priorities(edit rng), edit rng)
 }
 
-// Steps 1 to 4, which outrank every lesson but her latest mistake.
+// Steps 1 to 4.
 fn shortlist(board: Board, learner: Learner) -> List<Score> {
   claim board.is_full() or every score in result { may_be_dealt(board, score) }
   claim if is_big_end_due(board, learner.open.last()) {
@@ -62,7 +67,7 @@ fn shortlist(board: Board, learner: Learner) -> List<Score> {
       or scores.has(:scored(:yellow, 6))
   }
 
-  prefer(edit scores, score => suits_big_end(board, score))
+  make_way_for_big_end(edit scores, board)
   if latest is some(mistake) and learner.needs_last_pass(mistake) {
     prefer(edit scores, score => leads_to_clearing(mistake, board, score))
   }
@@ -101,9 +106,10 @@ fn plan_lessons(
     }
 
     if lessons.has(confusion.step) { continue }
-    suitable = best_tests(confusion, board, scores)
+    suitable = scores.filter(score => can_test(confusion, board, score))
     if suitable.is_empty() { continue }
     scores = suitable
+    if confusion == :miscounted_hooks { prefer_counting_on(edit scores, board) }
     lessons[confusion.step] = confusion
   }
 
@@ -122,7 +128,7 @@ pub fn plan_teammates_end(board: Board, edit rng: Rng) -> Plan {
 
   var scores = possible_scores(board)
   prefer(edit scores, score => score != :blank)
-  prefer(edit scores, score => suits_big_end(board, score))
+  make_way_for_big_end(edit scores, board)
 
   // Lessons in a random order vary the stones. The hang's is one that rules out no scored end.
   var lessons: List<Confusion> = Confusion.all
@@ -131,17 +137,11 @@ pub fn plan_teammates_end(board: Board, edit rng: Rng) -> Plan {
   plan_lessons(board, scores, lessons, edit rng)
 }
 
-// Whether the board is ready for an end that tests this confusion. One with no points on it
-// can't show the difference between an end's points and a total.
-pub fn is_ready_to_test(confusion: Confusion, board: Board) -> Bool {
-  possible_scores(board).any(score => can_test(confusion, board, score))
-}
-
 fn possible_scores(board: Board) -> List<Score> {
   claim board.is_full() or every score in result { may_be_dealt(board, score) }
   claim every team: Team {
     every points in 5..=6 {
-      if board.ends.size == 5 and keeps_game_useful(board, team, points) {
+      if board.ends.size == 5 and leaves_hooks_and_no_tie(board, team, points) {
         result.has(:scored(team, points))
       }
     }
@@ -151,19 +151,77 @@ fn possible_scores(board: Board) -> List<Score> {
   var scores: List<Score> = [:blank]
   for team in Team.all {
     for points in sizes {
-      if keeps_game_useful(board, team, points) { scores.push(:scored(team, points)) }
+      if leaves_hooks_and_no_tie(board, team, points) { scores.push(:scored(team, points)) }
     }
   }
 
   scores
 }
 
-// Each team keeps a free hook for every end that's still to come. Ties are avoided too, since
-// adding to the wrong team's total would then give the right answer.
-fn keeps_game_useful(board: Board, team: Team, points: Points) -> Bool {
+fn leaves_hooks_and_no_tie(board: Board, team: Team, points: Points) -> Bool {
   total = board.total(team) + points
-  ends_to_come = ends_per_game - board.next_end()
-  total + ends_to_come <= last_number and total != board.total(team.other())
+  leaves_hook_for_each_end = total + ends_per_game - board.next_end() <= last_number
+
+  // After a tie, adding to the wrong team's total would give the right answer.
+  is_tie = total == board.total(team.other())
+  leaves_hook_for_each_end and not is_tie
+}
+
+// Whether the board is ready for an end that tests this confusion. One with no points on it
+// can't show the difference between an end's points and a total.
+pub fn is_ready_to_test(confusion: Confusion, board: Board) -> Bool {
+  possible_scores(board).any(score => can_test(confusion, board, score))
+}
+
+// Whether someone with this confusion could give themselves away on an end with this score.
+pub fn can_test(confusion: Confusion, board: Board, score: Score) -> Bool {
+  if confusion.step == :read {
+    return board.has_room_for(score) and can_quiz(confusion, board.after(score))
+  }
+
+  :scored(team, points) = score else return confusion is :counted_outside | :misplaced_blank
+
+  has_spare_stone = points < stones_per_team
+  may_crowd_house = points >= fewest_big_points
+  match confusion {
+    // The other team gets more stones in the house than the scorer has points.
+    :wrong_scorer => has_spare_stone and (may_crowd_house or points <= most_points_outnumbered)
+    // The scorer gets a stone beyond the other team's nearest.
+    :past_opponent => has_spare_stone and (may_crowd_house or points <= most_points_cut_short)
+    // The scorer gets a stone just off the rings.
+    :counted_outside => has_spare_stone
+    :missed_biter | :wrong_row => true
+    // A single point takes no counting.
+    :miscounted_stones | :miscounted_hooks => points > 1
+    :hung_at_points | :hung_at_end | :wrong_total =>
+      has_telling_hook(confusion, board, team, points)
+    else => false
+  }
+}
+
+// Whether there's a wrong hook that would be put down to this confusion, and not to another.
+fn has_telling_hook(confusion: Confusion, board: Board, team: Team, points: Points) -> Bool {
+  for number in 1..=last_number {
+    if diagnose_hook(board, :scored(team, points), :at(team, number)) == confusion { return true }
+  }
+
+  false
+}
+
+fn make_way_for_big_end(edit scores: List<Score>, board: Board) {
+  if board.next_end() < big_end {
+    prefer(edit scores, score => leaves_room_for_big_end(board, score))
+  } else if board.next_end() == big_end {
+    prefer(edit scores, score => score is :scored(_, points) and points >= fewest_big_points)
+  }
+}
+
+// Whether the scorer could still take a big end, and a point in every other. If a team ran further
+// ahead, some mistakes with the hooks could be tested only by a small end.
+fn leaves_room_for_big_end(board: Board, score: Score) -> Bool {
+  :scored(team, points) = score else return true
+  other_ends_to_come = ends_per_game - board.next_end() - 1
+  board.total(team) + points + fewest_big_points + other_ends_to_come <= last_number
 }
 
 // Whether this score is on the shortest way to a question that can clear the mistake.
@@ -180,25 +238,10 @@ fn leads_to_clearing(mistake: Confusion, board: Board, score: Score) -> Bool {
   }
 }
 
-// The big end is big, and those before it leave the scorer room for one. If a team ran further
-// ahead, some mistakes with the hooks could be tested only by a small end.
-fn suits_big_end(board: Board, score: Score) -> Bool {
-  :scored(team, points) = score else return board.next_end() != big_end
-  if board.next_end() > big_end { return true }
-  if board.next_end() == big_end { return points >= fewest_big_points }
-  other_ends_to_come = ends_per_game - board.next_end() - 1
-  board.total(team) + points + fewest_big_points + other_ends_to_come <= last_number
-}
-
-// Those of the scores that test this confusion best, if any can test it.
-fn best_tests(confusion: Confusion, board: Board, scores: [Score]) -> List<Score> {
-  var suitable = scores.filter(score => can_test(confusion, board, score))
-  if confusion == :miscounted_hooks {
-    prefer(edit suitable, score => score is :scored(team, _) and board.total(team) > 0)
-    prefer(edit suitable, score => shows_early_start(board, score))
-  }
-
-  suitable
+// The hooks are best counted on from a total, since that's where she can start one too early.
+fn prefer_counting_on(edit scores: List<Score>, board: Board) {
+  prefer(edit scores, score => score is :scored(team, _) and board.total(team) > 0)
+  prefer(edit scores, score => shows_early_start(board, score))
 }
 
 // Whether counting the old total's hook as the first point would be seen for what it is. Some
@@ -207,38 +250,6 @@ fn shows_early_start(board: Board, score: Score) -> Bool {
   :scored(team, points) = score else return false
   had = board.total(team)
   had > 0 and diagnose_hook(board, score, :at(team, had + points - 1)) == :miscounted_hooks
-}
-
-// Whether someone with this confusion could give themselves away on an end with this score.
-pub fn can_test(confusion: Confusion, board: Board, score: Score) -> Bool {
-  if confusion.step == :read {
-    return board.has_room_for(score) and can_quiz(confusion, board.after(score))
-  }
-
-  :scored(team, points) = score else return confusion is :counted_outside | :misplaced_blank
-
-  match confusion {
-    // These two add stones that mislead, and only a big end may crowd the house with them. They and
-    // the next all need a stone to spare.
-    :wrong_scorer => points is 1..=2 | 5..=7
-    :past_opponent => points is 1..=3 | 5..=7
-    :counted_outside => points < stones_per_team
-    :missed_biter | :wrong_row => true
-    :miscounted_stones => points >= 2
-    :hung_at_points | :hung_at_end | :wrong_total =>
-      has_telling_hook(confusion, board, team, points)
-    :miscounted_hooks => points >= 2
-    else => false
-  }
-}
-
-// Whether there's a wrong hook that would be put down to this confusion, and not to another.
-fn has_telling_hook(confusion: Confusion, board: Board, team: Team, points: Points) -> Bool {
-  for number in 1..=last_number {
-    if diagnose_hook(board, :scored(team, points), :at(team, number)) == confusion { return true }
-  }
-
-  false
 }
 
 // An end scores at most 4 unless it's the sixth, stays on the board, and doesn't tie the game.
