@@ -9,9 +9,10 @@ import ./end { End, WrongCall, WrongHook, has_score_for_lessons, tests_latest_mi
 import ./house { House, counts_by_the_book }
 import ./learner { Help, Learner, is_one_miss, is_one_pass }
 import ./plan { is_big, is_big_end_due, is_ready_to_test }
-import ./quiz { Reading, WrongAnswer, can_clear, can_quiz, choose_reading, is_test_of }
+import ./quiz { Reading, WrongAnswer, can_quiz, choose_reading, is_test_of }
 import ./reading { Answer, Question }
 import ./score { Score, Team }
+import ./third_pass
 
 const ends_before_takeover = 3
 
@@ -328,9 +329,8 @@ pub fn Drill.read(edit self, answer: Answer) {
     return
   }
 
-  is_too_easy =
-    @learner.needs_last_pass(asked.lesson) and not can_clear(asked.lesson, @board, asked.question)
-  if asked.wrong_answers.is_empty() and not is_too_easy { @learner.pass(asked.lesson) }
+  is_held_back = third_pass.is_held_back(@learner, asked.lesson, @board, asked.question)
+  if asked.wrong_answers.is_empty() and not is_held_back { @learner.pass(asked.lesson) }
   @stage = :posted
 }
 

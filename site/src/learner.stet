@@ -31,11 +31,6 @@ pub fn Learner.has_cleared(self, confusion: Confusion) -> Bool {
   @streak(confusion) == passes_to_clear
 }
 
-// Whether it's an open mistake that one more pass would clear.
-pub fn Learner.needs_last_pass(self, confusion: Confusion) -> Bool {
-  @open.has(confusion) and @streak(confusion) == passes_to_clear - 1
-}
-
 pub fn Learner.help_for(self, confusion: Confusion) -> Help {
   if not @open.has(confusion) { return :unaided }
   match @streak(confusion) {
@@ -74,7 +69,8 @@ pub fn Learner.miss(edit self, confusion: Confusion) {
   @streaks[confusion] = 0
 }
 
-// Records that she answered a test of this confusion right the first time.
+// Records that she answered a test of this confusion right the first time. third_pass.stet says
+// when such an answer earns no pass.
 pub fn Learner.pass(edit self, confusion: Confusion) {
   claim is_one_pass(old self, self, confusion)
 

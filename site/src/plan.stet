@@ -1,10 +1,12 @@
 // Chooses what the next end will test, and a score that lets it.
 import random { Rng }
 import ./board { Board, ends_per_game, last_number }
+import ./choices { prefer }
 import ./confusion { Confusion, Step, diagnose_hook }
 import ./learner { Learner }
-import ./quiz { can_quiz, prefer }
+import ./quiz { can_quiz }
 import ./score { Points, Score, Team, stones_per_team }
+import ./third_pass
 
 pub data Plan { score: Score, count_lesson: Confusion, hang_lesson: Confusion }
 
@@ -26,7 +28,7 @@ const most_points_cut_short = 3
 // 1. It's a size that this end may have, leaves a hook for each end to come, and makes no tie.
 // 2. It tests her latest open mistake.
 // 3. It's big in end 6, and before then it leaves room for that.
-// 4. It leads to a question that can clear her latest mistake, if that has two passes.
+// 4. It leads to a question that can give her latest mistake its third pass, if that's due.
 // 5. It suits a lesson for each of the count, the hang and the reading, the most urgent first.
 // 6. It's drawn at random from those that are left.
 pub fn plan_end(board: Board, learner: Learner, edit rng: Rng) -> Plan {
@@ -68,8 +70,8 @@ fn shortlist(board: Board, learner: Learner) -> List<Score> {
   }
 
   make_way_for_big_end(edit scores, board)
-  if latest is some(mistake) and learner.needs_last_pass(mistake) {
-    prefer(edit scores, score => leads_to_clearing(mistake, board, score))
+  if latest is some(mistake) and third_pass.is_due(learner, mistake) {
+    prefer(edit scores, score => third_pass.is_on_the_way(mistake, board, score))
   }
 
   scores
@@ -222,20 +224,6 @@ fn leaves_room_for_big_end(board: Board, score: Score) -> Bool {
   :scored(team, points) = score else return true
   other_ends_to_come = ends_per_game - board.next_end() - 1
   board.total(team) + points + fewest_big_points + other_ends_to_come <= last_number
-}
-
-// Whether this score is on the shortest way to a question that can clear the mistake.
-fn leads_to_clearing(mistake: Confusion, board: Board, score: Score) -> Bool {
-  match mistake {
-    // Some team needs a second card, which can be asked about from the end after it.
-    :misread_gap => Team.all.any(team => {
-      board.card_count(team) + (if score.points_for(team) > 0 { 1 } else { 0 }) >= 2
-    })
-    // It takes a scored end and then a blank. No question follows the hammer through the last end.
-    :lost_hammer if board.next_end() < ends_per_game =>
-      (score == :blank) == (board.ends.last() is some(:scored(_, _)))
-    else => true
-  }
 }
 
 // The hooks are best counted on from a total, since that's where she can start one too early.

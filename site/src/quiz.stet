@@ -1,9 +1,11 @@
 // Chooses the question to ask about a board.
 import random { Rng }
 import ./board { Board }
+import ./choices { prefer }
 import ./confusion { Confusion }
-import ./reading { Answer, Question, last_score_before }
+import ./reading { Answer, Question }
 import ./score { Team }
+import ./third_pass
 
 pub data WrongAnswer { answer: Answer, cause: Confusion }
 
@@ -18,16 +20,6 @@ pub fn is_test_of(confusion: Confusion, board: Board, question: Question) -> Boo
     (:misread_gap, :past_end(end)) => board.ends[end - 1] != :blank
     (:misread_row, :past_end(_)) | (:lost_hammer, :hammer(_)) => true
     else => false
-  }
-}
-
-// Whether a right answer to this question may be the pass that clears an open mistake. Two mistakes
-// come from a habit that gets some of their tests right.
-pub fn can_clear(mistake: Confusion, board: Board, question: Question) -> Bool {
-  match mistake {
-    :misread_gap => follows_a_card(board, question)
-    :lost_hammer => follows_one_blank(board, question)
-    else => true
   }
 }
 
@@ -73,27 +65,10 @@ pub fn choose_reading(
 
   lesson = try priorities.first_where(confusion => can_quiz(confusion, board))
   var questions = tests_of(lesson, board)
-  prefer(edit questions, question => can_clear(lesson, board, question))
+
+  // A question that could give the third pass is the better test at any time, even with nothing to
+  // clear. So the gap is asked about on a team's first card only if there's no other.
+  prefer(edit questions, question => third_pass.can_come_from(lesson, board, question))
   prefer(edit questions, question => question != stale)
   Reading { lesson, question: rng.choice(questions) else panic("the lesson has a question") }
-}
-
-// Keeps just the better choices, if there are any.
-pub fn prefer<T: Equal>(edit choices: List<T>, is_better: pure fn(T) -> Bool) {
-  claim every choice in choices { (old choices).has(choice) }
-  claim choices.is_empty() == (old choices).is_empty()
-
-  if choices.any(is_better) { choices.retain(is_better) }
-}
-
-// A team's first card hangs at its own points, so it can be read without knowing about gaps.
-fn follows_a_card(board: Board, question: Question) -> Bool {
-  question is :past_end(end)
-    and board.ends[end - 1] is :scored(team, _)
-    and board.total_before(team, end) > 0
-}
-
-// Someone who passes the hammer on a blank is right after a scored end, and after two blanks.
-fn follows_one_blank(board: Board, question: Question) -> Bool {
-  question is :hammer(end) and last_score_before(board, end)?.end == end - 2
 }

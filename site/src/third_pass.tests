@@ -1,13 +1,11 @@
 // Which right answers clear a mistake with the hammer or the gap, and how soon she's asked for one.
 import random
 import test_tabs { BrowserTab, css, open_tab }
-import ./confusion { Confusion }
 import ./drill { Drill }
-import ./learner { Learner }
 import ./player { count_and_hang, headline, read_board, score_on_board }
-import ./reading { Answer, Question }
+import ./reading { Answer }
 import ./samples { finish_carelessly, finish_end, game_of, hang_card, open_saved }
-import ./score { Points, Score, Team }
+import ./score { Points }
 
 // Someone whose one open mistake is this, and who has passed it this many times since.
 fn practicing(mistake: Confusion, passes: Int) -> Learner {
