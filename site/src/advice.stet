@@ -110,13 +110,11 @@ pub fn giveaway(drill: Drill) -> Text? {
 }
 
 fn correction(drill: Drill) -> Text? {
-  end = drill.current
-  if drill.stage == :counting { return explain_call(end.house, try end.wrong_calls.last()) }
-  if drill.question() is some(question) {
-    return explain_reading(drill.board, question, (try end.wrong_readings().last()).cause)
+  match try drill.slips().last() {
+    :call(wrong) => explain_call(drill.current.house, wrong)
+    :hook(wrong) => explain_hook(drill.board, drill.score(), wrong)
+    :reading(wrong) => explain_reading(drill.board, try drill.question(), wrong.cause)
   }
-
-  explain_hook(drill.board, drill.score(), try end.wrong_hooks.last())
 }
 
 fn practice(lesson: Confusion) -> Advice {

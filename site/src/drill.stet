@@ -5,7 +5,7 @@ import ./board { Board, Hook }
 import ./confusion {
   Confusion, diagnose_call, diagnose_hook, diagnose_reading, fits_call, fits_hook,
 }
-import ./end { End, WrongCall, WrongHook, has_score_for_lessons, tests_latest_mistake }
+import ./end { End, Slip, WrongCall, WrongHook, has_score_for_lessons, tests_latest_mistake }
 import ./house { House, counts_by_the_book }
 import ./learner { Help, Learner, is_one_miss, is_one_pass }
 import ./plan { is_big, is_big_end_due, is_ready_to_test }
@@ -111,15 +111,17 @@ pub spec fn wrong_answers(drill: Drill) -> Int {
   }
 }
 
-// Whether she has got the question in front of her wrong more than once.
-pub fn Drill.is_stuck(self) -> Bool {
+// What she has got wrong on the question in front of her, with the latest last.
+pub fn Drill.slips(self) -> List<Slip> {
   match @stage {
-    :counting => @current.wrong_calls.size > 1
-    :hanging => @current.wrong_hooks.size > 1
-    :reading => @current.wrong_readings().size > 1
-    :posted => false
+    :counting => @current.wrong_calls.map(wrong => Slip.call(wrong))
+    :hanging => @current.wrong_hooks.map(wrong => Slip.hook(wrong))
+    :reading => @current.wrong_readings().map(wrong => Slip.reading(wrong))
+    :posted => []
   }
 }
+
+pub fn Drill.is_stuck(self) -> Bool { @slips().size > 1 }
 
 // Says who scored and how many. Giving the same wrong answer again isn't a second mistake.
 pub fn Drill.call(edit self, call: Score) {

@@ -12,6 +12,17 @@ import ./score { Score }
 pub data WrongCall { call: Score, cause: Confusion }
 pub data WrongHook { hook: Hook, cause: Confusion }
 
+// A wrong answer to any of an end's three questions.
+pub type Slip = call(WrongCall) | hook(WrongHook) | reading(WrongAnswer)
+
+pub fn Slip.cause(self) -> Confusion {
+  match self {
+    :call(wrong) => wrong.cause
+    :hook(wrong) => wrong.cause
+    :reading(wrong) => wrong.cause
+  }
+}
+
 pub data End {
   house: House,
   count_lesson: Confusion,

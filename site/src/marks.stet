@@ -5,6 +5,13 @@ import ./drill { Drill, wrong_answers }
 import ./house { House, Stone }
 import ./reading { last_score_before }
 
+// What the marks are there to clear up: her latest slip on this question, or else its lesson while
+// that still has its guide. With neither, nothing is marked.
+fn confusion_to_mark(drill: Drill) -> Confusion? {
+  if drill.slips().last() is some(slip) { return slip.cause() }
+  if drill.help() == :guide { drill.lesson() } else { none }
+}
+
 pub data HouseMarks {
   // The stones to look at.
   arrowed: List<Stone> = [],
@@ -35,12 +42,8 @@ pub fn house_marks(drill: Drill) -> HouseMarks {
 
   house = drill.current.house
   var marks = HouseMarks {}
-  if drill.stage == :counting {
-    if drill.current.wrong_calls.last() is some(wrong) {
-      marks = point_out(wrong.cause, house)
-    } else if drill.help() == :guide {
-      marks = point_out(drill.lesson(), house)
-    }
+  if drill.stage == :counting and confusion_to_mark(drill) is some(confusion) {
+    marks = point_out(confusion, house)
   }
 
   if drill.stage != :counting or drill.is_stuck() {
@@ -87,8 +90,7 @@ pub fn hook_marks(drill: Drill) -> Map<Hook, Text> {
   claim result.get(drill.board.hook_for(drill.score())) != "✕"
 
   var marks = Map<Hook, Text>()
-  if drill.stage != :hanging { return marks }
-  if drill.help() != :guide and drill.current.wrong_hooks.is_empty() { return marks }
+  if drill.stage != :hanging or confusion_to_mark(drill) is none { return marks }
 
   match drill.score() {
     :blank => marks[:blank] = "Here"
@@ -121,7 +123,7 @@ pub fn reading_marks(drill: Drill) -> ReadingMarks {
   }
 
   question = drill.question() else return ReadingMarks {}
-  if drill.help() != :guide and drill.current.wrong_readings().is_empty() { return ReadingMarks {} }
+  if confusion_to_mark(drill) is none { return ReadingMarks {} }
   match question {
     :total(team) => mark_card(drill.board, drill.board.last_card(team) else panic("it has a card"))
     :past_end(end) => mark_gap(drill.board, end)
