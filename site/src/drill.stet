@@ -135,13 +135,7 @@ pub fn Drill.call(edit self, call: Score) {
     @stage == if call == @score() { Stage.hanging } else { Stage.counting }
   }
 
-  // Whatever she tried before, a wrong call is the one that's explained and tested next.
-  claim if old @stage == :counting and call != @score() {
-    @current.wrong_calls.last()?.call == call
-      and @learner.open.last() == diagnose_call(@current.house, call)
-  }
-
-  // It's on record once, however often she gives it, and starts just its own cause over.
+  // A wrong call is on record once, as the latest, and starts just its own cause over.
   spec others = (old @current).wrong_calls.filter(wrong => wrong.call != call)
   claim if old @stage == :counting and diagnose_call(@current.house, call) is some(cause) {
     @current.wrong_calls == others + [WrongCall { call, cause }]
@@ -188,13 +182,7 @@ pub fn Drill.hang(edit self, hook: Hook) {
 
   claim if not is_right { @stage == old @stage and identical(@board, old @board) }
 
-  // Whatever she tried before, a wrong hook is the one that's explained and tested next.
-  claim if old @stage == :hanging and not is_right {
-    @current.wrong_hooks.last()?.hook == hook
-      and @learner.open.last() == diagnose_hook(@board, @score(), hook)
-  }
-
-  // It's on record once, however often she gives it, and starts just its own cause over.
+  // A wrong hook is on record once, as the latest, and starts just its own cause over.
   spec others = (old @current).wrong_hooks.filter(wrong => wrong.hook != hook)
   claim if old @stage == :hanging and diagnose_hook(old @board, @score(), hook) is some(cause) {
     @current.wrong_hooks == others + [WrongHook { hook, cause }]

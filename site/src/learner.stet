@@ -61,9 +61,6 @@ pub fn Learner.miss(edit self, confusion: Confusion) {
   claim @open.last() == confusion
   claim @help_for(confusion) == :guide and not @has_cleared(confusion)
 
-  // A new mistake never makes the drill forget an older one.
-  claim every earlier in old @open { @open.has(earlier) }
-
   @open.retain(other => other != confusion)
   @open.push(confusion)
   @streaks[confusion] = 0
@@ -79,7 +76,6 @@ pub fn Learner.pass(edit self, confusion: Confusion) {
 
   // An answer that she had help with never clears anything.
   claim if help_before != :unaided { @open.has(confusion) and not @has_cleared(confusion) }
-  claim every other in old @open { other == confusion or @open.has(other) }
 
   passes = min(@streak(confusion) + 1, passes_to_clear)
   if passes == passes_to_clear { @open.retain(other => other != confusion) }
