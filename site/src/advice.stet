@@ -1,9 +1,10 @@
 // What the coach has to say at each point of the drill.
 import ./confusion { Confusion }
-import ./drill { Drill, wrong_answers }
+import ./drill { Drill }
 import ./explain {
   ask, explain_call, explain_hook, explain_posting, explain_reading, rule_for, state_answer,
 }
+import ./promises { wrong_answers }
 
 pub type Tone = hint | wrong | right
 pub data Advice { tone: Tone, title: Text, text: Text }

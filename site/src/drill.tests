@@ -1,4 +1,5 @@
 import ./samples { all_answers, finish_end, finish_game, hang_card }
+import ./score { Team }
 
 test "a wrong answer holds up play until it's corrected, and earns no pass" {
   var drill = Drill()

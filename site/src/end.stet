@@ -5,7 +5,10 @@ import ./confusion { Confusion }
 import ./house { House, Stone }
 import ./layout
 import ./learner { Learner }
-import ./plan { Plan, can_test, is_big, is_big_end_due, is_ready_to_test, may_be_dealt, plan_end, plan_teammates_end }
+import ./plan {
+  Plan, can_test, is_big, is_big_end_due, is_ready_to_test, may_be_dealt, plan_end,
+  plan_teammates_end,
+}
 import ./quiz { Reading, WrongAnswer }
 import ./score { Score }
 

@@ -1,8 +1,9 @@
 // What the coach draws on the house and the board, as a guide or to explain a mistake.
 import ./board { Board, Hook }
 import ./confusion { Confusion }
-import ./drill { Drill, wrong_answers }
+import ./drill { Drill }
 import ./house { House, Stone }
+import ./promises { wrong_answers }
 import ./reading { last_score_before }
 
 // What the marks are there to clear up: her latest slip on this question, or else its lesson while
