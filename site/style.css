@@ -66,8 +66,9 @@ dialog.roomy h2 { font-size: 1.6rem }
 
 dialog.review .warning { white-space: normal }
 
-/* A small laptop shows all eight ends of a review at once. */
+/* WindowSize.small_laptop */
 @media (width >= 72rem) and (height < 56rem) {
+  /* All eight ends of a review show at once. */
   dialog.review { --thumbnail-width: 4rem }
   dialog.review tbody :is(th, td) { padding-block: 2px }
 }

@@ -47,10 +47,12 @@ main {
   min-height: var(--house-height);
 }
 
+/* WindowSize.small_laptop */
 @media (width >= 72rem) and (height < 56rem) {
   .page { padding-bottom: 0.25rem }
 }
 
+/* WindowSize.skills_below */
 @media (width < 72rem) {
   main {
     grid-template: "board board" "house coach" "skills skills" / minmax(0, 1fr) minmax(0, 1fr);
@@ -59,8 +61,7 @@ main {
   .skills-area { max-height: none }
 }
 
-/* A phone or a short window has room for one picture with the question, so it shows the one that
-   she needs. A house under 17.5rem wide would leave a near miss too little white to see. */
+/* WindowSize.one_picture */
 @media (width < 46rem) or (height < 37.5rem) or ((width < 72rem) and (height < 48rem)) {
   .page { padding: 0.25rem 0.5rem 1.25rem }
   header { margin-bottom: 0.25rem }
@@ -70,11 +71,13 @@ main {
   .alert { margin-bottom: 0.25rem; padding-block: 0.25rem }
   main { grid-template: "house" "coach" "board" "skills" / minmax(0, 1fr); gap: 0.4rem }
   main.at-board { grid-template-areas: "board" "coach" "house" "skills" }
+
+  /* A house under 17.5rem wide would leave a near miss too little white to see. */
   #house-area { width: min(100%, max(17.5rem, 42svh)); margin-inline: auto }
   main > div { scroll-margin-top: 0.25rem }
 }
 
-/* With its browser's bars showing, a phone has room for the header only below the coach. */
+/* WindowSize.header_below_coach */
 @media (width < 38rem) and (height < 41.5rem) {
   .page {
     display: grid;
@@ -87,10 +90,10 @@ main {
   main > div { margin-bottom: 0.2rem }
 }
 
-/* Where it's short and wide, the header goes over the picture, which leaves the coach the whole
-   height. */
+/* WindowSize.coach_beside_picture */
 @media ((width >= 38rem) and (height < 37.5rem))
     or ((46rem <= width < 72rem) and (height < 48rem)) {
+  /* The header goes over the picture, which leaves the coach the whole height. */
   .page {
     display: grid;
     grid-template:

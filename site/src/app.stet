@@ -9,12 +9,10 @@ import ./primer { Primer }
 import ./scoreboard { Display, Scoreboard, move_focus }
 import ./session
 import ./skills { Skills }
+import ./window_size { WindowSize }
 
 // No handler starts the drill over unless she has just agreed to that.
 claim before session.start_over() { dialog.confirm returned true }
-
-// The windows that the styles lay out for a phone, which include short ones of any width.
-const phone = "(width < 46rem) or (height < 37.5rem) or ((width < 72rem) and (height < 48rem))"
 
 var shows_primer = false
 var listener = shortcuts.Listener()
@@ -72,12 +70,13 @@ action offer_fresh_start() {
   if is_sure { session.start_over() }
 }
 
-// On a phone she may have scrolled to a close-up or her skills, so every move takes her back to the
-// picture that she's asked about.
+// Where only one picture fits, she may have scrolled to a close-up or her skills, so every move
+// takes her back to the picture that she's asked about. A larger window stays where she has put it,
+// until NextButton in coach.stet scrolls to a new house.
 task show_question {
   restart on session.drill, session.moves_made
 
-  if not Window.matches_media(phone) { return }
+  if not Window.matches_media(WindowSize.one_picture.query()) { return }
   Window.scroll_into_view(
     if session.drill.stage == :counting { "house-area" } else { "board-area" }
   )

@@ -78,7 +78,7 @@
   }
 }
 
-/* A short screen has no room for a third row of buttons. */
+/* WindowSize.two_row_pad */
 @media ((width < 46rem) and (height < 46rem)) or (height < 37.5rem) {
   .pad { gap: 0.35rem; max-width: 36rem }
 
@@ -98,7 +98,8 @@
   }
 }
 
-/* Under a picture, they mustn't grow taller as the window gets wider. */
+/* WindowSize.header_below_coach */
 @media (width < 38rem) and (height < 41.5rem) {
+  /* Under a picture, the buttons mustn't grow taller as the window gets wider. */
   .pad { gap: 2px; max-width: 21.5rem }
 }

@@ -18,6 +18,7 @@
 #carried-card { transition: translate 200ms, scale 200ms }
 #carried-card.held { scale: 0.65; cursor: grabbing; transition: scale 200ms }
 
+/* WindowSize.header_below_coach */
 @media (width < 38rem) and (height < 41.5rem) {
   .hand { --card-size: 2rem; font-size: 0.8125rem }
 }

@@ -16,6 +16,7 @@ svg {
   background: var(--ice);
 }
 
+/* WindowSize.one_picture */
 @media (width < 46rem) or (height < 37.5rem) or ((width < 72rem) and (height < 48rem)) {
   svg { width: 3.6rem; height: 3.6rem }
 }

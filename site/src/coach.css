@@ -47,8 +47,9 @@ h3 {
 
 .giveaway { font-weight: 700 }
 
-/* On a small laptop, the most that the coach says has to fit beside the house. */
+/* WindowSize.small_laptop */
 @media (width >= 72rem) and (height < 56rem) {
+  /* The most that the coach says has to fit beside the house. */
   .coach { gap: 0.5rem; padding: 0.75rem 1rem }
   .words { gap: 0.45rem }
   h2 { font-size: 1.55rem }
@@ -56,6 +57,7 @@ h3 {
   .recap { font-size: 0.8rem }
 }
 
+/* WindowSize.one_picture */
 @media (width < 46rem) or (height < 37.5rem) or ((width < 72rem) and (height < 48rem)) {
   .coach { gap: 0.35rem; padding: 0.5rem }
   .step { padding-block: 0.1rem }
@@ -69,6 +71,7 @@ h3 {
   .close-ups, .recap { order: 1; margin-top: 0.25rem }
 }
 
+/* WindowSize.header_below_coach */
 @media (width < 38rem) and (height < 41.5rem) {
   .coach { gap: 0.15rem; padding: 0.2rem 0.4rem 0.4rem }
   .step { padding-block: 0 }

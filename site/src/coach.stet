@@ -96,6 +96,9 @@ view GameOver(drill: Drill) {
 view NextButton(label: Str) {
   fn go_on() {
     session.advance()
+
+    // New stones have to be seen in a window of any size. show_question in app.stet scrolls after
+    // every move, but only where one picture fits.
     Window.scroll_into_view("house")
   }
 

@@ -349,3 +349,17 @@ test "if she has scrolled down, each move brings back all that she needs next" {
     expect_playable(tab, screen)
   }
 }
+
+test "a window with both pictures stays where she has put it, until there's a new house" {
+  tablet = Screen { width: 736, height: 768 }
+  tab = open_phone(tablet)
+  count_and_hang(tab)
+  tab.scroll_by(css(".coach h2"), 0.0, 260.0)
+  expect becomes_true(5s, () => tab.bounding_box(css(".page")).y == -260.0)
+  tab.click("2")
+  expect tab.bounding_box(css(".page")).y == -260.0 and cut_off(tab, tablet, ["#house"]) != []
+  tab.click("Next end")
+
+  // The browser scrolls by whole pixels.
+  expect tab.bounding_box(css("#house")).y.round() == 0.0
+}

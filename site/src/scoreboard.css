@@ -90,6 +90,7 @@
   .hook:enabled:hover { background: #fff6 }
 }
 
+/* WindowSize.small_board */
 @media (width < 64rem) or (height < 37.5rem) or ((width < 72rem) and (height < 48rem)) {
   .board { --card-size: 1.2rem; grid-template-columns: 4rem 1fr 1fr 7rem }
   .names { font-size: 0.7rem }
@@ -97,6 +98,7 @@
   .hook-mark { padding-inline: 0.3rem }
 }
 
+/* WindowSize.one_picture */
 @media (width < 46rem) or (height < 37.5rem) or ((width < 72rem) and (height < 48rem)) {
   .board { grid-template-columns: 1.4rem minmax(0, 1fr); border-width: 6px }
   .full { display: none }
