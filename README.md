@@ -227,7 +227,7 @@ a page (app.stet).
   and color with the house's figures, to within 1.5 cm. It also looks at the arrows, the shade, the
   close-ups, a card, a reading's marks, the chosen team, a typed total, and the teams' colors on the
   buttons and the board, and checks which arrow keys the browser gets.
-- **Small windows.** phone.tests checks rule 7 in Chromium at its four sizes, for each kind of
+- **Small windows.** small_windows.tests checks rule 7 in Chromium at its four sizes, for each kind of
   explanation with its given answer, after a teammate's end, on an eight-ender, at the end of a
   game, under the notice of a lost save, and after she has scrolled. It also checks those screens,
   the primer and the review at 1366x768, and the fullest screens in 36 short windows.

@@ -24,7 +24,8 @@ const laptop = Screen { width: 1366, height: 768 }
 
 const small_screens: List<Screen> = [upright, sideways, upright_with_bars, zoomed_laptop]
 
-fn open_phone(screen: Screen) -> BrowserTab {
+// Every screen is a touch screen here, even a laptop's.
+fn open_on(screen: Screen) -> BrowserTab {
   tab = open_blank_tab()
   tab.add_touch_screen()
   tab.set_reduced_motion(true)
@@ -43,7 +44,7 @@ fn cut_off(tab: BrowserTab, screen: Screen, selectors: [Text]) -> List<Text> {
 }
 
 test "held sideways, the first screen has the house, the question and every answer" {
-  tab = open_phone(sideways)
+  tab = open_on(sideways)
   expect tab.texts(css(".pad button")).size == 17
   expect cut_off(tab, sideways, ["#house", ".coach h2", ".pad button"]) == []
 }
@@ -51,7 +52,7 @@ test "held sideways, the first screen has the house, the question and every answ
 test "a short window shows the opening end's picture, words and answers at every move" {
   set_time_limit(120s)
   screen = each(upright_with_bars, zoomed_laptop)
-  tab = open_phone(screen)
+  tab = open_on(screen)
   for call in ["Yellow scores 1", "Red scores 3", "Red scores 2"] {
     expect tab.texts(css(".pad button")).size == 17
     expect cut_off(tab, screen, ["#house", ".coach h2", ".advice", ".pad button"]) == []
@@ -64,13 +65,13 @@ test "a short window shows the opening end's picture, words and answers at every
 }
 
 test "held sideways, a wrong hook's explanation shows with the board and the card" {
-  tab = open_phone(sideways)
+  tab = open_on(sideways)
   for button in ["Red scores 2", "Red 5"] { tab.click(button) }
   expect cut_off(tab, sideways, [".board", ".advice.tone-wrong", "#card-in-hand"]) == []
 }
 
 test "held upright, two wrong calls and their close-ups push no answer off the screen" {
-  tab = open_phone(upright)
+  tab = open_on(upright)
   for _ in 1..=2 {
     play_end(tab)
     tab.click("Next end")
@@ -85,7 +86,7 @@ test "held upright, two wrong calls and their close-ups push no answer off the s
 
 test "two wrong totals leave the board, the words and every answer on the screen" {
   screen = each(small_screens)
-  tab = open_phone(screen)
+  tab = open_on(screen)
   count_and_hang(tab)
   for total in ["1", "5"] { tab.click(total) }
   expect tab.texts(css(".pad button")).size == 17
@@ -93,7 +94,7 @@ test "two wrong totals leave the board, the words and every answer on the screen
 }
 
 test "the rows of both halves of the board are named" {
-  tab = open_phone(each(small_screens))
+  tab = open_on(each(small_screens))
   expect tab.texts(css(".names .team-red")) == ["R", "R"]
   expect tab.texts(css(".names .team-yellow")) == ["Y", "Y"]
 }
@@ -105,7 +106,7 @@ fn is_above(tab: BrowserTab, upper: Str, lower: Str) -> Bool {
 
 test "one pixel decides whether the first screen leads with the house or the board" {
   set_time_limit(120s)
-  tab = open_phone(laptop)
+  tab = open_on(laptop)
   for (width, height) in [(735, 800), (1280, 599), (1151, 767)] {
     tab.resize(width, height)
     expect is_above(tab, "#house", ".board")
@@ -119,7 +120,7 @@ test "one pixel decides whether the first screen leads with the house or the boa
 }
 
 test "an upright phone has its header below the coach only if it's under 664 pixels tall" {
-  tab = open_phone(Screen { width: 375, height: 663 })
+  tab = open_on(Screen { width: 375, height: 663 })
   expect is_above(tab, ".coach", "header")
   tab.resize(375, 664)
   expect is_above(tab, "header", "#house")
@@ -267,7 +268,7 @@ fn wordiest_ends(step: Step) -> List<Drill> {
 test "every screen can be played without scrolling, whatever mistakes she makes" {
   set_time_limit(5m)
   screen = each(small_screens)
-  tab = open_phone(screen)
+  tab = open_on(screen)
   for drill in wordiest_ends(each(Step.all)).flat_map(screens_of_end) {
     tab.store(:local, "hang-the-score", json.encode(drill))
     expect headline(tab) == advice.headline(drill)
@@ -290,7 +291,7 @@ test "any short window that's no smaller than a phone's can be played without sc
   set_time_limit(5m)
   (narrowest, widest, shortest, tallest) =
     each((375, 607, 553, 666), (608, 735, 553, 599), (667, 1920, 375, 599), (736, 1151, 600, 767))
-  (tab, drills) = (open_phone(upright), fullest_screens())
+  (tab, drills) = (open_on(upright), fullest_screens())
   for width in [narrowest, (narrowest + widest) / 2, widest] {
     for height in [shortest, (shortest + tallest) / 2, tallest] {
       tab.resize(width, height)
@@ -305,7 +306,7 @@ test "any short window that's no smaller than a phone's can be played without sc
 
 test "on a small laptop, nothing but the list of skills needs scrolling" {
   set_time_limit(120s)
-  tab = open_phone(laptop)
+  tab = open_on(laptop)
   parts: List<Text> = ["header", ".board", "#house", ".coach", ".skills"]
   tab.store(:local, "hang-the-score", "damaged")
   tab.reload()
@@ -318,7 +319,7 @@ test "on a small laptop, nothing but the list of skills needs scrolling" {
 
 test "on a small laptop, the primer and the review need no scrolling" {
   drill = screens_of_end(last_end_practicing(:misread_gap)).last() else panic("it has screens")
-  tab = open_phone(laptop)
+  tab = open_on(laptop)
   tab.store(:local, "hang-the-score", json.encode(drill))
   tab.click(each("How it works", "Review the game"))
   frame = tab.bounding_box(css("dialog"))
@@ -330,7 +331,7 @@ test "on a small laptop, the primer and the review need no scrolling" {
 
 test "the notice of an unreadable save leaves room for the first question" {
   screen = each(small_screens)
-  tab = open_phone(screen)
+  tab = open_on(screen)
   tab.store(:local, "hang-the-score", "damaged")
   tab.reload()
   expect cut_off(tab, screen, [".alert"]) == []
@@ -339,7 +340,7 @@ test "the notice of an unreadable save leaves room for the first question" {
 
 test "if she has scrolled down, each move brings back all that she needs next" {
   screen = each(small_screens)
-  tab = open_phone(screen)
+  tab = open_on(screen)
   for button in [
     "Red scores 3", "Red scores 3", "Red scores 2", "Yellow 10", "Red 2", "1", "2", "Next end",
   ] {
@@ -352,7 +353,7 @@ test "if she has scrolled down, each move brings back all that she needs next" {
 
 test "a window with both pictures stays where she has put it, until there's a new house" {
   tablet = Screen { width: 736, height: 768 }
-  tab = open_phone(tablet)
+  tab = open_on(tablet)
   count_and_hang(tab)
   tab.scroll_by(css(".coach h2"), 0.0, 260.0)
   expect becomes_true(5s, () => tab.bounding_box(css(".page")).y == -260.0)
