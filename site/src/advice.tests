@@ -1,5 +1,5 @@
+import ./games { finish_end, hang_card, play_until_mistake }
 import ./marks { HouseMarks, hook_marks, house_marks, reading_marks }
-import ./samples { finish_end, hang_card, play_until_mistake }
 
 test "every confusion gets a drawn guide, then a reminder, then no help, and is then cleared" {
   (confusion, first_seed) = (each(Confusion.all), each(0..10) * 100)

@@ -2,12 +2,11 @@
 import random
 import test_tabs { BrowserTab, css, open_tab }
 import ./drill { Drill }
+import ./games { big_sixth_end, finish_carelessly, finish_end, finish_game, hang_card, sixth_end }
 import ./house { House, Stone }
 import ./player { advice_shown, cards, headline, hook, play_end, read_board }
-import ./samples {
-  big_sixth_end, finish_carelessly, finish_end, finish_game, hang_card, house_of, open_saved,
-  sixth_end,
-}
+import ./samples { house_of }
+import ./saves { open_saved }
 import ./score { Score, Team }
 
 const eight_ender = "An eight-ender! Most curlers never see one."

@@ -1,9 +1,10 @@
 import json
 import test_tabs { BrowserTab, css, open_tab }
+import ./games { finish_game, game_with_blank_start }
 import ./player {
   advice_shown, count_by_eye, hook, play_end, read_board, right_hook, total_on_board,
 }
-import ./samples { finish_game, game_with_blank_start, open_saved }
+import ./saves { open_saved }
 
 with test_tabs
 

@@ -1,4 +1,5 @@
-import ./samples { all_answers, finish_end, finish_game, hang_card }
+import ./games { finish_end, finish_game, hang_card }
+import ./samples { all_answers }
 import ./score { Team }
 
 test "a wrong answer holds up play until it's corrected, and earns no pass" {

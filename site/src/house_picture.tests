@@ -1,12 +1,11 @@
 import json
 import test_tabs { BrowserTab, css, open_tab }
-import ./confusion { Confusion, diagnose_call }
+import ./confusion { Confusion }
 import ./drill { Drill }
+import ./games { finish_end, play_until_mistake, sixth_end, slip }
 import ./marks { house_marks }
 import ./player { drawn_distances }
-import ./samples {
-  all_scores, big_houses, finish_end, house_of, play_until_mistake, red, sixth_end, yellow,
-}
+import ./samples { big_houses, house_of, red, yellow }
 import ./sheet { Point }
 
 test "a screen reader is told which stones at the edge touch the rings" {
@@ -60,9 +59,8 @@ test "a big end's arrows are as clear, and its marks are on the right stones" wi
   for big in big_houses(each(0..4)) {
     (house, team) = (big.house, big.team.label)
     for cause in Confusion.all {
-      call = all_scores().first_where(one => diagnose_call(house, one) == cause) else continue
       var drill = sixth_end(house)
-      drill.call(call)
+      if not slip(edit drill, cause) { continue }
       expect_clear_arrows(tab, drill)
       if tab.count(css(".cutoff")) > 0 and tab.attribute(css(".cutoff"), "r") is some(radius) {
         expect radius == drawn_distances(tab, big.team.other().label)[0].to_fixed(0)

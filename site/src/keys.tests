@@ -1,6 +1,7 @@
 import test_tabs { css, open_tab, wait }
+import ./games { play_until_mistake }
 import ./player { cards, count_and_hang, right_reading }
-import ./samples { open_saved, play_until_mistake }
+import ./saves { open_saved }
 
 test "the arrows stay on the board, and reach the blank ends from either side" {
   expect hook_after_key(:at(:yellow, 16), "ArrowRight") == :blank

@@ -1,6 +1,7 @@
 import ./board { Hook }
 import ./confusion { diagnose_call, diagnose_hook }
-import ./samples { big_houses, finish_end, play_until_mistake }
+import ./games { finish_end, play_until_mistake }
+import ./samples { big_houses }
 
 type UsualPoints = Int where 1 <= it <= 4
 

@@ -1,9 +1,8 @@
 import test_tabs { css, open_tab }
+import ./games { finish_end, game_with_blank_start, play_until_mistake }
 import ./player { Count, count_by_eye, drawn_distances, hook, play_end, total_on_board }
-import ./samples {
-  board_of, finish_end, five_ends, game_with_blank_start, house_of, open_saved, play_until_mistake,
-  red, yellow,
-}
+import ./samples { board_of, five_ends, house_of, red, yellow }
+import ./saves { open_saved }
 
 test "each confusion points to the stones that clear it up" {
   house = house_of([yellow(208), red(190), red(40), red(210), red(240)])

@@ -2,13 +2,12 @@ import test_tabs { css, open_tab }
 import ./confusion { Confusion, diagnose_reading }
 import ./drill { Drill }
 import ./explain { rule_for }
+import ./games { finish_end, game_with_blank_start, hang_card, play_until_mistake }
 import ./player {
   advice_shown, cards, count_and_hang, headline, play_end, read_board, right_reading,
 }
-import ./samples {
-  all_scores, board_of, finish_end, five_ends, game_with_blank_start, hang_card, open_saved,
-  play_until_mistake,
-}
+import ./samples { all_scores, board_of, five_ends }
+import ./saves { open_saved }
 
 fn skill_opened(question: Question, answer: Answer) -> Text {
   diagnose_reading(five_ends(), question, answer)?.skill else "right"

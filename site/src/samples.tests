@@ -1,14 +1,9 @@
-// Short ways for tests to write down a position.
-import json { Json }
-import random { Rng }
-import test_tabs { BrowserTab, open_tab }
-import ./board { Board, Hook }
-import ./confusion { Confusion, diagnose_call, diagnose_hook, diagnose_reading }
-import ./drill { Drill, Stage }
-import ./end { End }
+// Short ways for tests to write down stones, boards and answers.
+import random
+import ./board { Board }
+import ./confusion { Confusion }
 import ./house { Distance, House, Stone }
 import ./layout { lay_out }
-import ./learner { Learner }
 import ./plan { can_test }
 import ./reading { Answer, Question }
 import ./score { Points, Score, Team }
@@ -62,129 +57,4 @@ pub fn all_answers(question: Question) -> List<Answer> {
     :past_end(_) => all_scores().map(score => Answer.score(score))
     :hammer(_) => [:hammer(:red), :hammer(:yellow)]
   }
-}
-
-// A wrong answer with this cause, if she's reading and the question has one.
-pub fn misreading(drill: Drill, cause: Confusion) -> Answer? {
-  question = try drill.question()
-  all_answers(question).first_where(one => diagnose_reading(drill.board, question, one) == cause)
-}
-
-pub fn hang_card(edit drill: Drill) {
-  score = drill.score()
-  drill.call(score)
-  drill.hang(drill.board.hook_for(score))
-}
-
-pub fn finish_end(edit drill: Drill) {
-  hang_card(edit drill)
-  if drill.question() is some(question) { drill.read(question.answer(drill.board)) }
-}
-
-// Finishes the end, after a random guess at about one question in three.
-pub fn finish_carelessly(edit drill: Drill, edit rng: Rng) {
-  if rng.below(3) == 0 {
-    drill.call(rng.choice(all_scores()) else panic("there are some"))
-  }
-
-  drill.call(drill.score())
-  if rng.below(3) == 0 {
-    drill.hang(rng.choice(Hook.all_on_board()) else panic("there are some"))
-  }
-
-  hang_card(edit drill)
-  if drill.question() is some(question) and rng.below(3) == 0 {
-    drill.read(rng.choice(all_answers(question)) else panic("there are some"))
-  }
-
-  finish_end(edit drill)
-}
-
-// Plays without a fault to the end of this game, or of the next if this one is over.
-pub fn finish_game(edit drill: Drill, first_seed: Int = 0) {
-  loop {
-    drill.advance(first_seed + drill.end_number())
-    finish_end(edit drill)
-    if drill.is_game_over() { return }
-  }
-}
-
-// Plays without a fault until there's a chance to show this confusion, and stops on that mistake.
-pub fn play_until_mistake(confusion: Confusion, first_seed: Int) -> Drill {
-  var drill = Drill()
-  for end in 0..24 {
-    (house, board, score) = (copy drill.current.house, copy drill.board, drill.score())
-    if all_scores().first_where(one => diagnose_call(house, one) == confusion) is some(call) {
-      drill.call(call)
-      return drill
-    }
-
-    drill.call(score)
-    hooks = Hook.all_on_board()
-    if hooks.first_where(one => diagnose_hook(board, score, one) == confusion) is some(hook) {
-      drill.hang(hook)
-      return drill
-    }
-
-    hang_card(edit drill)
-    if misreading(drill, confusion) is some(answer) {
-      drill.read(answer)
-      return drill
-    }
-
-    finish_end(edit drill)
-    drill.advance(first_seed + end)
-  }
-
-  panic("three games gave no chance to show it")
-}
-
-// A new game whose first end is blank, since she hung the last game's blank cards in a row.
-pub fn game_with_blank_start() -> Drill {
-  var drill = play_until_mistake(:misplaced_blank, 0)
-  loop {
-    finish_end(edit drill)
-    drill.advance(drill.end_number())
-    if drill.end_number() == 1 { return drill }
-    drill.call(:blank)
-    drill.hang(:at(:red, 1))
-  }
-}
-
-data Save { learner: Learner, board: Board, posted: List<End>, current: End, stage: Stage }
-Save is Json
-
-// A first game with this board, and these stones to count next.
-fn game_at(board: Board, house: House, learner: Learner) -> Drill {
-  var rng = random.new(1)
-  current = End { house, count_lesson: :miscounted_stones, hang_lesson: :wrong_row }
-  posted =
-    board.ends.map(score => End { ..current, house: lay_out(score, :missed_biter, edit rng) })
-  save = Save { learner, board, posted, current, stage: :counting }
-  json.try_decode<Drill>(json.encode(save)) else panic("it isn't a game")
-}
-
-// A first game of these ends, once she has hung the last one's card.
-pub fn game_of(ends: [Score], learner: Learner) -> Drill {
-  var rng = random.new(1)
-  house = lay_out(ends[ends.size - 1], :miscounted_stones, edit rng)
-  var drill = game_at(board_of(ends[..ends.size - 1]), house, learner)
-  hang_card(edit drill)
-  drill
-}
-
-// The game of five_ends(), with these stones to count in end 6.
-pub fn sixth_end(house: House) -> Drill { game_at(five_ends(), house, Learner()) }
-
-// The same, with a house that's laid out for this many of Yellow's stones to count.
-pub fn big_sixth_end(points: Points) -> Drill {
-  var rng = random.new(1)
-  sixth_end(lay_out(:scored(:yellow, points), :miscounted_stones, edit rng))
-}
-
-pub fn open_saved(drill: Drill) -> BrowserTab {
-  tab = open_tab("/")
-  tab.store(:local, "hang-the-score", json.encode(drill))
-  tab.reload()
-  tab
 }

@@ -1,10 +1,11 @@
 import json
 import test_tabs { BrowserTab, css, open_tab }
 import ./advice
+import ./games { answer_right }
 import ./player {
   advice_shown, cards, count_by_eye, drawn_distances, headline, play_end, right_hook, right_reading,
 }
-import ./samples { finish_end, open_saved }
+import ./saves { open_saved }
 
 with test_tabs
 
@@ -67,12 +68,7 @@ test "the right call in a tab that's behind isn't held against her" {
 fn game_after(steps: Int) -> Drill {
   var game = Drill()
   for step in 0..steps {
-    match game.stage {
-      :counting => game.call(game.score())
-      :hanging => game.hang(game.board.hook_for(game.score()))
-      :reading => finish_end(edit game)
-      :posted => game.advance(step)
-    }
+    if game.stage == :posted { game.advance(step) } else { answer_right(edit game) }
   }
 
   game

@@ -2,15 +2,15 @@
 import json
 import test_tabs { BrowserTab, becomes_true, css, open_blank_tab }
 import ./advice { advice_for, handover }
-import ./board { Hook }
-import ./confusion { Confusion, Step, diagnose_call, diagnose_hook }
+import ./confusion { Confusion, Step }
 import ./drill { Drill, Stage }
+import ./games {
+  answer_right, big_sixth_end, finish_end, game_with_blank_start, hang_card, play_until_mistake,
+  slip,
+}
 import ./player { Count, count_and_hang, count_by_eye, headline, play_end }
 import ./reading { Answer, Question }
-import ./samples {
-  all_answers, all_scores, big_sixth_end, finish_end, game_with_blank_start, hang_card, misreading,
-  play_until_mistake,
-}
+import ./samples { all_answers }
 
 with test_tabs
 
@@ -148,21 +148,6 @@ fn expect_playable(tab: BrowserTab, screen: Screen) {
   }
 }
 
-// Gives a wrong answer with this cause, if the question in front of her has one.
-fn slip(edit drill: Drill, cause: Confusion) {
-  (house, board, score) = (copy drill.current.house, copy drill.board, drill.score())
-  if all_scores().first_where(one => diagnose_call(house, one) == cause) is some(call) {
-    drill.call(call)
-  }
-
-  hooks = Hook.all_on_board()
-  if hooks.first_where(one => diagnose_hook(board, score, one) == cause) is some(hook) {
-    drill.hang(hook)
-  }
-
-  if misreading(drill, cause) is some(answer) { drill.read(answer) }
-}
-
 fn last_wrong_answer(drill: Drill, question: Question) -> Answer {
   all_answers(question).last_where(one => one != question.answer(drill.board))
     else panic("all are right")
@@ -183,11 +168,7 @@ fn screens_of_end(start: Drill) -> List<Drill> {
       if screens.last() != drill { screens.push(drill) }
     }
 
-    match drill.stage {
-      :counting => drill.call(drill.score())
-      :hanging => hang_card(edit drill)
-      else => finish_end(edit drill)
-    }
+    answer_right(edit drill)
   }
 
   screens + [drill]

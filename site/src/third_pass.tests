@@ -2,9 +2,10 @@
 import random
 import test_tabs { BrowserTab, css, open_tab }
 import ./drill { Drill }
+import ./games { finish_carelessly, finish_end, game_of, hang_card }
 import ./player { count_and_hang, headline, read_board, score_on_board }
 import ./reading { Answer }
-import ./samples { finish_carelessly, finish_end, game_of, hang_card, open_saved }
+import ./saves { open_saved }
 import ./score { Points }
 
 // Someone whose one open mistake is this, and who has passed it this many times since.
