@@ -4,7 +4,7 @@ import ./games { finish_game, game_with_blank_start }
 import ./player {
   advice_shown, count_by_eye, hook, play_end, read_board, right_hook, total_on_board,
 }
-import ./saves { open_saved }
+import ./saves { open_saved, saved_text }
 
 with test_tabs
 
@@ -145,7 +145,7 @@ test "she's told that a teammate began her second game, whose ends stay out of h
 test "starting over in a second game gives a first one" {
   tab = open_second_game()
   for button in ["Start over", "Erase my progress"] { tab.click(button) }
-  expect tab.stored(:local, "hang-the-score") == json.encode(Drill())
+  expect saved_text(tab) == json.encode(Drill())
 }
 
 test "after hanging the last end at its points, she takes over a game that has begun" {

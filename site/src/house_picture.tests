@@ -1,4 +1,3 @@
-import json
 import test_tabs { BrowserTab, css, open_tab }
 import ./confusion { Confusion }
 import ./drill { Drill }
@@ -6,6 +5,7 @@ import ./games { finish_end, play_until_mistake, sixth_end, slip }
 import ./marks { house_marks }
 import ./player { drawn_distances }
 import ./samples { big_houses, house_of, red, yellow }
+import ./saves { save_game }
 import ./sheet { Point }
 
 test "a screen reader is told which stones at the edge touch the rings" {
@@ -81,7 +81,7 @@ test "a big end's arrows are as clear, and its marks are on the right stones" wi
 }
 
 fn expect_clear_arrows(tab: BrowserTab, drill: Drill) {
-  tab.store(:local, "hang-the-score", json.encode(drill))
+  save_game(tab, drill)
   for index, stone in house_marks(drill).arrowed {
     drawn = css("#house > :nth-child({index + 1} of .arrow)")
     expect tab.attribute(drawn, "d") == "M0 -13l-9 -13h5.5v-11h7v11h5.5z"

@@ -1,6 +1,7 @@
 // Games that older pages saved, in which Red is too far ahead to have room for a big end.
-import test_tabs { BrowserTab, css, open_tab }
+import test_tabs { css }
 import ./player { cards, count_by_eye, drawn_distances, hook, play_end }
+import ./saves { open_saved_text }
 
 with test_tabs
 
@@ -67,16 +68,8 @@ const in_end_six = `{"learner":{"open":[],"streaks":[["past_opponent",2],`
   + `"bearing":117}]},"count_lesson":"missed_biter","hang_lesson":"wrong_row","wrong_calls":[],`
   + `"wrong_hooks":[],"is_players":true},"stage":"counting","is_takeover":true}`
 
-fn open_save(text: Str) -> BrowserTab {
-  tab = open_tab("/")
-  tab.store(:local, "hang-the-score", text)
-  tab.reload()
-  expect tab.count(css(".alert")) == 0
-  tab
-}
-
 test "a game that was saved in end 6 keeps its stones, and goes without a big end" {
-  tab = open_save(in_end_six)
+  tab = open_saved_text(in_end_six)
   expect tab.is_visible("End 6 of 8")
   expect drawn_distances(tab, "Red").map(cm => cm.round()) == [89.0, 189.0, 233.0]
   expect drawn_distances(tab, "Yellow").map(cm => cm.round()) == [209.0, 230.0]
@@ -88,7 +81,7 @@ test "a game that was saved in end 6 keeps its stones, and goes without a big en
 }
 
 test "a game that was saved in end 5 goes on to a big sixth end" {
-  tab = open_save(in_end_five)
+  tab = open_saved_text(in_end_five)
   expect tab.is_visible("End 5 of 8") and play_end(tab).button() == "Red scores 2"
   tab.click("Next end")
   count = play_end(tab)
@@ -143,7 +136,7 @@ const ten_to_nothing = `{"learner":{"open":["miscounted_hooks"],`
   + `"is_players":true},"stage":"posted","is_takeover":true}`
 
 test "a game that was saved at Red 10, Yellow 0 practices the hooks on a big sixth end" {
-  tab = open_save(ten_to_nothing)
+  tab = open_saved_text(ten_to_nothing)
   expect cards(tab, "Red") == [("1", 3), ("2", 5), ("3", 6), ("4", 8), ("5", 10)]
   expect cards(tab, "Yellow").is_empty() and tab.count(css(".skills .lit")) == 28
   expect tab.texts(css(".skills .practicing")) == ["One point, one hook"]

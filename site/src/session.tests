@@ -5,16 +5,15 @@ import ./games { answer_right }
 import ./player {
   advice_shown, cards, count_by_eye, drawn_distances, headline, play_end, right_hook, right_reading,
 }
-import ./saves { open_saved }
+import ./saves { open_saved, open_saved_text, reload_with, save_text, saved_text }
 
 with test_tabs
 
 fn reload_with_edit(tab: BrowserTab, from: Str, to: Str) {
-  text = tab.stored(:local, "hang-the-score") else panic("nothing was saved")
+  text = saved_text(tab)
   expect text.contains(from)
 
-  tab.store(:local, "hang-the-score", text.replace(from, to))
-  tab.reload()
+  reload_with(tab, text.replace(from, to))
 }
 
 test "a reload keeps the game, and doesn't get her out of a correction" {
@@ -44,10 +43,10 @@ test "a tab that missed the other's answers can't hang the card again, or skip a
   for tab in [first, second] { tab.click("Red scores 2") }
   for button in ["Red 2", "2", "Next end"] {
     first.click(button)
-    text = first.stored(:local, "hang-the-score") else panic("nothing was saved")
-    second.store(:local, "hang-the-score", text, is_heard: false)
+    text = saved_text(first)
+    save_text(second, text, is_heard: false)
     second.click(button)
-    expect second.stored(:local, "hang-the-score") == text
+    expect saved_text(second) == text
     expect cards(second, "Red") == [("1", 2)] and second.screen() == first.screen()
   }
 }
@@ -59,7 +58,7 @@ test "the right call in a tab that's behind isn't held against her" {
     first.click("Next end")
   }
 
-  second.store(:local, "hang-the-score", first.stored(:local, "hang-the-score"), is_heard: false)
+  save_text(second, saved_text(first), is_heard: false)
   second.click(count_by_eye(second).button())
   expect second.texts(css(".skills .practicing")) == [] and second.is_visible("End 3 of 8")
 }
@@ -79,7 +78,7 @@ test "whatever a tab shows and however far it's behind, a press there only catch
   steps = each(0, 1, 2, 3, 28, 29, 30, 31)
   (shown, newest) = (game_after(steps), game_after(steps + each(1, 2, 3, 4, 32)))
   tab = open_saved(shown)
-  tab.store(:local, "hang-the-score", json.encode(newest), is_heard: false)
+  save_text(tab, json.encode(newest), is_heard: false)
   tab.click(match shown.stage {
     :counting => count_by_eye(tab).button()
     :hanging => right_hook(tab, count_by_eye(tab))
@@ -87,7 +86,7 @@ test "whatever a tab shows and however far it's behind, a press there only catch
     :posted => css(".primary.next")
   })
 
-  expect tab.stored(:local, "hang-the-score") == json.encode(newest)
+  expect saved_text(tab) == json.encode(newest)
   expect tab.is_visible("End {newest.end_number()} of 8")
   expect headline(tab) == advice.headline(newest)
 }
@@ -138,9 +137,7 @@ const guard_save = `{"learner":{"open":["counted_outside"],"streaks":[["counted_
   + `"wrong_hooks":[],"is_players":true},"stage":"counting"}`
 
 test "a save that blames a guard opens in the middle of its correction" {
-  tab = open_tab("/")
-  tab.store(:local, "hang-the-score", guard_save)
-  tab.reload()
+  tab = open_saved_text(guard_save)
   expect not tab.is_visible(lost_notice) and tab.texts(css(".team-red .tried")) == ["4"]
   expect tab.texts(css(".skills .practicing")) == ["Close is still out"]
   expect advice_shown(tab).starts_with("It looks like you counted a stone that's off the rings.")
@@ -172,9 +169,7 @@ const card_up_save = `{"learner":{"open":["past_opponent"],`
   + `,"stage":"posted"}`
 
 test "a save from before reading opens with its card in hand, which then gets a reading" {
-  tab = open_tab("/")
-  tab.store(:local, "hang-the-score", card_in_hand_save)
-  tab.reload()
+  tab = open_saved_text(card_in_hand_save)
   expect not tab.is_visible(lost_notice) and tab.texts(css("#card-in-hand")) == ["1"]
   expect tab.texts(css(".skills .practicing")) == ["Stop at the opponent"]
   expect tab.is_visible("0 of 16 skills cleared")
@@ -183,9 +178,7 @@ test "a save from before reading opens with its card in hand, which then gets a 
 }
 
 test "an end that was posted before there was reading gets none, and is of a first game" {
-  tab = open_tab("/")
-  tab.store(:local, "hang-the-score", card_up_save)
-  tab.reload()
+  tab = open_saved_text(card_up_save)
   expect not tab.is_visible(lost_notice) and headline(tab) == "The board reads Red 2, Yellow 0."
   for end in 2..=8 {
     tab.click("Next end")
@@ -216,8 +209,7 @@ test "whatever is cut from a save, she has her game or is told why not" {
   (tab, text) = (open_tab("/"), json.encode(game_after(5)))
   for start in 0..text.size by 37 {
     rest = text[min(start + 1 + start % 5, text.size)..]
-    tab.store(:local, "hang-the-score", text[..start] + rest)
-    tab.reload()
+    reload_with(tab, text[..start] + rest)
     expect tab.is_visible("End 2 of 8") != tab.is_visible(lost_notice)
   }
 }

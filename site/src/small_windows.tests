@@ -1,5 +1,4 @@
 // What she can see on a phone, or a small laptop, without scrolling.
-import json
 import test_tabs { BrowserTab, becomes_true, css, open_blank_tab }
 import ./advice { advice_for, handover }
 import ./confusion { Confusion, Step }
@@ -11,6 +10,7 @@ import ./games {
 import ./player { Count, count_and_hang, count_by_eye, headline, play_end }
 import ./reading { Answer, Question }
 import ./samples { all_answers }
+import ./saves { reload_with, save_game }
 
 with test_tabs
 
@@ -251,7 +251,7 @@ test "every screen can be played without scrolling, whatever mistakes she makes"
   screen = each(small_screens)
   tab = open_on(screen)
   for drill in wordiest_ends(each(Step.all)).flat_map(screens_of_end) {
-    tab.store(:local, "hang-the-score", json.encode(drill))
+    save_game(tab, drill)
     expect headline(tab) == advice.headline(drill)
     expect_playable(tab, screen)
   }
@@ -277,7 +277,7 @@ test "any short window that's no smaller than a phone's can be played without sc
     for height in [shortest, (shortest + tallest) / 2, tallest] {
       tab.resize(width, height)
       for drill in drills {
-        tab.store(:local, "hang-the-score", json.encode(drill))
+        save_game(tab, drill)
         expect headline(tab) == advice.headline(drill)
         expect_playable(tab, Screen { width, height })
       }
@@ -289,11 +289,10 @@ test "on a small laptop, nothing but the list of skills needs scrolling" {
   set_time_limit(120s)
   tab = open_on(laptop)
   parts: List<Text> = ["header", ".board", "#house", ".coach", ".skills"]
-  tab.store(:local, "hang-the-score", "damaged")
-  tab.reload()
+  reload_with(tab, "damaged")
   expect cut_off(tab, laptop, parts + [".alert"]) == []
   for drill in wordiest_ends(each(Step.all)).flat_map(screens_of_end) {
-    tab.store(:local, "hang-the-score", json.encode(drill))
+    save_game(tab, drill)
     expect headline(tab) == advice.headline(drill) and cut_off(tab, laptop, parts) == []
   }
 }
@@ -301,7 +300,7 @@ test "on a small laptop, nothing but the list of skills needs scrolling" {
 test "on a small laptop, the primer and the review need no scrolling" {
   drill = screens_of_end(last_end_practicing(:misread_gap)).last() else panic("it has screens")
   tab = open_on(laptop)
-  tab.store(:local, "hang-the-score", json.encode(drill))
+  save_game(tab, drill)
   tab.click(each("How it works", "Review the game"))
   frame = tab.bounding_box(css("dialog"))
   for part in tab.bounding_boxes(css("dialog :is(header, section, tr)")) {
@@ -313,8 +312,7 @@ test "on a small laptop, the primer and the review need no scrolling" {
 test "the notice of an unreadable save leaves room for the first question" {
   screen = each(small_screens)
   tab = open_on(screen)
-  tab.store(:local, "hang-the-score", "damaged")
-  tab.reload()
+  reload_with(tab, "damaged")
   expect cut_off(tab, screen, [".alert"]) == []
   expect_playable(tab, screen)
 }
