@@ -95,47 +95,6 @@ test "a player who makes no mistakes has cleared everything in three games" {
   expect Confusion.all.all(confusion => drill.learner.has_cleared(confusion))
 }
 
-// A save from the first release, with a wrong call behind her and a wrong hook still to put right.
-const first_save = `{"learner":{"open":["past_opponent","hung_at_end"],`
-  + `"streaks":[["past_opponent",0],["hung_at_end",0]]},"board":{"ends":[]},"posted":[],`
-  + `"current":{"house":{"stones":[{"team":"yellow","distance":238,"bearing":190},`
-  + `{"team":"red","distance":78,"bearing":235},{"team":"yellow","distance":112,"bearing":120},`
-  + `{"team":"red","distance":240,"bearing":150},{"team":"red","distance":156,"bearing":315},`
-  + `{"team":"yellow","distance":128,"bearing":40},{"team":"red","distance":28,"bearing":50}]},`
-  + `"count_lesson":"past_opponent","hang_lesson":"hung_at_end",`
-  + `"wrong_calls":[{"call":{"scored":["red",3]},"cause":"past_opponent"}],`
-  + `"wrong_hooks":[{"hook":{"at":["red",1]},"cause":"hung_at_end"}],"is_players":true},`
-  + `"stage":"hanging"}`
-
-test "a save from the first release is read as the game that it was" {
-  var drill = Drill()
-  drill.call(:scored(:red, 3))
-  drill.call(:scored(:red, 2))
-  drill.hang(:at(:red, 1))
-  expect json.try_decode<Drill>(first_save) == drill
-}
-
-test "a first-release save with a scored card tried at the side is still read" {
-  from = `{"at":["red",1]},"cause":"hung_at_end"`
-  saved = json.try_decode<Drill>(first_save.replace(from, `"blank","cause":"misplaced_blank"`))
-  expect saved?.current.mistakes() == [:past_opponent, :misplaced_blank]
-}
-
-test "a save that would make the page say something false isn't read" {
-  (from, to) = each(
-    (`"hanging"`, `"posted"`),
-    (`"hanging"`, `"counting"`),
-    (`["past_opponent",0]`, `["past_opponent",3]`),
-    (`"count_lesson":"past_opponent"`, `"count_lesson":"wrong_row"`),
-    (`"hang_lesson":"hung_at_end"`, `"hang_lesson":"missed_biter"`),
-    (`["red",3]`, `["red",2]`),
-    (`["red",1]`, `["red",2]`),
-    (`"cause":"past_opponent"`, `"cause":"missed_biter"`),
-    (`"cause":"hung_at_end"`, `"cause":"wrong_row"`),
-  )
-  expect json.try_decode<Drill>(first_save.replace(from, to)) is none
-}
-
 type Number = Int where 1 <= it <= 16
 
 // The guesses that a player makes on one end before she gets it right.

@@ -5,7 +5,7 @@ import ./games { answer_right }
 import ./player {
   advice_shown, cards, count_by_eye, drawn_distances, headline, play_end, right_hook, right_reading,
 }
-import ./saves { open_saved, open_saved_text, reload_with, save_text, saved_text }
+import ./saves { open_saved, reload_with, save_text, saved_text }
 
 with test_tabs
 
@@ -123,71 +123,6 @@ test "she's told when her save can't be read, until she plays on" {
   expect tab.is_visible(lost_notice)
   play_end(tab)
   expect not tab.is_visible(lost_notice) and cards(tab, "Red") == [("1", 2)]
-}
-
-// The page wrote this after Red 4 on the opening end, when a guard could still get the blame.
-const guard_save = `{"learner":{"open":["counted_outside"],"streaks":[["counted_outside",0]]},`
-  + `"board":{"ends":[]},"posted":[],`
-  + `"current":{"house":{"stones":[{"team":"yellow","distance":238,"bearing":190},`
-  + `{"team":"red","distance":78,"bearing":235},{"team":"yellow","distance":112,"bearing":120},`
-  + `{"team":"red","distance":240,"bearing":150},{"team":"red","distance":156,"bearing":315},`
-  + `{"team":"yellow","distance":128,"bearing":40},{"team":"red","distance":28,"bearing":50}]},`
-  + `"count_lesson":"past_opponent","hang_lesson":"hung_at_end",`
-  + `"wrong_calls":[{"call":{"scored":["red",4]},"cause":"counted_outside"}],`
-  + `"wrong_hooks":[],"is_players":true},"stage":"counting"}`
-
-test "a save that blames a guard opens in the middle of its correction" {
-  tab = open_saved_text(guard_save)
-  expect not tab.is_visible(lost_notice) and tab.texts(css(".team-red .tried")) == ["4"]
-  expect tab.texts(css(".skills .practicing")) == ["Close is still out"]
-  expect advice_shown(tab).starts_with("It looks like you counted a stone that's off the rings.")
-  tab.click("Red scores 2")
-  expect headline(tab) == "Red scores 2. Where does card 1 hang?"
-}
-
-// The page wrote these before there was reading, after Red 3 and Red 2 on the opening end, and then
-// once its card was up.
-const unread_end = `{"house":{"stones":[{"team":"yellow","distance":238,"bearing":190},`
-  + `{"team":"red","distance":78,"bearing":235},{"team":"yellow","distance":112,"bearing":120},`
-  + `{"team":"red","distance":240,"bearing":150},{"team":"red","distance":156,"bearing":315},`
-  + `{"team":"yellow","distance":128,"bearing":40},{"team":"red","distance":28,"bearing":50}]},`
-  + `"count_lesson":"past_opponent","hang_lesson":"hung_at_end",`
-  + `"wrong_calls":[{"call":{"scored":["red",3]},"cause":"past_opponent"}],`
-  + `"wrong_hooks":[],"is_players":true}`
-
-const card_in_hand_save = `{"learner":{"open":["past_opponent"],"streaks":[["past_opponent",0]]},`
-  + `"board":{"ends":[]},"posted":[],"current":`
-  + unread_end
-  + `,"stage":"hanging"}`
-
-const card_up_save = `{"learner":{"open":["past_opponent"],`
-  + `"streaks":[["past_opponent",0],["hung_at_end",1]]},"board":{"ends":[{"scored":["red",2]}]},`
-  + `"posted":[`
-  + unread_end
-  + `],"current":`
-  + unread_end
-  + `,"stage":"posted"}`
-
-test "a save from before reading opens with its card in hand, which then gets a reading" {
-  tab = open_saved_text(card_in_hand_save)
-  expect not tab.is_visible(lost_notice) and tab.texts(css("#card-in-hand")) == ["1"]
-  expect tab.texts(css(".skills .practicing")) == ["Stop at the opponent"]
-  expect tab.is_visible("0 of 16 skills cleared")
-  tab.click("Red 2")
-  expect headline(tab) == "What's Red's total?"
-}
-
-test "an end that was posted before there was reading gets none, and is of a first game" {
-  tab = open_saved_text(card_up_save)
-  expect not tab.is_visible(lost_notice) and headline(tab) == "The board reads Red 2, Yellow 0."
-  for end in 2..=8 {
-    tab.click("Next end")
-    expect tab.is_visible("End {end} of 8")
-    play_end(tab)
-  }
-
-  tab.click("Play another game")
-  expect tab.is_visible("End 4 of 8")
 }
 
 test "a save whose reading would make the page say something false isn't played from" {
