@@ -1,10 +1,10 @@
 // The big sixth end, from the deal to the page.
 import random
-import test_tabs { BrowserTab, css, open_tab }
+import test_tabs { css, open_tab }
 import ./drill { Drill }
 import ./games { big_sixth_end, finish_carelessly, finish_end, finish_game, hang_card, sixth_end }
 import ./house { House, Stone }
-import ./player { advice_shown, cards, headline, hook, play_end, read_board }
+import ./player { advice_shown, cards, headline, hook, open_skills, play_end, read_board }
 import ./samples { house_of }
 import ./saves { open_saved }
 import ./score { Score, Team }
@@ -91,8 +91,6 @@ fn yellow_five() -> House {
   house_of(stones)
 }
 
-fn skills_opened(tab: BrowserTab) -> List<Text> { tab.texts(css(".skills .practicing")) }
-
 test "a wrong call on a five has one of the usual causes" with test_tabs {
   (call, skill) = each(
     ("Yellow scores 6", "Stop at the opponent"),
@@ -101,7 +99,7 @@ test "a wrong call on a five has one of the usual causes" with test_tabs {
   )
   tab = open_saved(sixth_end(yellow_five()))
   tab.click(call)
-  expect skills_opened(tab) == [skill]
+  expect open_skills(tab) == [skill]
   tab.click("Yellow scores 5")
   expect headline(tab) == "Yellow scores 5. Where does card 6 hang?"
 }
@@ -116,7 +114,7 @@ test "a wrong hook for a five has one of the usual causes, and is counted out" w
   tab = open_saved(sixth_end(yellow_five()))
   tab.click("Yellow scores 5")
   tab.click(hook("Yellow", number))
-  expect skills_opened(tab) == [skill]
+  expect open_skills(tab) == [skill]
   for point in 1..=5 { expect tab.texts(hook("Yellow", 4 + point)) == ["+{point}"] }
 
   tab.click(hook("Yellow", 9))
@@ -145,7 +143,7 @@ test "a five is later read from its gap" with test_tabs {
   tab = open_saved(looking_back_at_the_five())
   expect headline(tab) == "Who scored in end 6, and how many?"
   tab.click("Yellow scores 6")
-  expect skills_opened(tab) == ["Points are the gap"]
+  expect open_skills(tab) == ["Points are the gap"]
   expect advice_shown(tab).ends_with("With card 6, Yellow went from 4 to 9.")
   expect tab.texts(css(".ringed")) == ["5", "6"] and tab.count(css(".team-yellow .hook.lit")) == 5
   tab.click("Yellow scores 5")

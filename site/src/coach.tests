@@ -2,7 +2,7 @@ import json
 import test_tabs { BrowserTab, css, open_tab }
 import ./games { finish_game, game_with_blank_start }
 import ./player {
-  advice_shown, count_by_eye, hook, play_end, read_board, right_hook, total_on_board,
+  advice_shown, count_by_eye, hook, open_skills, play_end, read_board, right_hook, total_on_board,
 }
 import ./saves { open_saved, saved_text }
 
@@ -24,7 +24,7 @@ test "a wrong call is explained, and a second one is given the answer" {
 test "an extra point on the opening end isn't blamed on the distant guard" {
   tab = open_tab("/")
   tab.click("Red scores 4")
-  expect tab.texts(css(".skills .practicing")) == ["One stone, one point"]
+  expect open_skills(tab) == ["One stone, one point"]
   expect advice_shown(tab).contains("Red has 3 in or touching the rings")
   expect advice_shown(tab).contains("Each stone that counts is worth one point")
 }
@@ -32,7 +32,7 @@ test "an extra point on the opening end isn't blamed on the distant guard" {
 test "counting all of Red's stones in the opening house is counting past the opponent" {
   tab = open_tab("/")
   tab.click("Red scores 3")
-  expect tab.texts(css(".skills .practicing")) == ["Stop at the opponent"]
+  expect open_skills(tab) == ["Stop at the opponent"]
 }
 
 test "a wrong hook is explained, and a second one is given the answer" {

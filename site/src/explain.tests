@@ -2,7 +2,7 @@ import test_tabs { css, open_tab }
 import ./board { Hook }
 import ./confusion { diagnose_call, diagnose_hook, diagnose_reading }
 import ./house { Stone }
-import ./player { advice_shown }
+import ./player { advice_shown, open_skills }
 import ./reading { Answer }
 import ./samples { all_answers, all_scores, big_houses, board_of, five_ends, house_of, red, yellow }
 
@@ -38,7 +38,7 @@ test "a wrong call is explained with the facts of its house" {
 test "too many on the opening end is told that Yellow's stone cuts the count short" with test_tabs {
   tab = open_tab("/")
   tab.click("Red scores 4")
-  expect tab.texts(css(".skills .practicing")) == ["One stone, one point"]
+  expect open_skills(tab) == ["One stone, one point"]
   expect advice_shown(tab)
     == "That's too many. Red has 3 in or touching the rings, but only those nearer than Yellow's "
       + "nearest stone count. Each stone that counts is worth one point, whichever ring it's in."

@@ -3,7 +3,10 @@
 import json
 import test_tabs { css }
 import ./drill { Drill }
-import ./player { advice_shown, cards, count_by_eye, drawn_distances, headline, hook, play_end }
+import ./player {
+  advice_shown, cards, count_by_eye, drawn_distances, headline, hook, open_passes, open_skills,
+  play_end,
+}
 import ./saves { open_saved_text }
 
 // From the first release, with a wrong call behind her and a wrong hook still to put right.
@@ -44,7 +47,7 @@ const guard_blamed: Str = embed "older_saves/guard_blamed.json"
 test "a save that blames a guard opens in the middle of its correction" with test_tabs {
   tab = open_saved_text(guard_blamed)
   expect tab.texts(css(".team-red .tried")) == ["4"]
-  expect tab.texts(css(".skills .practicing")) == ["Close is still out"]
+  expect open_skills(tab) == ["Close is still out"]
   expect advice_shown(tab).starts_with("It looks like you counted a stone that's off the rings.")
   tab.click("Red scores 2")
   expect headline(tab) == "Red scores 2. Where does card 1 hang?"
@@ -59,7 +62,7 @@ test "a save from before reading opens with its card in hand, which then gets a 
     with test_tabs {
   tab = open_saved_text(card_in_hand)
   expect tab.texts(css("#card-in-hand")) == ["1"]
-  expect tab.texts(css(".skills .practicing")) == ["Stop at the opponent"]
+  expect open_skills(tab) == ["Stop at the opponent"]
   expect tab.is_visible("0 of 16 skills cleared")
   tab.click("Red 2")
   expect headline(tab) == "What's Red's total?"
@@ -111,7 +114,7 @@ test "a game that was saved at Red 10, Yellow 0 practices the hooks on a big six
   tab = open_saved_text(ten_to_nothing)
   expect cards(tab, "Red") == [("1", 3), ("2", 5), ("3", 6), ("4", 8), ("5", 10)]
   expect cards(tab, "Yellow").is_empty() and tab.count(css(".skills .lit")) == 28
-  expect tab.texts(css(".skills .practicing")) == ["One point, one hook"]
+  expect open_skills(tab) == ["One point, one hook"]
 
   tab.click("Next end")
   count = count_by_eye(tab)
@@ -119,5 +122,5 @@ test "a game that was saved at Red 10, Yellow 0 practices the hooks on a big six
   tab.click(count.button())
   expect tab.is_visible("Practice: One point, one hook")
   tab.click(hook("Yellow", count.points))
-  expect tab.count(css(".skills .practicing .lit")) == 2
+  expect open_passes(tab) == 2
 }

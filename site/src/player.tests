@@ -104,3 +104,11 @@ pub fn play_end(tab: BrowserTab) -> ignorable Count {
 pub fn headline(tab: BrowserTab) -> Text { tab.texts(css(".coach h2")).join("") }
 
 pub fn advice_shown(tab: BrowserTab) -> Text { tab.texts(css(".advice .reason")).join("") }
+
+// The skills that the panel shows as being practiced.
+pub fn open_skills(tab: BrowserTab) -> List<Text> { tab.texts(css(".skills .practicing")) }
+
+// How many passes those skills have between them.
+pub fn open_passes(tab: BrowserTab) -> Int { tab.count(css(".skills .practicing .lit")) }
+
+pub fn cleared_skills(tab: BrowserTab) -> List<Text> { tab.texts(css(".skills .cleared")) }

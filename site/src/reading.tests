@@ -4,7 +4,8 @@ import ./drill { Drill }
 import ./explain { rule_for }
 import ./games { finish_end, game_with_blank_start, hang_card, play_until_mistake }
 import ./player {
-  advice_shown, cards, count_and_hang, headline, play_end, read_board, right_reading,
+  advice_shown, cards, cleared_skills, count_and_hang, headline, open_skills, read_board,
+  right_reading,
 }
 import ./samples { all_scores, board_of, five_ends }
 import ./saves { open_saved }
@@ -62,13 +63,12 @@ test "wrong totals are explained and corrected, and the next end tests the lates
   tab = open_tab("/")
   count_and_hang(tab)
   tab.click("1")
-  expect tab.texts(css(".skills .practicing")) == ["Read the painted number"]
+  expect open_skills(tab) == ["Read the painted number"]
   expect advice_shown(tab).starts_with("The 1 on Red's last card says which end it was.")
   expect tab.count(css(".giveaway")) == 0
 
   tab.click("5")
-  expect tab.texts(css(".skills .practicing"))
-    == ["Read the painted number", "Find their last card"]
+  expect open_skills(tab) == ["Read the painted number", "Find their last card"]
   expect tab.texts(css(".giveaway")) == ["Red's total is 2. Choose that to go on."]
   before = tab.screen()
   tab.reload()
@@ -177,7 +177,7 @@ test "a slip in the last reading is reviewed, and cleared in the game that she t
     expect tab.count(css(".ringed")) == if end == 4 { 2 } else { 0 }
     expect tab.is_visible("Practice: Points are the gap") == (end <= 5)
     read_board(tab)
-    expect tab.texts(css(".skills .cleared")).has("Points are the gap") == (end >= 6)
+    expect cleared_skills(tab).has("Points are the gap") == (end >= 6)
   }
 
   expect tab.is_visible("You got 5 of 5 ends right the first time.")

@@ -3,7 +3,8 @@ import test_tabs { BrowserTab, css, open_tab }
 import ./advice
 import ./games { answer_right }
 import ./player {
-  advice_shown, cards, count_by_eye, drawn_distances, headline, play_end, right_hook, right_reading,
+  advice_shown, cards, count_by_eye, drawn_distances, headline, open_skills, play_end, right_hook,
+  right_reading,
 }
 import ./saves { open_saved, reload_with, save_text, saved_text }
 
@@ -26,7 +27,7 @@ test "a reload keeps the game, and doesn't get her out of a correction" {
   tab.reload()
   expect drawn_distances(tab, "Red") == stones and advice_shown(tab) == words
   expect cards(tab, "Red") == [("1", 2)]
-  expect tab.texts(css(".skills .practicing")) == ["Nearest stone wins"]
+  expect open_skills(tab) == ["Nearest stone wins"]
 }
 
 test "two tabs share one game, and its card is hung once" {
@@ -60,7 +61,7 @@ test "the right call in a tab that's behind isn't held against her" {
 
   save_text(second, saved_text(first), is_heard: false)
   second.click(count_by_eye(second).button())
-  expect second.texts(css(".skills .practicing")) == [] and second.is_visible("End 3 of 8")
+  expect open_skills(second) == [] and second.is_visible("End 3 of 8")
 }
 
 // A faultless player's game after this many calls, hooks, readings and presses of Next end.

@@ -1,6 +1,7 @@
-import test_tabs { css, in_row, open_tab, role }
+import test_tabs { css, open_tab }
 import ./player {
-  advice_shown, count_by_eye, headline, hook, play_end, read_board, right_hook, total_on_board,
+  advice_shown, cleared_skills, count_by_eye, headline, hook, open_passes, open_skills, play_end,
+  read_board, right_hook, total_on_board,
 }
 
 with test_tabs
@@ -28,9 +29,9 @@ test "a mistake with another cause is practiced next, and leaves the first one's
 
   tab.click(if count_by_eye(tab).team == "Red" { "Yellow scores 1" } else { "Red scores 1" })
   play_end(tab)
-  expect tab.texts(css(".skills .practicing")) == ["Nearest stone wins", "Stop at the opponent"]
+  expect open_skills(tab) == ["Nearest stone wins", "Stop at the opponent"]
   expect tab.texts(css(".skills .practicing:has(.lit)")) == ["Stop at the opponent"]
-  expect tab.count(css(".skills .practicing .lit")) == 1
+  expect open_passes(tab) == 1
 
   tab.click("Next end")
   expect tab.is_visible("Practice: Nearest stone wins") and tab.count(css(".arrow")) == 1
@@ -48,8 +49,8 @@ test "hanging at the points is tested on the next three ends, with less help eac
   expect tab.texts(css(".coach .practicing")) == ["Hang at the total"]
 
   for passes in 0..3 {
-    expect tab.texts(css(".skills .practicing")) == ["Hang at the total"]
-    expect tab.count(css(".skills .practicing .lit")) == passes
+    expect open_skills(tab) == ["Hang at the total"]
+    expect open_passes(tab) == passes
     tab.click("Next end")
     count = count_by_eye(tab)
     tab.click(count.button())
@@ -60,7 +61,7 @@ test "hanging at the points is tested on the next three ends, with less help eac
     read_board(tab)
   }
 
-  expect tab.texts(css(".skills .cleared")) == ["Hang at the total"]
+  expect cleared_skills(tab) == ["Hang at the total"]
   expect tab.texts(css(".skills h2")) == ["1 of 16 skills cleared"]
 }
 

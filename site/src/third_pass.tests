@@ -1,9 +1,11 @@
 // Which right answers clear a mistake with the hammer or the gap, and how soon she's asked for one.
 import random
-import test_tabs { BrowserTab, css, open_tab }
+import test_tabs { css, open_tab }
 import ./drill { Drill }
 import ./games { finish_carelessly, finish_end, game_of, hang_card }
-import ./player { count_and_hang, headline, read_board, score_on_board }
+import ./player {
+  cleared_skills, count_and_hang, headline, open_passes, open_skills, read_board, score_on_board,
+}
 import ./reading { Answer }
 import ./saves { open_saved }
 import ./score { Points }
@@ -14,11 +16,6 @@ fn practicing(mistake: Confusion, passes: Int) -> Learner {
   learner.miss(mistake)
   for _ in 0..passes { learner.pass(mistake) }
   learner
-}
-
-// Each open skill, and how many passes the page shows for them.
-fn open_skills(tab: BrowserTab) -> (List<Text>, Int) {
-  (tab.texts(css(".skills .practicing")), tab.count(css(".skills .practicing .lit")))
 }
 
 test "a slip with the hammer is cleared after a scored end and one blank, and not before"
@@ -40,7 +37,7 @@ test "a slip with the hammer is cleared after a scored end and one blank, and no
   for team in ["Yellow", "Red"] { tab.click(team) }
 
   for played in 0..6 {
-    expect open_skills(tab) == (["Follow the hammer"], min(played, 2))
+    expect open_skills(tab) == ["Follow the hammer"] and open_passes(tab) == min(played, 2)
     tab.click(css(".primary.next"))
     count_and_hang(tab)
     expect tab.is_visible(css(".ringed")) == (played == 0)
@@ -52,12 +49,12 @@ test "a slip with the hammer is cleared after a scored end and one blank, and no
     follows_one_blank = end > 2
       and score_on_board(tab, "{end - 2}").points > 0
       and score_on_board(tab, "{end - 1}").points == 0
-    is_cleared = tab.texts(css(".skills .cleared")).has("Follow the hammer")
+    is_cleared = cleared_skills(tab).has("Follow the hammer")
     expect is_cleared == (played >= 2 and follows_one_blank)
     if is_cleared { break }
   }
 
-  expect open_skills(tab) == ([], 0)
+  expect open_skills(tab) == [] and open_passes(tab) == 0
 }
 
 test "the hammer's third pass waits for the big end, whose own question doesn't give it"
@@ -68,15 +65,17 @@ test "the hammer's third pass waits for the big end, whose own question doesn't 
   )
   finish_end(edit drill)
   tab = open_saved(drill)
-  expect open_skills(tab) == (["Follow the hammer"], 2)
+  expect open_skills(tab) == ["Follow the hammer"] and open_passes(tab) == 2
 
   tab.click("Next end")
   expect count_and_hang(tab).points >= 5 and headline(tab) == "Who has the hammer in end 7?"
   expect tab.is_visible("No hints on this one. Take your time.")
   read_board(tab)
-  expect tab.is_visible("Right the first time") and open_skills(tab) == (["Follow the hammer"], 2)
+  expect tab.is_visible("Right the first time")
+    and open_skills(tab) == ["Follow the hammer"]
+    and open_passes(tab) == 2
   tab.reload()
-  expect open_skills(tab) == (["Follow the hammer"], 2)
+  expect open_skills(tab) == ["Follow the hammer"] and open_passes(tab) == 2
 }
 
 test "the hammer's third pass needs no blank if the skill isn't open" with test_tabs {
@@ -85,7 +84,7 @@ test "the hammer's third pass needs no blank if the skill isn't open" with test_
   tab = open_saved(game_of([:scored(:red, 1)], learner))
   expect headline(tab) == "Who has the hammer in end 2?"
   tab.click("Yellow")
-  expect tab.texts(css(".skills .cleared")) == ["Follow the hammer"]
+  expect cleared_skills(tab) == ["Follow the hammer"]
 }
 
 test "a blank end 7 gives the hammer a pass before end 8, and another after it" with test_tabs {
@@ -96,13 +95,13 @@ test "a blank end 7 gives the hammer a pass before end 8, and another after it" 
   tab = open_saved(game_of(ends, practicing(:lost_hammer, 1)))
   expect headline(tab) == "Who has the hammer in end 8?"
   tab.click("Red")
-  expect open_skills(tab) == (["Follow the hammer"], 2)
+  expect open_skills(tab) == ["Follow the hammer"] and open_passes(tab) == 2
 
   tab.click("Next end")
   count_and_hang(tab)
   expect headline(tab) == "Who had the hammer in end 8?"
   tab.click("Red")
-  expect tab.texts(css(".skills .cleared")) == ["Follow the hammer"]
+  expect cleared_skills(tab) == ["Follow the hammer"]
 }
 
 // Card 4 is the only one that isn't its team's first, and it hangs at Yellow 4.
@@ -114,7 +113,9 @@ test "a team's first card doesn't give the gap its third pass" with test_tabs {
     headline(tab)
   )
   read_board(tab)
-  expect tab.is_visible("Right the first time") and open_skills(tab) == (["Points are the gap"], 2)
+  expect tab.is_visible("Right the first time")
+    and open_skills(tab) == ["Points are the gap"]
+    and open_passes(tab) == 2
 }
 
 test "a team's second card clears the gap, or starts it over" with test_tabs {
@@ -123,10 +124,10 @@ test "a team's second card clears the gap, or starts it over" with test_tabs {
   expect tab.is_visible("No hints on this one. Take your time.")
   if each(true, false) {
     tab.click("Yellow scores 2")
-    expect tab.texts(css(".skills .cleared")) == ["Points are the gap"]
+    expect cleared_skills(tab) == ["Points are the gap"]
   } else {
     tab.click("Yellow scores 4")
-    expect open_skills(tab) == (["Points are the gap"], 0)
+    expect open_skills(tab) == ["Points are the gap"] and open_passes(tab) == 0
   }
 }
 
